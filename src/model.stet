@@ -1,0 +1,33 @@
+// A bridge as its author describes it: points that move, and the components that act on them.
+
+// The bond graph elements, with their usual symbols.
+pub table Element | symbol: Str | is_store: Bool {
+  inertia         | "I"         | true
+  compliance      | "C"         | true
+  resistance      | "R"         | false
+  force_source    | "Se"        | false
+  speed_source    | "Sf"        | false
+}
+
+// The kinds of physical component. A strut holds its two ends at a relative speed of zero, so it's
+// a speed source that supplies no power, and has no value.
+pub table Kind | element: Element | supplies_power: Bool | unit: Str {
+  mass         | :inertia         | false                | "kg"
+  spring       | :compliance      | false                | "N/m"
+  damper       | :resistance      | false                | "N·s/m"
+  strut        | :speed_source    | false                | ""
+  wave         | :force_source    | true                 | "N"
+  motion       | :speed_source    | true                 | "m/s"
+}
+
+// A place with a speed of its own. One that has no mass is called a joint.
+pub data Point { name: Text, has_mass: Bool }
+
+// A component acts between `point` and `other`, which are positions in `Model.points`. If `other`
+// is none, it acts against the ground, as a mass, a wave and a motion always do.
+pub data Component { name: Text, kind: Kind, point: Size, other: Size? = none, value: F64? = none }
+
+pub data Model { title: Text, points: List<Point>, components: List<Component> }
+
+// The ground's number, for searches that treat it as one more point.
+pub fn Model.ground(self) -> Size { @points.size }

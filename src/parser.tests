@@ -1,0 +1,70 @@
+// Returns the line number and the message that a model is refused with.
+fn refusal(text: Str) -> (Int?, Text) {
+  _ = parse(text) catch mistake { return (mistake.line_number, mistake.message) }
+  panic("the model was accepted")
+}
+
+test "reads each kind of line" {
+  bridge = parse("""
+    title  Over the fjord  # a comment
+    anchor shore
+
+    mass bøye 1.5e3
+    joint sea
+    spring k sea bøye 20
+    damper d shore bøye
+    strut s bøye ground
+    wave w bøye -4
+    motion tide sea 0
+    """)
+  expect bridge.title == "Over the fjord"
+  expect bridge.points
+    == [Point { name: "bøye", has_mass: true }, Point { name: "sea", has_mass: false }]
+  expect bridge.components == [
+    Component { name: "bøye", kind: :mass, point: 0, value: 1500.0 },
+    Component { name: "k", kind: :spring, point: 1, other: 0, value: 20.0 },
+    Component { name: "d", kind: :damper, point: 0 },
+    Component { name: "s", kind: :strut, point: 0 },
+    Component { name: "w", kind: :wave, point: 0, value: -4.0 },
+    Component { name: "tide", kind: :motion, point: 1, value: 0.0 },
+  ]
+}
+
+test "reads a file from a Windows editor" {
+  expect parse("\u{feff}mass a\r\nmass\tb\r\n") == parse("mass a\nmass b")
+}
+
+test "refuses a line of the wrong form" {
+  expect refusal("\nboat a") == (2, "a line can't begin with boat")
+  expect refusal("mass") == (1, "expected: mass NAME [VALUE]")
+  expect refusal("mass a\nspring k a") == (2, "expected: spring NAME POINT POINT [VALUE]")
+  expect refusal("mass a\nstrut s a ground 5") == (2, "expected: strut NAME POINT POINT")
+  expect refusal("joint a b") == (1, "expected: joint NAME")
+  expect refusal("anchor") == (1, "expected: anchor NAME")
+  expect refusal("title") == (1, "expected: title WORDS")
+  expect refusal("title a\ntitle b") == (2, "the model already has a title")
+  expect refusal("title \u{1b}[2J") == (1, "there's a control character in this line")
+}
+
+test "refuses a bad name" {
+  expect refusal("mass <a>") == (1, "<a> isn't a name: use letters, digits and _")
+  expect refusal("mass ground") == (1, "the name ground is taken")
+  expect refusal("mass a\nwave a a") == (2, "the name a is taken")
+  expect refusal("wave w a\nmass a") == (1, "a hasn't been declared")
+  expect refusal("mass a\nwave w a\nwave v w") == (3, "w isn't a mass, a joint or an anchor")
+}
+
+test "refuses a bad value" {
+  word = each("heavy", "nan", "inf", "1e999")
+  expect refusal("mass a {word}") == (1, "{word} isn't a number")
+  expect refusal("mass a {each("0", "-1", "1e-999")}") == (1, "a mass's value has to be above 0")
+}
+
+test "refuses a model that isn't physical" {
+  expect refusal("# nothing") == (none, "the model has no components")
+  expect refusal("mass a\nspring k a a") == (2, "k joins a to itself")
+  expect refusal("anchor a\nspring k a ground") == (2, "k acts on nothing that can move")
+  expect refusal("wave w ground") == (1, "w acts on nothing that can move")
+  expect refusal("mass m\njoint a\njoint b\nspring k a b")
+    == (2, "nothing connects a to a mass or an anchor")
+}
