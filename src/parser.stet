@@ -17,7 +17,7 @@ type Parser {
 
 pub fn parse(text: Str) -> Model {
   var parser = Parser { names: Map.of_pairs([("ground", :anchor)]) }
-  for statement in statements.split(text) { parser.read(statement) }
+  for statement in statements.read(text) { parser.read(statement) }
   if parser.components.is_empty() {
     fail Mistake { line_number: none, message: "the model has no components" }
   }

@@ -68,3 +68,30 @@ test "refuses a model that isn't physical" {
   expect refusal("mass m\njoint a\njoint b\nspring k a b")
     == (2, "nothing connects a to a mass or an anchor")
 }
+
+test "a repeat is the same as writing out each copy" {
+  expect parse("mass p0\nrepeat 1 to 2\nmass p\{i} 5\nspring k\{i}_\{i+10} p\{i-1} p\{i}\nend")
+    == parse("mass p0\nmass p1 5\nspring k1_11 p0 p1\nmass p2 5\nspring k2_12 p1 p2")
+  expect parse("repeat 7 to 7\nmass p\{i}\nend") == parse("mass p7")
+}
+
+test "refuses a bad repeat" {
+  expect refusal("repeat 1 to 2\nmass a") == (1, "this repeat has no end")
+  expect refusal("repeat 1 to 2\nend") == (1, "this repeat is empty")
+  expect refusal("mass a\nend") == (2, "there's no repeat to end")
+  expect refusal("repeat 1 to 2\nend it") == (2, "expected: end")
+  expect refusal("repeat 1 to 2\nrepeat 1 to 2") == (2, "a repeat can't be inside another")
+  expect refusal("repeat 1 to 2\nmass a\nend") == (2, "the name a is taken")
+}
+
+test "refuses a bad range" {
+  range = each("2 to 1", "-1 to 1", "1 2", "1 to 9223372036854775807")
+  expect refusal("repeat {range}")
+    == (1, "expected: repeat FIRST to LAST, counting up from 0 or more")
+}
+
+test "refuses a bad counter" {
+  name = each(`p{j}`, `p{i`, `p{i*2}`, `p{}`, `p{i+9223372036854775807}`)
+  expect refusal("repeat 1 to 2\nmass {name}\nend")
+    == (2, `braces can hold only {i}, {i+N} or {i-N}`)
+}

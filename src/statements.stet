@@ -1,4 +1,5 @@
-// Splits a model's text into statements, each of which is a keyword and the words after it.
+// Splits a model's text into statements, each of which is a keyword and the words after it,
+// and writes out the copies that a `repeat` block asks for.
 
 pub data Statement { line_number: Int, keyword: Text, arguments: List<Text> }
 
@@ -9,7 +10,35 @@ pub fn Statement.mistake(self, message: Str) -> Mistake {
   Mistake { line_number: @line_number, message }
 }
 
-pub fn split(text: Str) -> List<Statement> {
+// An open `repeat` block, with the statements that have been read inside it so far.
+type Repeat { opening: Statement, first: Size, last: Size, body: List<Statement> = [] }
+
+pub fn read(text: Str) -> List<Statement> {
+  var statements = List<Statement>(), open: Repeat? = none
+  for statement in split(text) {
+    match statement.keyword {
+      "repeat" => {
+        if open is not none { fail statement.mistake("a repeat can't be inside another") }
+        open = read_repeat(statement)
+      }
+      "end" => {
+        if not statement.arguments.is_empty() { fail statement.mistake("expected: end") }
+        repeat = open.take() else fail statement.mistake("there's no repeat to end")
+        statements.append(repeat.copies())
+      }
+      else => if edit open is some(repeat) {
+        repeat.body.push(statement)
+      } else {
+        statements.push(statement)
+      }
+    }
+  }
+
+  if open is some(repeat) { fail repeat.opening.mistake("this repeat has no end") }
+  statements
+}
+
+fn split(text: Str) -> List<Statement> {
   var statements = List<Statement>()
   for index, line in text.trim_prefix("\u{feff}").lines() {
     line_number = index + 1
@@ -29,4 +58,51 @@ pub fn split(text: Str) -> List<Statement> {
   }
 
   statements
+}
+
+fn read_repeat(opening: Statement) -> Repeat {
+  usage = opening.mistake("expected: repeat FIRST to LAST, counting up from 0 or more")
+  [first_word, "to", last_word] = opening.arguments else fail usage
+  first = read_count(first_word) else fail usage
+  last = read_count(last_word) else fail usage
+  if first > last { fail usage }
+  Repeat { opening, first, last }
+}
+
+fn read_count(word: Str) -> Size? { Size.of(try word.parse_digits(10)) }
+
+fn Repeat.copies(self) -> List<Statement> {
+  if @body.is_empty() { fail @opening.mistake("this repeat is empty") }
+  var copies = List<Statement>()
+  for counter in @first..=@last {
+    for statement in @body {
+      arguments = statement.arguments.map(word => {
+        with_counter(word, counter)
+          else fail statement.mistake(`braces can hold only {i}, {i+N} or {i-N}`)
+      })
+
+      copies.push(Statement { ..statement, arguments })
+    }
+  }
+
+  copies
+}
+
+// Replaces each {i}, {i+N} and {i-N} in a word. Returns none if braces hold anything else.
+fn with_counter(word: Str, counter: Size) -> Text? {
+  var written = "", rest: Str = word
+  loop {
+    (before, after_brace) = rest.cut('{')
+    written.add(before)
+    opened = after_brace else return written
+    (expression, after) = opened.cut('}')
+    written.add_int(try evaluate(expression, counter))
+    rest = try after
+  }
+}
+
+fn evaluate(expression: Str, counter: Size) -> Int? {
+  if expression == "i" { return counter }
+  if expression.strip_prefix("i+") is some(digits) { return counter + try read_count(digits) }
+  counter - try read_count(try expression.strip_prefix("i-"))
 }
