@@ -1,0 +1,28 @@
+// A bond graph: junctions, and the links that carry energy among them and the components.
+import ./model { Component }
+
+// The two quantities on a link, each with the symbol of a junction that shares it.
+pub table Quantity | symbol: Str {
+  force            | "0"
+  speed            | "1"
+}
+
+pub data Junction {
+  shares: Quantity,
+  name: Text,
+  section: Size,  // Its section's position along the backbone.
+  holds_mass: Bool = false,
+}
+
+pub type Target = junction(Size) | component(Component)
+
+// A link runs from a junction to its target, so a component is always on a junction. Power is
+// counted toward the target, unless that's a component that supplies it.
+pub data Link { junction: Size, target: Target }
+
+// The junctions are in the backbone's order, and links refer to them by position.
+pub data BondGraph { junctions: List<Junction>, links: List<Link> }
+
+pub fn Target.supplies_power(self) -> Bool {
+  self is :component(component) and component.kind.supplies_power
+}

@@ -1,0 +1,17 @@
+import ./parser
+import ./samples { outline }
+
+test "two masses and what's between them" {
+  graph = from_model(parser.parse("mass a\nmass b\ndamper d b a\nspring k a b"))
+  expect outline(graph) == [
+    "1:a 0:a–b", "0:a–b 1:a–b", "0:a–b 1:b", "1:a–b k", "1:a–b d",
+    "1:a 0:a", "0:a 1:a", "1:a a",
+    "1:b 0:b", "0:b 1:b", "1:b b",
+  ]
+  expect graph.junctions.map(junction => junction.section) == [0, 0, 0, 0, 0, 1, 1, 1]
+}
+
+test "power leaves a driven joint" {
+  links = outline(from_model(parser.parse("mass a\njoint sea\nspring k a sea\nmotion v sea")))
+  expect links.has("1:sea 0:a–sea") and links.has("0:a–sea 1:a")
+}
