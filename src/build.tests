@@ -1,4 +1,5 @@
 import ./parser
+import ./physics
 import ./samples { outline }
 
 test "two masses and what's between them" {
@@ -14,4 +15,11 @@ test "two masses and what's between them" {
 test "power leaves a driven joint" {
   links = outline(from_model(parser.parse("mass a\njoint sea\nspring k a sea\nmotion v sea")))
   expect links.has("1:sea 0:a–sea") and links.has("0:a–sea 1:a")
+}
+
+test "the graph moves as Newton's laws say that the bridge does" {
+  for seed in 0..300 {
+    bridge = samples.tangle(seed)
+    expect physics.graph_response(from_model(bridge)) == physics.newton_response(bridge)
+  }
 }
