@@ -7,6 +7,10 @@ pub table Quantity | symbol: Str {
   speed            | "1"
 }
 
+pub fn Quantity.opposite(self) -> Quantity {
+  if self == :force { :speed } else { :force }
+}
+
 pub data Junction {
   shares: Quantity,
   name: Text,
@@ -25,4 +29,19 @@ pub data BondGraph { junctions: List<Junction>, links: List<Link> }
 
 pub fn Target.supplies_power(self) -> Bool {
   self is :component(component) and component.kind.supplies_power
+}
+
+// The one or two junctions that a link is on.
+pub fn Link.junctions(self) -> List<Size> {
+  if @target is :junction(target) { [@junction, target] } else { [@junction] }
+}
+
+// For each junction, the positions of the links that are on it.
+pub fn BondGraph.links_by_junction(self) -> List<List<Size>> {
+  var found = List.filled(@junctions.size, List<Size>())
+  for at, link in @links {
+    for junction in link.junctions() { found[junction].push(at) }
+  }
+
+  found
 }

@@ -69,12 +69,14 @@ pub fn from_model(bridge: Model) -> BondGraph {
 // Gives each connection to whichever of its ends comes first in `order`. The connections and their
 // components are sorted, so that sections come out alike however their lines were ordered.
 fn connections_of_points(bridge: Model, order: [Size]) -> List<List<Connection>> {
-  var position = List<Size>.filled(bridge.ground() + 1, order.size)
+  var position = List<Size>.filled(order.size, 0)
   for at, point in order { position[point] = at }
 
   by_ends = bridge.components.group_by(component => {
     one = position[component.point]
-    other = position[component.other else bridge.ground()]
+
+    // The ground is last.
+    other = if component.other is some(point) { position[point] } else { order.size }
     (min(one, other), max(one, other))
   })
 

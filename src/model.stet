@@ -1,12 +1,12 @@
 // A bridge as its author describes it: points that move, and the components that act on them.
 
 // The bond graph elements, with their usual symbols.
-pub table Element | symbol: Str | is_store: Bool {
-  inertia         | "I"         | true
-  compliance      | "C"         | true
-  resistance      | "R"         | false
-  force_source    | "Se"        | false
-  speed_source    | "Sf"        | false
+pub table Element | symbol: Str {
+  inertia         | "I"
+  compliance      | "C"
+  resistance      | "R"
+  force_source    | "Se"
+  speed_source    | "Sf"
 }
 
 // The kinds of physical component. A strut holds its two ends at a relative speed of zero, so it's
@@ -29,5 +29,7 @@ pub data Component { name: Text, kind: Kind, point: Size, other: Size? = none, v
 
 pub data Model { title: Text, points: List<Point>, components: List<Component> }
 
-// The ground's number, for searches that treat it as one more point.
-pub fn Model.ground(self) -> Size { @points.size }
+// A component's ends as the nodes of a network, in which the ground is 0 and the points follow it.
+pub fn Component.nodes(self) -> (Size, Size) {
+  (@point + 1, if @other is some(other) { other + 1 } else { 0 })
+}

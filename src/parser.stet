@@ -38,12 +38,13 @@ pub fn parse(text: Str) -> Model {
 fn first_adrift(bridge: Model) -> Size? {
   var connected = UnionFind.new()
   for component in bridge.components {
-    _ = connected.union(component.point, component.other else bridge.ground())
+    (one, other) = component.nodes()
+    _ = connected.union(one, other)
   }
 
-  grounded = connected.find(bridge.ground())
+  grounded = connected.find(0)
   for point in 0..bridge.points.size {
-    if connected.find(point) != grounded { return point }
+    if connected.find(point + 1) != grounded { return point }
   }
 
   none

@@ -110,6 +110,23 @@ pub fn newton_response(bridge: Model) -> Response? {
   response
 }
 
+// How many starting values the bridge's motion depends on, which is the degree of its equations'
+// determinant as a polynomial in s. Each round of differences lowers that degree by one.
+pub fn order(bridge: Model) -> Int {
+  var values = List.filled_by(bridge.components.size + 1, s => {
+    var rows = newton_equations(bridge, s)
+    eliminate(edit rows)
+  })
+
+  var degree = -1
+  while values.any(value => value != 0) {
+    values = List.filled_by(values.size - 1, at => (values[at + 1] - values[at]).floor_mod(prime))
+    degree += 1
+  }
+
+  degree
+}
+
 // The unknowns are the force and the speed of each link in turn.
 pub fn graph_response(graph: BondGraph) -> Response? {
   size = 2 * graph.links.size

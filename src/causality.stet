@@ -1,0 +1,100 @@
+// A bond graph with a direction of cause on each link, and what follows from those directions.
+import ./bond_graph { BondGraph, Junction, Link, Quantity }
+import ./directions
+import ./model { Component, Element }
+
+pub data CausalLink { link: Link, target_sets: Quantity }
+
+// What's wrong at a junction: no link sets the quantity that it shares, or several do.
+pub type Conflict = unset | contested
+
+// An independent store integrates its input, and has a state of its own. A dependent store's energy
+// follows from the other stores and the sources.
+pub type Storage = independent | dependent
+
+pub type CausalGraph {
+  pub readonly junctions: List<Junction>,
+  pub readonly links: List<CausalLink>,
+  pub readonly conflicts: List<Conflict?>,  // One for each junction.
+}
+  claim @conflicts.size == @junctions.size
+
+  // A junction is marked as a conflict unless exactly one link sets what it shares, and only then.
+  claim every at, junction in @junctions {
+    (@conflicts[at] is none) == (@links.count(link => gives(link, at, junction.shares)) == 1)
+  }
+
+// Whether a link is on this junction, and its far end sets this quantity.
+spec fn gives(causal: CausalLink, junction: Int, quantity: Quantity) -> Bool {
+  if causal.target_sets == quantity {
+    causal.link.junction == junction
+  } else {
+    causal.link.target is :junction(target) and target == junction
+  }
+}
+
+pub fn assign(graph: BondGraph) -> CausalGraph {
+  claim result.junctions == graph.junctions
+  claim identical(result.links.map(causal => causal.link), graph.links)
+
+  chosen = directions.choose(graph)
+  links = List.filled_by(graph.links.size, at => CausalLink {
+    link: graph.links[at],
+    target_sets: chosen[at],
+  })
+
+  conflicts = setter_counts(graph.junctions, links).map(count => conflict_of(count))
+  CausalGraph { junctions: graph.junctions, links, conflicts }
+}
+
+fn setter_counts(junctions: [Junction], links: [CausalLink]) -> List<Int> {
+  claim result.size == junctions.size
+  claim every at, junction in junctions {
+    result[at] == links.count(link => gives(link, at, junction.shares))
+  }
+
+  var counts = List.filled(junctions.size, 0)
+  for done, causal in links {
+    invariant counts.size == junctions.size
+    invariant every at, junction in junctions {
+      counts[at] == links[..done].count(link => gives(link, at, junction.shares))
+    }
+
+    near = causal.link.junction
+    if causal.target_sets == junctions[near].shares { counts[near] += 1 }
+    if causal.link.target is :junction(far) and causal.target_sets != junctions[far].shares {
+      counts[far] += 1
+    }
+  }
+
+  counts
+}
+
+table conflict_of(setter_count: Int) -> Conflict? {
+  0    => :unset
+  1    => none
+  else => :contested
+}
+
+pub table storage(element: Element, sets: Quantity) -> Storage? {
+  :inertia    | :speed => :independent
+  :inertia    | :force => :dependent
+  :compliance | :force => :independent
+  :compliance | :speed => :dependent
+  _           | _      => none
+}
+
+pub fn CausalGraph.stores(self, wanted: Storage) -> List<Component> {
+  @links.filter_map(causal => {
+    :component(component) = causal.link.target else return none
+    if storage(component.kind.element, causal.target_sets) == wanted {
+      some(component)
+    } else {
+      none
+    }
+  })
+}
+
+pub fn CausalGraph.conflict_count(self) -> Int {
+  @conflicts.count(conflict => conflict is not none)
+}
