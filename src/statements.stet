@@ -6,6 +6,10 @@ pub data Statement { line_number: Int, keyword: Text, arguments: List<Text> }
 // Something that's wrong with a model. It has no line number if it's about the whole model.
 pub data Mistake { line_number: Int?, message: Text }
 
+pub fn Mistake.description(self) -> Text {
+  if @line_number is some(number) { "line {number}: {@message}" } else { @message }
+}
+
 pub fn Statement.mistake(self, message: Str) -> Mistake {
   Mistake { line_number: @line_number, message }
 }
