@@ -1,0 +1,66 @@
+import ./build
+import ./causality
+import ./parser
+import ./simplify
+
+fn sections_of(text: Str) -> List<Section> {
+  sections.cut(causality.assign(simplify.simplified(build.from_model(parser.parse(text)))))
+}
+
+// Writes each run as the names of its first copy, and the number of copies if there are several.
+fn folds(text: Str) -> Text {
+  found = sections_of(text)
+  parts: List<Text> = folded(found).map(run => {
+    names =
+      found[run.start..run.start + run.period].map(section => section.names[0].junction).join("+")
+    if run.copies() > 1 { "{names}×{run.copies()}" } else { names }
+  })
+
+  parts.join(" ")
+}
+
+// Masses p1, p2 and so on, each joined to the next by a spring.
+fn chain(count: Int) -> Text {
+  "repeat 1 to {count}\nmass p\{i}\nend\nrepeat 2 to {count}\nspring k\{i} p\{i-1} p\{i}\nend\n"
+}
+
+test "the middle of a chain folds, and its ends don't" {
+  expect folds("mass p1") == "p1"
+  expect folds(chain(3)) == "p1 p2 p3"
+  expect folds(chain(9)) == "p1 p2×7 p9"
+}
+
+test "a section with another component stays out of a fold" {
+  expect folds(chain(9) + "damper d p5 ground") == "p1 p2×3 p5 p6×3 p9"
+}
+
+test "sections with the same connections don't fold if their directions differ" {
+  rigid = chain(9).replace("spring", "strut")
+  expect folds(rigid) == "p1 p2×7 p9"
+
+  // Speed now spreads from both ends, and p8 is where they clash.
+  expect folds(rigid + "motion u p1\nmotion v p9") == "p1 p2×6 p8 p9"
+
+  // b and c are built alike, but b is driven through a strut, and c sets its own speed.
+  rest = "mass a\nmass b\nmass c\nmass d\nspring k b c\nspring q c d\n"
+  expect folds(rest + "damper s a b") == "a b×2 d"
+  expect folds(rest + "strut s a b") == "a b c d"
+}
+
+test "values have to match, however they're written" {
+  expect folds("mass a 1000\nmass b 1e3\nmass c 1001\nmass d") == "a×2 c d"
+}
+
+test "the order of a section's lines and of a spring's ends doesn't matter" {
+  extras = "damper d2 p2 p3\nwave w2 p2\nwave w3 p3\ndamper d3 p4 p3"
+  expect folds(chain(4) + extras) == "p1 p2×2 p4"
+}
+
+test "a pattern of several pontoons folds as one" {
+  expect folds("repeat 1 to 3\nmass a\{i} 1\nmass b\{i} 1\nmass c\{i} 2\nend") == "a1+b1+c1×3"
+}
+
+test "a copy is as long as its longest link" {
+  expect folds(chain(10) + "repeat 3 to 10\nspring brace\{i} p\{i-2} p\{i}\nend")
+    == "p1 p2 p3+p4×3 p9 p10"
+}
