@@ -1,11 +1,4 @@
-import ./build
-import ./causality
-import ./parser
-import ./simplify
-
-fn sections_of(text: Str) -> List<Section> {
-  sections.cut(causality.assign(simplify.simplified(build.from_model(parser.parse(text)))))
-}
+import ./samples { chain, sections_of }
 
 // Writes each run as the names of its first copy, and the number of copies if there are several.
 fn folds(text: Str) -> Text {
@@ -17,11 +10,6 @@ fn folds(text: Str) -> Text {
   })
 
   parts.join(" ")
-}
-
-// Masses p1, p2 and so on, each joined to the next by a spring.
-fn chain(count: Int) -> Text {
-  "repeat 1 to {count}\nmass p\{i}\nend\nrepeat 2 to {count}\nspring k\{i} p\{i-1} p\{i}\nend\n"
 }
 
 test "the middle of a chain folds, and its ends don't" {

@@ -1,8 +1,12 @@
 // Bridges for the tests of other modules, and a short way to write down a graph.
 import random
 import ./bond_graph { BondGraph }
+import ./build
+import ./causality
 import ./model { Model }
 import ./parser
+import ./sections { Section }
+import ./simplify
 
 // Lists each link as its two ends. A junction is written as its symbol and its name.
 pub fn outline(graph: BondGraph) -> List<Text> {
@@ -43,4 +47,29 @@ pub fn tangle(seed: Size) -> Model {
       continue
     }
   }
+}
+
+pub fn sections_of(text: Str) -> List<Section> {
+  sections.cut(causality.assign(simplify.simplified(build.from_model(parser.parse(text)))))
+}
+
+// Masses p1, p2 and so on, each joined to the next by a spring.
+pub fn chain(count: Int) -> Text {
+  "repeat 1 to {count}\nmass p\{i}\nend\nrepeat 2 to {count}\nspring k\{i} p\{i-1} p\{i}\nend\n"
+}
+
+// A chain, with a few more components that each repeat along some stretch of it.
+pub fn patchy_chain(seed: Size) -> Text {
+  var rng = random.new(u64(seed)), text = chain(24)
+  for patch in 0..rng.below(4) {
+    kind = ["spring", "damper", "strut"][rng.below(3)]
+    span = [0, 1, 1, 2, 3, 15][rng.below(6)]
+    first = 1 + rng.below(24 - span)
+    for at in first..=first + rng.below(25 - span - first) by 1 + rng.below(3) {
+      other: Text = if span == 0 { "ground" } else { "p{at + span}" }
+      text.add("{kind} c{patch}_{at} p{at} {other}\n")
+    }
+  }
+
+  text
 }
