@@ -14,6 +14,7 @@ pub type FarEnd =
 // A link as it's seen from one of its junctions.
 pub data Arm { far_end: FarEnd, far_end_sets: Quantity, power_leaves: Bool }
 
+// The arms that lead to components come first.
 pub data JunctionShape { shares: Quantity, conflict: Conflict?, arms: List<Arm> }
 
 // The names of a junction, and of what's at the far end of each of its arms.
