@@ -11,8 +11,12 @@ import ./sections { Section }
 
 pub data Spot { x: Int, y: Int }
 
-// The components are in the order of the junction's arms.
-pub data PlacedJunction { spot: Spot, components: List<Spot> }
+pub data PlacedJunction {
+  spot: Spot,
+  components: List<Spot>,  // In the order of the junction's arms.
+  column: Size,  // Counted along the whole backbone.
+  branch: Size?,  // Its position among its column's branches, or none if it's on the backbone.
+}
 
 // `junctions` has a list for each section of each panel in turn. `panel_spans` has each panel's
 // left and right edges. `top` and `bottom` are the y of the highest and the lowest row.
@@ -33,13 +37,17 @@ const panel_gap = 16
 // A junction on the backbone, and those that branch off it, by their positions in a section.
 type Column { root: Size, branches: List<Size> }
 
+// The next column's number and left edge.
+type Cursor { column: Size = 0, x: Int = 0 }
+
 pub fn arrange(panels: [Panel]) -> Layout {
-  var junctions = List<List<PlacedJunction>>(), panel_spans = List<(Int, Int)>(), x = 0
+  var junctions = List<List<PlacedJunction>>(), panel_spans = List<(Int, Int)>()
+  var next = Cursor {}
   for at, panel in panels {
-    if at > 0 { x += panel_gap }
-    left = x
-    for section in panel.sections { junctions.push(place_section(section, edit x)) }
-    panel_spans.push((left, x))
+    if at > 0 { next.x += panel_gap }
+    left = next.x
+    for section in panel.sections { junctions.push(place_section(section, edit next)) }
+    panel_spans.push((left, next.x))
   }
 
   var top = 0, bottom = 0
@@ -50,26 +58,33 @@ pub fn arrange(panels: [Panel]) -> Layout {
     }
   }
 
-  Layout { junctions, panel_spans, width: x, top, bottom }
+  Layout { junctions, panel_spans, width: next.x, top, bottom }
 }
 
 // The places of a junction and of its components.
 pub fn PlacedJunction.spots(self) -> List<Spot> { @components + [@spot] }
 
-// Places a section to the right of `x`, and moves `x` past it.
-fn place_section(section: Section, edit x: Int) -> List<PlacedJunction> {
+// Whether a straight line between two junctions is clear of all the others.
+pub fn PlacedJunction.is_beside(self, other: PlacedJunction) -> Bool {
+  match (@branch, other.branch) {
+    (none, none) => (@column - other.column).abs() == 1
+    (some(one), some(another)) => @column == other.column and (one - another).abs() == 1
+    else => @column == other.column
+  }
+}
+
+fn place_section(section: Section, edit next: Cursor) -> List<PlacedJunction> {
   var placed = List<PlacedJunction?>.filled(section.shape.size, none)
-  for column in columns(section) { x += place_column(section, column, x, edit placed) }
+  for column in columns(section) { place_column(section, column, edit next, edit placed) }
   placed.map(junction => junction else panic("a section's junctions are all connected"))
 }
 
-// Returns the column's width.
 fn place_column(
   section: Section,
   column: Column,
-  left: Int,
+  edit next: Cursor,
   edit placed: List<PlacedJunction?>,
-) -> Int {
+) {
   own = component_widths(section, column.root)
   upper = own[..own.size.ceil_div(2)]
   lower_count = own.size - upper.size
@@ -79,20 +94,28 @@ fn place_column(
   }
 
   width = max(max(upper.sum(), lower.sum()), min_junction_width)
-  root = Spot { x: left + width / 2, y: 0 }
+  root = Spot { x: next.x + width / 2, y: 0 }
   lower_spots = fan(root, lower, :down)
   var own_spots = fan(root, upper, :up)
   own_spots.extend(lower_spots[..lower_count])
-  placed[column.root] = PlacedJunction { spot: root, components: own_spots }
+  placed[column.root] = PlacedJunction {
+    spot: root,
+    components: own_spots,
+    column: next.column,
+    branch: none,
+  }
+
   for at, branch in column.branches {
     spot = lower_spots[lower_count + at]
     placed[branch] = PlacedJunction {
       spot,
       components: fan(spot, component_widths(section, branch), :down),
+      column: next.column,
+      branch: at,
     }
   }
 
-  width
+  next = Cursor { column: next.column + 1, x: next.x + width }
 }
 
 type Side = up | down

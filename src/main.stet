@@ -3,26 +3,39 @@ import cli
 import io
 import system
 import ./build
-import ./causality
+import ./causality { CausalGraph }
+import ./fold
+import ./panels
 import ./parser
+import ./picture
 import ./report
+import ./sections
 import ./simplify
 import ./statements { Mistake }
 
-// Turns a model of a floating bridge into a bond graph.
+// Draws a model of a floating bridge as a bond graph, in SVG.
 data Options {
   model: cli.FileOrDash,  // the model's file, or - for standard input
   out: cli.File?,         // save to this file, and don't print
+  unfolded: Bool,         // draw every section, even those that repeat
+  text: Bool,             // list the junctions in words, and don't draw
 }
 
 Options is cli.Cli { model as "MODEL", out as "-o --out" }
+
+fn render(title: Str, graph: CausalGraph, options: Options) -> Text {
+  if options.text { return report.listing(title, graph) }
+  all_sections = sections.cut(graph)
+  runs = if options.unfolded { fold.unfolded(all_sections) } else { fold.folded(all_sections) }
+  picture.draw(title, report.summary(graph), panels.from_runs(all_sections, runs))
+}
 
 fn run(options: Options) {
   input = io.reader_or_stdin(options.model.path()).read_all()
   text = input.utf8() else fail Mistake { line_number: none, message: "the model isn't UTF-8" }
   bridge = parser.parse(text)
   graph = causality.assign(simplify.simplified(build.from_model(bridge)))
-  output = report.listing(bridge.title, graph)
+  output = render(bridge.title, graph, options)
   io.save_or_print(options.out?.path(), add => add(output))
   if options.out is not none { io.print_error(report.summary(graph)) }
 }

@@ -1,5 +1,6 @@
 // These tests run the real main on a simulated machine.
 import server/scenarios { CommandResult, check_all_or_nothing, read_file, run_command, write_file }
+import ./samples
 
 const pair = "title Pair\nmass a\nmass b\nstrut s a b\n"
 
@@ -28,14 +29,14 @@ fn with_tool(scene: fn()) {
 
 test "lists a model from a file or from standard input" with scenarios {
   with_tool(() => {
-    expect run_command("pair") == CommandResult { stdout: pair_listing }
-    expect run_command("-", input: pair) == CommandResult { stdout: pair_listing }
+    expect run_command("pair --text") == CommandResult { stdout: pair_listing }
+    expect run_command("- --text", input: pair) == CommandResult { stdout: pair_listing }
   })
 }
 
 test "saves its output, and says what it found" with scenarios {
   with_tool(() => {
-    expect run_command("pair -o saved")
+    expect run_command("pair --text -o saved")
       == CommandResult { stderr: "1 independent energy store, 1 dependent, 0 conflicts\n" }
     expect read_file("saved") == pair_listing
   })
@@ -47,10 +48,44 @@ test "whatever fails, the saved file is whole or absent" with scenarios {
 
 test "a conflict is a finding, and not a failure" with scenarios {
   with_tool(() => {
-    outcome = run_command("-", input: "mass m\nmotion u m\nmotion v m")
+    outcome = run_command("- --text", input: "mass m\nmotion u m\nmotion v m")
     expect outcome.exit_code == 0
     expect outcome.stdout.contains("1 conflict (so the counts are provisional)\n")
     expect outcome.stdout.contains("1 m shares one speed. CONFLICT: several links set the speed\n")
+  })
+}
+
+// The picture of a model, up to its legend, which has symbols of its own.
+fn drawing(arguments: Str, model: Str) -> Text {
+  outcome = run_command(arguments, input: model)
+  expect outcome.exit_code == 0
+  outcome.stdout.cut_text("<g class='legend'>").0
+}
+
+test "draws repeated sections once, and counts all of their stores" with scenarios {
+  with_tool(() => {
+    svg = drawing("-", samples.chain(9))
+    expect svg.contains(">17 independent energy stores, 0 dependent, 0 conflicts<")
+    expect svg.contains(">× 7<") and svg.count("class='pontoon'") == 3
+    expect svg.count("class='link'") == 9
+  })
+}
+
+test "draws every section when it's asked to" with scenarios {
+  with_tool(() => {
+    svg = drawing("- --unfolded", samples.chain(9))
+    expect svg.count("class='component independent'") == 17 and svg.count("class='link'") == 33
+    expect not svg.contains("class='fold'")
+  })
+}
+
+test "marks conflicts and dependent stores, and escapes the title" with scenarios {
+  with_tool(() => {
+    svg = drawing("-", "title <a> & b\nmass m\nmotion u m\nmotion v m\nmass n")
+    expect svg.count("class='junction conflict'") == 1
+      and svg.count("class='component dependent'") == 1
+    expect svg.contains(">Conflict at 1-junction m: several links set the speed<")
+    expect svg.contains("&lt;a&gt; &amp; b") and not svg.contains("<a>")
   })
 }
 

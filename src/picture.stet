@@ -1,0 +1,135 @@
+// Makes the whole SVG file: a heading, the graph on its bridge and water, and a legend.
+import markup
+import unicode
+import ./diagram
+import ./layout { Layout, Spot }
+import ./panels { Panel }
+import ./report
+import ./sections { Section }
+import ./symbols { End }
+
+const style: Html = embed "style.html"
+const margin = 36
+const legend_width = 800
+const legend_height = 104
+const title_character_width = 16
+const warning_height = 20
+const caption_room = 70  // From the outermost row of components to the edge of a fold's frame.
+const wavelength = 48
+
+pub fn draw(title: Str, summary: Str, panels: [Panel]) -> Text {
+  placed = layout.arrange(panels)
+  sections = panels.flat_map(panel => panel.sections)
+  warnings = conflict_warnings(sections)
+  width = 2 * margin + max(max(placed.width, legend_width), heading_width(title, warnings))
+  backbone_y = 124 + warnings.size * warning_height + caption_room - placed.top
+  seabed_y = backbone_y + placed.bottom + caption_room + 16
+  height = seabed_y + legend_height
+  shift = "translate({(width - placed.width) / 2} {backbone_y})"
+  page: Html = """
+    <svg xmlns='http://www.w3.org/2000/svg' width='{width}' height='{height}' viewBox='0 0 {width} {height}'>
+    <title>{title}</title>
+    {style}<rect class='sky' width='{width}' height='{height}'/>
+    {scenery(width, backbone_y, seabed_y)}{heading(title, summary, warnings)}<g transform='{shift}'>
+    {fold_frames(panels, placed)}{diagram.draw(sections, placed)}</g>
+    <g class='legend'>
+    {legend(seabed_y)}</g>
+    </svg>
+
+    """
+  page.xml()
+}
+
+fn conflict_warnings(sections: [Section]) -> List<Text> {
+  var warnings = List<Text>()
+  for section in sections {
+    for at, junction in section.shape {
+      conflict = junction.conflict else continue
+      place = "{junction.shares.symbol}-junction {section.names[at].junction}"
+      warnings.push("Conflict at {place}: {report.explain(conflict, junction.shares)}")
+    }
+  }
+
+  warnings
+}
+
+fn heading_width(title: Str, warnings: [Text]) -> Int {
+  var width = unicode.display_width(title) * title_character_width
+  for warning in warnings {
+    width = max(width, unicode.display_width(warning) * layout.character_width)
+  }
+
+  width
+}
+
+fn heading(title: Str, summary: Str, warnings: [Text]) -> List<Html> {
+  var lines: List<Html> = [
+    symbols.text(Spot { x: margin, y: 48 }, "title", title),
+    symbols.text(Spot { x: margin, y: 73 }, "summary", summary),
+  ]
+  for at, warning in warnings {
+    lines.push(symbols.text(Spot { x: margin, y: 97 + at * warning_height }, "warning", warning))
+  }
+
+  lines
+}
+
+// The water, and the deck that the backbone lies along.
+fn scenery(width: Int, backbone_y: Int, seabed_y: Int) -> Html {
+  wave = " q{wavelength / 4},-6 {wavelength / 2},0 t{wavelength / 2},0"
+  outline = "M0,{backbone_y + 26}{wave.repeat(width.ceil_div(wavelength))} V{seabed_y} H0 z"
+  """
+    <path class='water' d='{outline}'/>
+    <rect class='deck' y='{backbone_y - 12}' width='{width}' height='24'/>
+
+    """
+}
+
+fn fold_frames(panels: [Panel], placed: Layout) -> List<Html> {
+  top = placed.top - caption_room
+  height = placed.bottom + caption_room - top
+  var frames = List<Html>()
+  for at, panel in panels {
+    if panel.copies == 1 { continue }
+    (left, right) = placed.panel_spans[at]
+    frames.push(
+      "<rect class='fold' x='{left - 4}' y='{top}' width='{right - left + 8}' height='{height}' rx='14'/>\n"
+    )
+    frames.push(
+      symbols.text(
+        Spot { x: (left + right) / 2, y: top - 9 },
+        "copies",
+        "× {panel.copies.with_commas()}",
+      )
+    )
+  }
+
+  frames
+}
+
+fn legend(top: Int) -> List<Html> {
+  cells = List.filled_by(6, at => Spot { x: margin + 15 + at / 2 * 170, y: top + 32 + at % 2 * 40 })
+  tail = Spot { ..cells[4], x: cells[4].x - 46 }
+  head = Spot { ..cells[4], x: cells[4].x + 36 }
+  var parts: List<Html> = [
+    symbols.junction(cells[0], :speed, false),
+    symbols.junction(cells[1], :force, false),
+    symbols.component(cells[2], :inertia, :independent),
+    symbols.component(cells[3], :inertia, :dependent),
+    symbols.link(End { spot: tail, heading: head }, End { spot: head, heading: tail }, :speed),
+  ]
+  for at, meaning in legend_meanings {
+    parts.push(symbols.text(Spot { x: cells[at].x + 24, y: cells[at].y + 4 }, "meaning", meaning))
+  }
+
+  parts
+}
+
+const legend_meanings: List<Text> = [
+  "shares one speed",
+  "shares one force",
+  "independent store",
+  "dependent store",
+  "the barred end sets the speed, and the other end sets the force",
+  "I mass · C spring · R damper · Se wave · Sf motion or strut",
+]
