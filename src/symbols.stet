@@ -7,18 +7,22 @@ import ./layout { Spot }
 import ./model { Element }
 
 // How far from a symbol's center its links stop, unless they need more room.
-pub const clearance = 22
+const clearance = 22.0
 
 // One end of a link. The link leaves `spot` in the direction of `heading`, `gap` away from it.
-pub data End { spot: Spot, heading: Spot, gap: Int = clearance }
+pub data End { spot: Spot, heading: Spot, gap: F64 = clearance }
 
 fn vector(spot: Spot) -> Vec2<F64> { vec2(F64(spot.x), F64(spot.y)) }
 
+fn End.offset(self) -> Vec2<F64> { vector(@heading) - vector(@spot) }
+pub fn End.angle(self) -> F64 { @offset().y.atan2(@offset().x) }
+pub fn End.length(self) -> F64 { @offset().length() }
+
 fn End.direction(self) -> Vec2<F64> {
-  (vector(@heading) - vector(@spot)).normalize() else panic("a link heads away from its end")
+  @offset().normalize() else panic("a link heads away from its end")
 }
 
-fn End.tip(self) -> Vec2<F64> { vector(@spot) + @direction().scale(F64(@gap)) }
+fn End.tip(self) -> Vec2<F64> { vector(@spot) + @direction().scale(@gap) }
 
 // A unit vector across the link, which points up the page, or to the right if it can't.
 fn End.across(self) -> Vec2<F64> {
