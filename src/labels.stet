@@ -2,6 +2,7 @@
 import ./model { Kind }
 
 const prefixes: List<(F64, Text)> = [(1e12, "T"), (1e9, "G"), (1e6, "M"), (1e3, "k")]
+const beyond_prefixes = 1e15
 
 // The lines of a component's label. A range of names takes two, to keep the label narrow.
 pub fn caption(name: Str, kind: Kind, value: F64?) -> List<Text> {
@@ -15,6 +16,7 @@ pub fn caption(name: Str, kind: Kind, value: F64?) -> List<Text> {
 }
 
 fn with_unit(value: F64, kind: Kind) -> Text {
+  if value.abs() >= beyond_prefixes { return "{value} {kind.unit}" }
   if kind == :mass and value >= 1e3 { return "{rounded(value / 1e3)} t" }
   for (scale, prefix) in prefixes {
     if value.abs() >= scale { return "{rounded(value / scale)} {prefix}{kind.unit}" }
@@ -31,3 +33,4 @@ expect with_unit(999.0, :mass) == "999 kg"
 expect with_unit(2_345_678.0, :spring) == "2.346 MN/m"
 expect with_unit(-4e4, :wave) == "-40 kN"
 expect with_unit(0.0002, :motion) == "0.0002 m/s"
+expect with_unit(1e300, :mass) == "1e+300 kg"
