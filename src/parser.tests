@@ -95,3 +95,11 @@ test "refuses a bad counter" {
   expect refusal("repeat 1 to 2\nmass {name}\nend")
     == (2, `braces can hold only {i}, {i+N} or {i-N}`)
 }
+
+test "a damaged model is read or refused, without a panic" (position: u16, new_byte: u8?) {
+  var input =
+    copy "anchor a\nmass p0 2\nrepeat 1 to 3\njoint p\{i}\nspring k\{i} p\{i-1} p\{i}\nend".bytes
+  index = Int(position) % input.size
+  if new_byte is some(byte) { input[index] = byte } else { input.truncate(index) }
+  _ = parse(input.utf8_lossy()) catch mistake { expect not mistake.message.is_empty() }
+}

@@ -1,0 +1,25 @@
+#!/bin/sh
+# Runs bridges far larger than a real one through the built program, $PROGRAM.
+set -eu
+
+cat > long.bridge <<'MODEL'
+mass p0
+repeat 1 to 100000
+  mass p{i}
+  spring k{i} p{i-1} p{i}
+end
+MODEL
+"$PROGRAM" long.bridge > long.svg
+grep -qF '200,001 independent energy stores' long.svg
+grep -qF '× 99,999' long.svg
+"$PROGRAM" long.bridge --text > long.txt
+[ "$(grep -c 'shares one' long.txt)" = 200001 ]
+
+# The search for folds is slowest when no two sections are alike.
+printf 'repeat 1 to 10000\nmass p{i} {i}\nend\n' | "$PROGRAM" - > distinct.svg
+[ "$(grep -c "class='pontoon'" distinct.svg)" = 10000 ]
+
+# All of these joints simplify into one junction.
+printf 'mass j0\nrepeat 1 to 20000\njoint j{i}\nspring k{i} j{i-1} j{i}\nend\n' > series.bridge
+"$PROGRAM" series.bridge --text > series.txt
+[ "$(grep -c 'shares one force' series.txt)" = 1 ]
