@@ -16,3 +16,14 @@
 
 ## Other rules
 - Everything moves along one axis, such as up and down.
+- A `#` begins a comment anywhere, even in a title. Names are unique, and made of letters, digits and `_`. Repeats count up from 0 or more, and don't nest.
+- A mass's, spring's or damper's value has to be above 0. Values are labels, and never change the counts.
+- A model is refused if it has no components, if a component joins a point to itself or acts only on anchors, or if a joint has no path to a mass, an anchor or a source.
+- Anchors aren't drawn, since no power passes through them.
+- Simplifying keeps a mass's own junction, and a junction whose two links both bring power in or both take it out.
+- A mass's speed is set by a motion or a strut if one fixes it. Of masses that struts join, the first is the independent one.
+- When sources clash, the conflict is marked at one of their junctions, a strut's if there is one. The counts of stores are then called provisional.
+- A section is a mass, the joints that it reaches before any earlier mass does, and their connections to the ground and to later sections.
+- A pattern of several sections can fold as one. A copy's links may reach no further than its own length, so pontoons that all hang from one shared joint don't fold. Give each its own joint.
+- The counts cover the whole bridge, including the copies that a fold hides. `--text` never folds.
+- With `--out`, the counts are also printed on standard error.
