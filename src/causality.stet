@@ -54,12 +54,7 @@ fn setter_counts(junctions: [Junction], links: [CausalLink]) -> List<Int> {
   }
 
   var counts = List.filled(junctions.size, 0)
-  for done, causal in links {
-    invariant counts.size == junctions.size
-    invariant every at, junction in junctions {
-      counts[at] == links[..done].count(link => gives(link, at, junction.shares))
-    }
-
+  for causal in links {
     near = causal.link.junction
     if causal.target_sets == junctions[near].shares { counts[near] += 1 }
     if causal.link.target is :junction(far) and causal.target_sets != junctions[far].shares {

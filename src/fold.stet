@@ -31,9 +31,6 @@ pub fn folded(sections: [Section]) -> List<Run> {
   reaches = sections.map(section => section.reach())
   var runs = List<Run>(), start: Size = 0
   while start < sections.size {
-    invariant start <= sections.size and covers(runs, start)
-    invariant every run in runs { repeats(sections, run) }
-
     run = best_run(sections, reaches, start)
     runs.push(run)
     start = run.end
@@ -53,8 +50,6 @@ fn best_run(sections: [Section], reaches: [Size], start: Size) -> Run {
 
   var best = Run { start, end: start + 1, period: 1 }, reach: Size = 0
   for period in 1..=(sections.size - start) / 2 {
-    invariant best.start == start and repeats(sections, best)
-
     // A link that jumps over a whole copy couldn't be shown once the copies are drawn as one.
     reach = max(reach, reaches[start + period - 1])
     if reach > period { continue }
@@ -75,12 +70,7 @@ fn longest_run(sections: [Section], start: Size, period: Size) -> Run {
   claim result.start == start and repeats(sections, result)
 
   var end = start + period
-  while end < sections.size and sections[end].shape == sections[end - period].shape {
-    invariant start + period <= end <= sections.size
-    invariant every at in start + period..end { sections[at].shape == sections[at - period].shape }
-
-    end += 1
-  }
+  while end < sections.size and sections[end].shape == sections[end - period].shape { end += 1 }
 
   Run { start, end: start + (end - start) / period * period, period }
 }

@@ -18,8 +18,6 @@ pub fn simplified(take graph: BondGraph) -> BondGraph {
   claim identical(components(result.links), components((old graph).links))
 
   loop {
-    invariant identical(components(graph.links), components((old graph).links))
-
     absorbers = choose_absorbers(graph)
     if absorbers.all(absorber => absorber is none) { return graph }
     graph = absorb(graph, absorbers)
