@@ -1,5 +1,6 @@
 // These tests run the real main on a simulated machine.
 import server/scenarios { CommandResult, check_all_or_nothing, read_file, run_command, write_file }
+import ./legibility
 import ./samples
 
 const pair = "title Pair\nmass a\nmass b\nstrut s a b\n"
@@ -86,6 +87,87 @@ test "marks conflicts and dependent stores, and escapes the title" with scenario
       and svg.count("class='component dependent'") == 1
     expect svg.contains(">Conflict at 1-junction m: several links set the speed<")
     expect svg.contains("&lt;a&gt; &amp; b") and not svg.contains("<a>")
+  })
+}
+
+fn expect_legible(model: Str, summary: Str, is_folded: Bool = true) {
+  write_file("model.bridge", model)
+  flag = if is_folded { "" } else { " --unfolded" }
+  expect run_command("model.bridge{flag} -o out.svg") == CommandResult { stderr: "{summary}\n" }
+  svg = read_file("out.svg") else panic("the picture wasn't saved")
+  expect legibility.faults(svg, parser.parse(model), is_folded) == []
+}
+
+fn stores(count: Int) -> Text {
+  "{count} independent energy stores, 0 dependent, 0 conflicts"
+}
+
+test "links reach their junctions when pontoons ride on one sea" with scenarios {
+  (count, store_count) = each((4, 13), (12, 37))
+  with_tool(() => expect_legible(samples.on_one_sea(count), stores(store_count)))
+}
+
+test "links reach a pontoon with two moorings" with scenarios {
+  with_tool(() => expect_legible(samples.moored(2), stores(41)))
+}
+
+test "links reach a pontoon with four moorings, unfolded" with scenarios {
+  with_tool(() => expect_legible(samples.moored(4), stores(57), is_folded: false))
+}
+
+test "a tower's stays keep clear of the components that they pass" with scenarios {
+  with_tool(() => expect_legible(samples.stayed(6), stores(27)))
+}
+
+test "links reach a sea that two motions contest" with scenarios {
+  summary = "10 independent energy stores, 0 dependent, 1 conflict (so the counts are provisional)"
+  with_tool(() => expect_legible(samples.on_one_sea(3) + "motion tide sea\n", summary))
+}
+
+const sea_pair = """
+  joint sea
+  motion swell sea
+  mass p1
+  mass p2
+  spring float1 p1 sea
+  spring float2 p2 sea
+  spring west ground p1
+
+  """
+
+const sea_pair_listing = """
+  Floating bridge
+  5 independent energy stores, 0 dependent, 0 conflicts
+
+  1 p1 shares one speed
+    0 p1–sea  sets the force
+    I p1      sets the speed  independent store
+    C west    sets the force  independent store
+
+  0 p1–sea shares one force
+    1 sea     sets the speed
+    1 p1      sets the speed
+    C float1  sets the force  independent store
+
+  1 sea shares one speed
+    0 p1–sea  sets the force
+    0 sea–p2  sets the force
+    Sf swell  sets the speed
+
+  0 sea–p2 shares one force
+    1 sea     sets the speed
+    1 p2      sets the speed
+    C float2  sets the force  independent store
+
+  1 p2 shares one speed
+    0 sea–p2  sets the force
+    I p2      sets the speed  independent store
+
+  """
+
+test "lists two pontoons on one sea" with scenarios {
+  with_tool(() => {
+    expect run_command("- --text", input: sea_pair) == CommandResult { stdout: sea_pair_listing }
   })
 }
 

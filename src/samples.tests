@@ -73,3 +73,53 @@ pub fn patchy_chain(seed: Size) -> Text {
 
   text
 }
+
+// Pontoons that all ride on one moving sea.
+pub fn on_one_sea(count: Int) -> Text {
+  """
+    joint sea
+    motion swell sea
+    repeat 1 to {count}
+    mass p\{i}
+    spring float\{i} p\{i} sea
+    damper drag\{i} p\{i} sea
+    end
+    {deck(count)}
+    """
+}
+
+// Eight pontoons, each with this many moorings.
+pub fn moored(mooring_count: Int) -> Text {
+  var text = "repeat 1 to 8\n{pontoon}"
+  for at in 0..mooring_count {
+    text.add("joint j{at}_\{i}\nspring line{at}_\{i} p\{i} j{at}_\{i}\n")
+    text.add("damper pot{at}_\{i} j{at}_\{i} ground\n")
+  }
+
+  "{text}end\n{deck(8)}"
+}
+
+// A tower, with a stay to each pontoon.
+pub fn stayed(count: Int) -> Text {
+  tower = "mass tower\nspring leg tower ground\n"
+  "{tower}repeat 1 to {count}\n{pontoon}spring stay\{i} tower p\{i}\nend\n{deck(count)}"
+}
+
+const pontoon = """
+  mass p\{i}
+  spring float\{i} p\{i} ground
+  damper drag\{i} p\{i} ground
+  wave w\{i} p\{i}
+
+  """
+
+fn deck(count: Int) -> Text {
+  """
+    repeat 2 to {count}
+    spring deck\{i} p\{i-1} p\{i}
+    end
+    spring west ground p1
+    spring east p{count} ground
+
+    """
+}

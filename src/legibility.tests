@@ -1,0 +1,132 @@
+// What a picture owes its reader, checked on the SVG alone and against the bridge's graph.
+import ./build
+import ./causality { CausalGraph }
+import ./fold { Run }
+import ./model { Model }
+import ./reading { Drawing, Line }
+import ./sections
+import ./simplify
+
+const max_end_gap = 30.0  // This limit comes from the owner.
+const stroke_width = 3.0
+const clear_water = 5.0  // Things that are any closer seem to touch.
+
+// A link, by the names of its symbols. The one with the causal stroke is named twice.
+type Bond { tail: Text, head: Text, stroked: Text }
+
+// Says what's wrong with a bridge's picture, if anything.
+pub fn faults(svg: Str, bridge: Model, is_folded: Bool) -> List<Text> {
+  graph = causality.assign(simplify.simplified(build.from_model(bridge)))
+  all_sections = sections.cut(graph)
+  runs = if is_folded { fold.folded(all_sections) } else { fold.unfolded(all_sections) }
+  drawing = reading.read_svg(svg)
+  drawn = drawing.lines.map(line => bond_of(drawing, line))
+  var found = List<Text>()
+  for at, line in drawing.lines { found += line_faults(drawing, line, drawn[at]) }
+  found += crowding(drawing, drawn)
+  found += wrong_marks(drawing, drawn)
+  if described(drawn) != described(bonds(graph, runs)) {
+    found.push("the links aren't the graph's")
+  }
+
+  found
+}
+
+fn Bond.label(self) -> Text { "{@tail} to {@head}" }
+
+fn described(bonds: [Bond]) -> List<Text> {
+  bonds.map(bond => "{bond.label()}, stroked at {bond.stroked}").sorted()
+}
+
+fn bond_of(drawing: Drawing, line: Line) -> Bond {
+  tail = drawing.nearest(line.tail()).name
+  head = drawing.nearest(line.head()).name
+  middle = (line.stroke.from + line.stroke.to).scale(0.5)
+  is_at_head = (middle - line.head()).length() < 0.2
+  expect is_at_head or (middle - line.tail()).length() < 0.2
+  Bond { tail, head, stroked: if is_at_head { head } else { tail } }
+}
+
+fn line_faults(drawing: Drawing, line: Line, bond: Bond) -> List<Text> {
+  var found = List<Text>()
+  if [line.tail(), line.head()].any(end => drawing.nearest(end).distance(end) > max_end_gap) {
+    found.push("{bond.label()} stops short")
+  }
+
+  segments = line.segments()
+  for symbol in drawing.symbols {
+    room = if symbol.name == bond.tail or symbol.name == bond.head { 0.0 } else { clear_water }
+    if segments.any(segment => symbol.distance(segment.nearest(symbol.center)) <= room) {
+      found.push("{bond.label()} runs through {symbol.name}")
+    }
+  }
+
+  found
+}
+
+fn crowding(drawing: Drawing, drawn: [Bond]) -> List<Text> {
+  var found = List<Text>()
+  for at, line in drawing.lines {
+    for earlier, other in drawing.lines[..at] {
+      if line.stroke.gap(other.stroke) <= stroke_width {
+        found.push("the strokes of {drawn[earlier].label()} and {drawn[at].label()} touch")
+      }
+    }
+  }
+
+  found
+}
+
+// The end with the stroke sets the speed, so a 1-junction's setter is stroked at its far end.
+fn wrong_marks(drawing: Drawing, drawn: [Bond]) -> List<Text> {
+  drawing.symbols.filter_map(symbol => {
+    if not symbol.is_junction() { return none }
+    setter_count = drawn.count(bond => {
+      (bond.tail == symbol.name or bond.head == symbol.name)
+        and (bond.stroked == symbol.name) == (symbol.letter == "0")
+    })
+
+    if (setter_count == 1) != symbol.is_conflict { return none }
+    some("{symbol.name} is set by {setter_count} links")
+  })
+}
+
+// Which run a junction is in, which junction stands for it in the picture, and whether that's
+// itself.
+type StandIn { run: Size, name: Text, is_shown: Bool }
+
+fn stand_ins(graph: CausalGraph, runs: [Run]) -> List<StandIn> {
+  var found = List<StandIn>(), shown_count = 0
+  for index, run in runs {
+    count = graph.junctions.count(junction => run.start <= junction.section < run.end)
+    per_copy = count / run.copies()
+    for at in 0..count {
+      name = "#{shown_count + at % per_copy}"
+      found.push(StandIn { run: index, name, is_shown: at < per_copy })
+    }
+
+    shown_count += per_copy
+  }
+
+  found
+}
+
+// The links that a picture has to show: those within each run's first copy, and those between runs.
+fn bonds(graph: CausalGraph, runs: [Run]) -> List<Bond> {
+  shown = stand_ins(graph, runs)
+  graph.links.filter_map(causal => {
+    near = shown[causal.link.junction]
+    far = match causal.link.target {
+      :junction(target) => shown[target]
+      :component(component) => StandIn { ..near, name: component.name }
+    }
+
+    if near.run == far.run and not (near.is_shown and far.is_shown) { return none }
+    stroked = if causal.target_sets == :speed { far.name } else { near.name }
+    if causal.link.target.supplies_power() {
+      some(Bond { tail: far.name, head: near.name, stroked })
+    } else {
+      some(Bond { tail: near.name, head: far.name, stroked })
+    }
+  })
+}

@@ -1,0 +1,165 @@
+// Reads a picture back from its SVG, as a person would: a link joins whichever symbols are nearest
+// to its ends. Nothing here knows how the picture was laid out.
+import vectors { Vec2, vec2 }
+
+// A junction's disc or a component's tile, as a square with rounded corners. A component is named
+// by its caption, and a junction by its position among the junctions, as in "#2".
+pub data Symbol {
+  name: Text,
+  letter: Text,
+  center: Vec2<F64>,
+  half_width: F64,
+  corner_radius: F64,
+  is_conflict: Bool = false,
+}
+
+pub data Segment { from: Vec2<F64>, to: Vec2<F64> }
+
+// `course` runs from the tail to the head, and leaves out the half arrow.
+pub data Line { course: List<Vec2<F64>>, stroke: Segment }
+
+// `captions` has a segment through the middle of each line of text.
+pub data Drawing {
+  symbols: List<Symbol>,
+  lines: List<Line>,
+  captions: List<Segment>,
+  top_left: Vec2<F64>,
+  bottom_right: Vec2<F64>,
+}
+
+pub fn read_svg(svg: Str) -> Drawing {
+  body = svg.cut_text("<g class='legend'>").0
+  origin = point(between(body, "translate(", ")").replace(" ", ","))
+  var symbols = List<Symbol>(), lines = List<Line>(), captions = List<Segment>()
+  var junction_count = 0
+  for row in body.lines() {
+    if row.starts_with("<g class='junction") {
+      symbols.push(junction(row, junction_count))
+      junction_count += 1
+    } else if row.starts_with("<g class='component") {
+      symbols.push(tile(row))
+    } else if row.starts_with("<text class='caption'") {
+      words = between(row, ">", "<")
+      middle = vec2(number(row, "x"), number(row, "y") - 4.0)
+      half = vec2(3.0 * F64(words.char_count()), 0.0)
+      captions.push(Segment { from: middle - half, to: middle + half })
+      edit named = symbols[symbols.size - 1]
+      expect named.center.x == middle.x and (named.center.y - middle.y).abs() < 60.0
+      if named.name.is_empty() { named.name = words }
+    } else if row.starts_with("<path class='link'") {
+      course = path_points(between(row, "class='link' d='", "'"))
+      [from, to] = path_points(between(row, "class='cause' d='", "'")) else panic("a bent stroke")
+      lines.push(Line { course: course[..course.size - 1], stroke: Segment { from, to } })
+    }
+  }
+
+  size = vec2(number(body, "width"), number(body, "height"))
+  Drawing { symbols, lines, captions, top_left: -origin, bottom_right: size - origin }
+}
+
+fn junction(row: Str, position: Int) -> Symbol {
+  disc = between(row, "<circle cx", "/>")
+  radius = number(disc, "r")
+  Symbol {
+    name: "#{position}",
+    letter: letter(row),
+    center: vec2(number(row, "cx"), number(disc, "cy")),
+    half_width: radius,
+    corner_radius: radius,
+    is_conflict: row.contains("junction conflict"),
+  }
+}
+
+fn tile(row: Str) -> Symbol {
+  half_width = number(row, "width") / 2.0
+  Symbol {
+    name: "",
+    letter: letter(row),
+    center: vec2(number(row, "x") + half_width, number(row, "y") + half_width),
+    half_width,
+    corner_radius: number(row, "rx"),
+  }
+}
+
+fn letter(row: Str) -> Text {
+  row.cut_text("</text>").0.cut_last('>').1 else panic("no letter")
+}
+
+fn between(text: Str, before: Str, after: Str) -> Text {
+  (_, some(rest)) = text.cut_text(before) else panic("the picture has no {before}")
+  rest.cut_text(after).0
+}
+
+fn float(text: Str) -> F64 { text.to_float() else panic("{text} isn't a number") }
+fn number(tag: Str, attribute: Str) -> F64 { float(between(tag, " {attribute}='", "'")) }
+
+fn point(text: Str) -> Vec2<F64> {
+  (x, some(y)) = text.cut(',') else panic("{text} isn't a point")
+  vec2(float(x), float(y))
+}
+
+// The points along a path, which has to be unbroken. A curve is followed in short steps.
+fn path_points(path: Str) -> List<Vec2<F64>> {
+  var words = path.words().list().reversed(), points = List<Vec2<F64>>()
+  while words.pop() is some(word) {
+    expect word.starts_with("M") == points.is_empty()
+    if not word.starts_with("C") {
+      points.push(point(word[1..]))
+      continue
+    }
+
+    a = points[points.size - 1]
+    b = point(word[1..])
+    c = point(words.pop() else panic("a short curve"))
+    d = point(words.pop() else panic("a short curve"))
+    for step in 1..=16 {
+      t = F64(step) / 16.0
+      s = 1.0 - t
+      inner = b.scale(3.0 * s * s * t) + c.scale(3.0 * s * t * t)
+      points.push(a.scale(s * s * s) + inner + d.scale(t * t * t))
+    }
+  }
+
+  points
+}
+
+pub fn Symbol.is_junction(self) -> Bool { @name.starts_with("#") }
+
+// How far a point is outside the symbol's edge.
+pub fn Symbol.distance(self, to: Vec2<F64>) -> F64 {
+  flat = @half_width - @corner_radius
+  offset = to - @center
+  vec2(max(offset.x.abs() - flat, 0.0), max(offset.y.abs() - flat, 0.0)).length() - @corner_radius
+}
+
+pub fn Drawing.nearest(self, to: Vec2<F64>) -> Symbol {
+  @symbols.min_by(symbol => symbol.distance(to)) else panic("the picture is empty")
+}
+
+pub fn Line.tail(self) -> Vec2<F64> { @course[0] }
+pub fn Line.head(self) -> Vec2<F64> { @course[@course.size - 1] }
+
+pub fn Line.segments(self) -> List<Segment> {
+  List.filled_by(@course.size - 1, at => Segment { from: @course[at], to: @course[at + 1] })
+}
+
+pub fn Segment.nearest(self, to: Vec2<F64>) -> Vec2<F64> {
+  along = @to - @from
+  @from + along.scale(((to - @from).dot(along) / along.length_squared()).clamp(0.0, 1.0))
+}
+
+pub fn Segment.distance(self, to: Vec2<F64>) -> F64 { (@nearest(to) - to).length() }
+
+// The least distance between two segments, which is 0 if they cross.
+pub fn Segment.gap(self, other: Segment) -> F64 {
+  if @separates(other) and other.separates(self) { return 0.0 }
+  min(
+    min(@distance(other.from), @distance(other.to)),
+    min(other.distance(@from), other.distance(@to)),
+  )
+}
+
+fn Segment.separates(self, other: Segment) -> Bool {
+  along = @to - @from
+  along.cross(other.from - @from) * along.cross(other.to - @from) < 0.0
+}
