@@ -25,6 +25,7 @@ pub fn faults(svg: Str, bridge: Model, is_folded: Bool) -> List<Text> {
   for at, line in drawing.lines { found += line_faults(drawing, line, drawn[at]) }
   found += crowding(drawing, drawn)
   found += wrong_marks(drawing, drawn)
+  found += misplaced_symbols(drawing, drawn, bridge)
   if described(drawn) != described(bonds(graph, runs)) {
     found.push("the links aren't the graph's")
   }
@@ -61,6 +62,14 @@ fn line_faults(drawing: Drawing, line: Line, bond: Bond) -> List<Text> {
     }
   }
 
+  if drawing.captions.any(caption => segments.any(segment => segment.gap(caption) <= clear_water)) {
+    found.push("{bond.label()} runs through a caption")
+  }
+
+  if not line.course.all(point => drawing.shows(point, clear_water)) {
+    found.push("{bond.label()} leaves the water and the sky")
+  }
+
   found
 }
 
@@ -71,7 +80,40 @@ fn crowding(drawing: Drawing, drawn: [Bond]) -> List<Text> {
       if line.stroke.gap(other.stroke) <= stroke_width {
         found.push("the strokes of {drawn[earlier].label()} and {drawn[at].label()} touch")
       }
+
+      if line.runs_into(other) or other.runs_into(line) {
+        found.push("{drawn[earlier].label()} merges with {drawn[at].label()}")
+      }
     }
+  }
+
+  found
+}
+
+// Links may cross, but one that ends or turns on another can't be told from it.
+fn Line.runs_into(self, other: Line) -> Bool {
+  other.segments().any(segment => @course.any(point => segment.distance(point) <= clear_water))
+}
+
+// Every symbol is in view and clear of the others, and the masses are on the backbone in order.
+fn misplaced_symbols(drawing: Drawing, drawn: [Bond], bridge: Model) -> List<Text> {
+  var found = List<Text>()
+  for at, symbol in drawing.symbols {
+    room = symbol.half_width + clear_water
+    if not drawing.shows(symbol.center, room) { found.push("{symbol.name} is out of view") }
+    if drawing.symbols[..at].any(other => other.distance(symbol.center) <= room) {
+      found.push("{symbol.name} touches another symbol")
+    }
+  }
+
+  hulls = bridge.components.filter_map(component => {
+    if component.kind != :mass { return none }
+    bond = try drawn.first_where(each => each.head == component.name)
+    drawing.symbols.first_where(symbol => symbol.name == bond.tail)?.center
+  })
+
+  if hulls.any(hull => hull.y != 0.0) or not hulls.map(hull => hull.x).is_sorted() {
+    found.push("the masses aren't on the backbone in their order")
   }
 
   found

@@ -18,7 +18,8 @@ pub data Segment { from: Vec2<F64>, to: Vec2<F64> }
 // `course` runs from the tail to the head, and leaves out the half arrow.
 pub data Line { course: List<Vec2<F64>>, stroke: Segment }
 
-// `captions` has a segment through the middle of each line of text.
+// `captions` has a segment through the middle of each line of text. The corners are those of
+// the space between the heading and the legend.
 pub data Drawing {
   symbols: List<Symbol>,
   lines: List<Line>,
@@ -53,8 +54,11 @@ pub fn read_svg(svg: Str) -> Drawing {
     }
   }
 
-  size = vec2(number(body, "width"), number(body, "height"))
-  Drawing { symbols, lines, captions, top_left: -origin, bottom_right: size - origin }
+  heading_y = number(between(body, "class='summary'", ">"), "y")
+  seabed_y = float(between(between(body, "class='water'", ">"), " V", " "))
+  top_left = vec2(0.0, heading_y) - origin
+  bottom_right = vec2(number(body, "width"), seabed_y) - origin
+  Drawing { symbols, lines, captions, top_left, bottom_right }
 }
 
 fn junction(row: Str, position: Int) -> Symbol {
@@ -134,6 +138,11 @@ pub fn Symbol.distance(self, to: Vec2<F64>) -> F64 {
 
 pub fn Drawing.nearest(self, to: Vec2<F64>) -> Symbol {
   @symbols.min_by(symbol => symbol.distance(to)) else panic("the picture is empty")
+}
+
+pub fn Drawing.shows(self, center: Vec2<F64>, radius: F64) -> Bool {
+  @top_left.x + radius <= center.x <= @bottom_right.x - radius
+    and @top_left.y + radius <= center.y <= @bottom_right.y - radius
 }
 
 pub fn Line.tail(self) -> Vec2<F64> { @course[0] }

@@ -74,6 +74,32 @@ pub fn patchy_chain(seed: Size) -> Text {
   text
 }
 
+// Up to ten points with dozens of components, which gather at the first few. Some names are long,
+// so that rows are uneven.
+pub fn busy(seed: Size) -> Text {
+  var rng = random.new(u64(seed)), text = "mass p0\n"
+  point_count = 2 + rng.below(9)
+  for point in 1..point_count {
+    text.add(if rng.below(2) == 0 { "mass p{point}\n" } else { "joint p{point}\n" })
+    text.add("spring k{point} p{rng.below(point)} p{point}\n")
+  }
+
+  for number in 0..rng.below(40) {
+    one = rng.below(1 + rng.below(point_count))
+    other = rng.below(point_count)
+    ends: Text = if one == other { "p{one} ground" } else { "p{one} p{other}" }
+    name = "c{number}" + "_long".repeat([0, 0, 0, 0, 2, 20][rng.below(6)])
+    text.add(match rng.below(12) {
+      0 => "wave {name} p{one} 8e5\n"
+      1 => "motion {name} p{one}\n"
+      2..=5 => "damper {name} {ends} 3e5\n"
+      else => "spring {name} {ends}\n"
+    })
+  }
+
+  text
+}
+
 // Pontoons that all ride on one moving sea.
 pub fn on_one_sea(count: Int) -> Text {
   """

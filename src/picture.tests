@@ -1,0 +1,43 @@
+import ./build
+import ./causality
+import ./fold
+import ./legibility
+import ./model { Model }
+import ./parser
+import ./samples
+import ./simplify
+
+fn svg_of(bridge: Model, is_folded: Bool) -> Text {
+  found = sections.cut(causality.assign(simplify.simplified(build.from_model(bridge))))
+  runs = if is_folded { fold.folded(found) } else { fold.unfolded(found) }
+  draw("Title", "Summary", panels.from_runs(found, runs))
+}
+
+fn expect_legible(bridge: Model, is_folded: Bool = true) {
+  expect legibility.faults(svg_of(bridge, is_folded), bridge, is_folded) == []
+}
+
+test "any small bridge's picture is its graph" {
+  is_folded = each(true, false)
+  for seed in 0..500 { expect_legible(samples.tangle(seed), is_folded) }
+}
+
+test "that's still so where cables pass over folds" {
+  for seed in 0..200 { expect_legible(parser.parse(samples.patchy_chain(seed))) }
+}
+
+test "that's still so where junctions are busy" {
+  for seed in 0..100 { expect_legible(parser.parse(samples.busy(seed))) }
+}
+
+test "a junction has room for any number of links, on the backbone or off it" {
+  hub = each("mass m\nmass hub\n", "mass m\njoint hub\ndamper d m hub\n")
+  spoke = each(
+    "spring k\{i} hub ground",
+    "mass p\{i}\nspring k\{i} hub p\{i} \{i}",
+    "joint j\{i}\nspring k\{i} hub j\{i}\ndamper d\{i} j\{i} ground",
+  )
+  for count in [1, 2, 3, 4, 5, 8, 12, 13, 60] {
+    expect_legible(parser.parse("{hub}repeat 1 to {count}\n{spoke}\nend"))
+  }
+}
