@@ -1,142 +1,225 @@
 // Decides where everything goes in the picture.
 //
 // The backbone runs from left to right along y = 0, and y grows downward. Each junction on it has a
-// column to itself. Half of its components are above it. The rest are in a row below, beside the
-// junctions that branch off it, whose own components are lower still.
+// column to itself. Half of its components are above it, and the rest below. Under those is the
+// channel, then a row of the junctions that branch off the backbone, and then their components.
 import graph
 import unicode
+import ./channel { Channel, Seat }
+import ./fans { Slot, Spoke }
+import ./fitting
 import ./labels
 import ./panels { Panel }
+import ./rim
 import ./sections { Section }
 
 pub data Spot { x: Int, y: Int }
 
+// The spokes are measured from `spot`.
 pub data PlacedJunction {
   spot: Spot,
-  components: List<Spot>,  // In the order of the junction's arms.
-  column: Size,  // Counted along the whole backbone.
-  branch: Size?,  // Its position among its column's branches, or none if it's on the backbone.
+  radius: Int,
+  seat: Seat,
+  components: List<Spoke>,  // In the order of the junction's arms.
+  exits: Map<Seat, Spoke>,  // Its ways into the channel, by the junctions that they lead to.
 }
 
 // `junctions` has a list for each section of each panel in turn. `panel_spans` has each panel's
 // left and right edges. `top` and `bottom` are the y of the highest and the lowest row.
 pub data Layout {
   junctions: List<List<PlacedJunction>>,
+  channel: Channel,
+  first_lane_y: Int,
   panel_spans: List<(Int, Int)>,
   width: Int,
   top: Int,
   bottom: Int,
 }
 
-pub const row_gap = 108
 pub const character_width = 7  // A generous average, for a label's font.
-const min_junction_width = 112
+pub const caption_room = 70    // From the center of a component to the far side of its caption.
+pub const tile_half_width = 15
+const tile_reach = tile_half_width + rim.link_gap
 const min_component_width = 68
 const panel_gap = 16
+const lane_gap = 16
+const branch_approach = 30  // The vertical end of a link to a branch, at its shortest.
 
 // A junction on the backbone, and those that branch off it, by their positions in a section.
 type Column { root: Size, branches: List<Size> }
 
-// The next column's number and left edge.
-type Cursor { column: Size = 0, x: Int = 0 }
-
 pub fn arrange(panels: [Panel]) -> Layout {
-  var junctions = List<List<PlacedJunction>>(), panel_spans = List<(Int, Int)>()
-  var next = Cursor {}
+  sections = panels.flat_map(panel => panel.sections)
+  all_columns = sections.map(section => columns(section))
+  seats = seat_all(all_columns)
+  planned = Channel(links_between(sections, seats))
+  var junctions = List<List<PlacedJunction>>(), panel_spans = List<(Int, Int)>(), width = 0
   for at, panel in panels {
-    if at > 0 { next.x += panel_gap }
-    left = next.x
-    for section in panel.sections { junctions.push(place_section(section, edit next)) }
-    panel_spans.push((left, next.x))
+    if at > 0 { width += panel_gap }
+    left = width
+    for section in panel.sections {
+      index = junctions.size
+      junctions.push(place_section(section, all_columns[index], seats[index], planned, edit width))
+    }
+
+    panel_spans.push((left, width))
   }
 
-  var top = 0, bottom = 0
+  (first_lane_y, channel_end) = channel_extent(junctions, planned.lane_count)
+  lower_branches(edit junctions, channel_end)
+  var top = 0, bottom = if planned.lane_count > 0 { channel_end } else { 0 }
   for section in junctions {
-    for spot in section.flat_map(junction => junction.spots()) {
-      top = min(top, spot.y)
-      bottom = max(bottom, spot.y)
+    for junction in section {
+      growth = junction.radius - rim.min_radius
+      top = min(top, junction.spot.y - growth)
+      bottom = max(bottom, junction.spot.y + growth)
+      for tile in junction.tiles() {
+        top = min(top, tile.y)
+        bottom = max(bottom, tile.y)
+      }
     }
   }
 
-  Layout { junctions, panel_spans, width: next.x, top, bottom }
+  Layout { junctions, channel: planned, first_lane_y, panel_spans, width, top, bottom }
 }
 
-// The places of a junction and of its components.
-pub fn PlacedJunction.spots(self) -> List<Spot> { @components + [@spot] }
+fn Spot.moved(self, by: Spot) -> Spot { Spot { x: @x + by.x, y: @y + by.y } }
 
-// Whether a straight line between two junctions is clear of all the others.
-pub fn PlacedJunction.is_beside(self, other: PlacedJunction) -> Bool {
-  match (@branch, other.branch) {
-    (none, none) => (@column - other.column).abs() == 1
-    (some(one), some(another)) => @column == other.column and (one - another).abs() == 1
-    else => @column == other.column
+// The centers of a junction's components.
+pub fn PlacedJunction.tiles(self) -> List<Spot> {
+  @components.map(spoke => {
+    @spot.moved(Spot { ..spoke.end, y: spoke.end.y + spoke.end.y.sign() * tile_reach })
+  })
+}
+
+// The course of the link from a junction to one of its components.
+pub fn PlacedJunction.course_to(self, component: Size) -> List<Spot> {
+  [@spot.moved(@components[component].port), @spot.moved(@components[component].end)]
+}
+
+// The course of the link from one junction to another, as its ends and the corners between.
+pub fn Layout.course(self, from: PlacedJunction, to: PlacedJunction) -> List<Spot> {
+  if from.seat.is_beside(to.seat) { return [from.side_port(to), to.side_port(from)] }
+  var course = from.way_out(to)
+  arrival = to.way_out(from).reversed()
+  if @channel.lane(from.seat, to.seat) is some(lane) {
+    y = @first_lane_y + lane * lane_gap
+    course += [Spot { x: course[course.size - 1].x, y }, Spot { x: arrival[0].x, y }]
   }
+
+  course + arrival
 }
 
-fn place_section(section: Section, edit next: Cursor) -> List<PlacedJunction> {
+fn PlacedJunction.side_port(self, toward: PlacedJunction) -> Spot {
+  @spot.moved(Spot { x: (toward.spot.x - @spot.x).sign() * (@radius + rim.link_gap), y: 0 })
+}
+
+// A link's course from this junction to where it starts to go straight up or down.
+fn PlacedJunction.way_out(self, toward: PlacedJunction) -> List<Spot> {
+  exit = @exits.get(toward.seat) else panic("each link through the channel has an exit")
+  if exit.end.x == exit.port.x { return [@spot.moved(exit.port)] }
+  [@spot.moved(exit.port), @spot.moved(exit.end)]
+}
+
+// The seat of each junction of each section.
+fn seat_all(all_columns: [List<Column>]) -> List<List<Seat>> {
+  var seats = List<List<Seat>>(), number: Size = 0
+  for section in all_columns {
+    var seated = List<(Size, Seat)>()
+    for column in section {
+      seated.push((column.root, Seat { column: number, branch: none }))
+      for at, branch in column.branches {
+        seated.push((branch, Seat { column: number, branch: at }))
+      }
+
+      number += 1
+    }
+
+    seats.push(seated.sorted_by(((junction, _)) => junction).map(((_, seat)) => seat))
+  }
+
+  seats
+}
+
+fn links_between(sections: [Section], seats: [List<Seat>]) -> List<(Seat, Seat)> {
+  var links = List<(Seat, Seat)>()
+  for at, section in sections {
+    for index, junction in section.shape {
+      for arm in junction.arms {
+        (distance, far) = arm.onward_from(index) else continue
+        links.push((seats[at][index], seats[at + distance][far]))
+      }
+    }
+  }
+
+  links
+}
+
+// Places a section's junctions from `edge` on, and moves that past them. The branches are left at
+// y = 0, since their row's depth depends on the whole bridge.
+fn place_section(
+  section: Section,
+  its_columns: [Column],
+  seats: [Seat],
+  planned: Channel,
+  edit edge: Int,
+) -> List<PlacedJunction> {
   var placed = List<PlacedJunction?>.filled(section.shape.size, none)
-  for column in columns(section) { place_column(section, column, edit next, edit placed) }
+  for column in its_columns {
+    branches = column.branches.map(
+      at => fitting.fit_branch(component_slots(section, at), seats[at], planned)
+    )
+    root_slots = component_slots(section, column.root)
+    (members, extent) = fitting.fit_column(root_slots, seats[column.root], branches, planned)
+    for at, junction in [column.root] + column.branches {
+      placed[junction] = members[at].shifted(edge + extent.left)
+    }
+
+    edge += extent.left + extent.right
+  }
+
   placed.map(junction => junction else panic("a section's junctions are all connected"))
 }
 
-fn place_column(
-  section: Section,
-  column: Column,
-  edit next: Cursor,
-  edit placed: List<PlacedJunction?>,
-) {
-  own = component_widths(section, column.root)
-  upper = own[..own.size.ceil_div(2)]
-  lower_count = own.size - upper.size
-  var lower = copy own[upper.size..]
-  for branch in column.branches {
-    lower.push(max(component_widths(section, branch).sum(), min_junction_width))
-  }
+pub fn PlacedJunction.shifted(self, right: Int) -> PlacedJunction {
+  PlacedJunction { ..self, spot: @spot.moved(Spot { x: right, y: 0 }) }
+}
 
-  width = max(max(upper.sum(), lower.sum()), min_junction_width)
-  root = Spot { x: next.x + width / 2, y: 0 }
-  lower_spots = fan(root, lower, :down)
-  var own_spots = fan(root, upper, :up)
-  own_spots.extend(lower_spots[..lower_count])
-  placed[column.root] = PlacedJunction {
-    spot: root,
-    components: own_spots,
-    column: next.column,
-    branch: none,
-  }
-
-  for at, branch in column.branches {
-    spot = lower_spots[lower_count + at]
-    placed[branch] = PlacedJunction {
-      spot,
-      components: fan(spot, component_widths(section, branch), :down),
-      column: next.column,
-      branch: at,
+// The y of the first lane, which is below the backbone's captions, and of the channel's lower edge.
+fn channel_extent(junctions: [List<PlacedJunction>], lane_count: Size) -> (Int, Int) {
+  var deepest = 0
+  for section in junctions {
+    for junction in section {
+      if junction.seat.branch is not none { continue }
+      deepest = max(deepest, junction.radius)
+      for spoke in junction.components { deepest = max(deepest, spoke.end.y) }
+      for _, spoke in junction.exits { deepest = max(deepest, spoke.end.y) }
     }
   }
 
-  next = Cursor { column: next.column + 1, x: next.x + width }
+  first_lane_y = deepest + tile_reach + caption_room
+  (first_lane_y, if lane_count == 0 { deepest } else { first_lane_y + (lane_count - 1) * lane_gap })
 }
 
-type Side = up | down
-
-// Centers a row of items above or below a junction. A wide row stands further off, so that the
-// links to its ends don't graze the items between.
-fn fan(from: Spot, widths: [Int], side: Side) -> List<Spot> {
-  total = widths.sum()
-  distance = max(row_gap, total / 4)
-  y = if side == :up { from.y - distance } else { from.y + distance }
-  var spots = List<Spot>(), x = from.x - total / 2
-  for width in widths {
-    spots.push(Spot { x: x + width / 2, y })
-    x += width
+// Puts all of the branches in one row, far enough down that the largest is clear of the channel.
+fn lower_branches(edit junctions: List<List<PlacedJunction>>, channel_end: Int) {
+  var largest = 0
+  for section in junctions {
+    for junction in section {
+      if junction.seat.branch is not none { largest = max(largest, junction.radius) }
+    }
   }
 
-  spots
+  y = channel_end + branch_approach + rim.link_gap + largest
+  for edit section in junctions {
+    for edit junction in section {
+      if junction.seat.branch is not none { junction.spot.y = y }
+    }
+  }
 }
 
-fn component_widths(section: Section, junction: Size) -> List<Int> {
-  var widths = List<Int>()
+fn component_slots(section: Section, junction: Size) -> List<Slot> {
+  var slots = List<Slot>()
   for at, arm in section.shape[junction].arms {
     :component(kind, value) = arm.far_end else continue
     var width = min_component_width
@@ -144,10 +227,10 @@ fn component_widths(section: Section, junction: Size) -> List<Int> {
       width = max(width, (unicode.display_width(line) + 1) * character_width)
     }
 
-    widths.push(width)
+    slots.push(Slot { extent: fans.centered(width) })
   }
 
-  widths
+  slots
 }
 
 fn columns(section: Section) -> List<Column> {

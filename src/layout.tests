@@ -15,7 +15,7 @@ test "a chain's junctions all lie along the backbone, from left to right" {
 
 test "a mooring hangs below the backbone" {
   moored = samples.sections_of("mass m\njoint j\nspring k m j\ndamper d j ground")
-  expect layout_of(moored).junctions[0].map(junction => junction.spot.y) == [0, row_gap]
+  expect layout_of(moored).junctions[0].map(junction => junction.spot.y) == [0, 138]
 }
 
 test "no symbol touches another, or lies outside the picture" {
@@ -23,7 +23,9 @@ test "no symbol touches another, or lies outside the picture" {
     layout = layout_of(
       sections.cut(causality.assign(simplify.simplified(build.from_model(samples.tangle(seed)))))
     )
-    spots = layout.junctions.flat_map(section => section.flat_map(junction => junction.spots()))
+    spots = layout.junctions.flat_map(
+      section => section.flat_map(junction => junction.tiles() + [junction.spot])
+    )
     for at, spot in spots {
       expect 20 < spot.x < layout.width - 20 and layout.top <= spot.y <= layout.bottom
       expect spots[..at].all(

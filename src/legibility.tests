@@ -9,6 +9,7 @@ import ./simplify
 
 const max_end_gap = 30.0  // This limit comes from the owner.
 const stroke_width = 3.0
+const line_width = 1.5
 const clear_water = 5.0  // Things that are any closer seem to touch.
 
 // A link, by the names of its symbols. The one with the causal stroke is named twice.
@@ -81,6 +82,10 @@ fn crowding(drawing: Drawing, drawn: [Bond]) -> List<Text> {
         found.push("the strokes of {drawn[earlier].label()} and {drawn[at].label()} touch")
       }
 
+      if line.is_struck_by(other) or other.is_struck_by(line) {
+        found.push("{drawn[earlier].label()} and {drawn[at].label()} seem to share a stroke")
+      }
+
       if line.runs_into(other) or other.runs_into(line) {
         found.push("{drawn[earlier].label()} merges with {drawn[at].label()}")
       }
@@ -88,6 +93,10 @@ fn crowding(drawing: Drawing, drawn: [Bond]) -> List<Text> {
   }
 
   found
+}
+
+fn Line.is_struck_by(self, other: Line) -> Bool {
+  @segments().any(segment => segment.gap(other.stroke) <= line_width)
 }
 
 // Links may cross, but one that ends or turns on another can't be told from it.

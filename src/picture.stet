@@ -2,11 +2,12 @@
 import markup
 import unicode
 import ./diagram
-import ./layout { Layout, Spot }
+import ./layout { Layout, Spot, caption_room }
 import ./panels { Panel }
 import ./report
+import ./rim
 import ./sections { Section }
-import ./symbols { End }
+import ./symbols
 
 const style: Html = embed "style.html"
 const margin = 36
@@ -14,7 +15,6 @@ const legend_width = 800
 const legend_height = 104
 const title_character_width = 16
 const warning_height = 20
-const caption_room = 70  // From the outermost row of components to the edge of a fold's frame.
 const wavelength = 48
 
 pub fn draw(title: Str, summary: Str, panels: [Panel]) -> Text {
@@ -109,14 +109,14 @@ fn fold_frames(panels: [Panel], placed: Layout) -> List<Html> {
 
 fn legend(top: Int) -> List<Html> {
   cells = List.filled_by(6, at => Spot { x: margin + 15 + at / 2 * 170, y: top + 32 + at % 2 * 40 })
-  tail = Spot { ..cells[4], x: cells[4].x - 46 }
-  head = Spot { ..cells[4], x: cells[4].x + 36 }
+  tail = Spot { ..cells[4], x: cells[4].x - 24 }
+  head = Spot { ..cells[4], x: cells[4].x + 14 }
   var parts: List<Html> = [
-    symbols.junction(cells[0], :speed, false),
-    symbols.junction(cells[1], :force, false),
+    symbols.junction(cells[0], rim.min_radius, :speed, false),
+    symbols.junction(cells[1], rim.min_radius, :force, false),
     symbols.component(cells[2], :inertia, :independent),
     symbols.component(cells[3], :inertia, :dependent),
-    symbols.link(End { spot: tail, heading: head }, End { spot: head, heading: tail }, :speed),
+    symbols.link([tail, head], :speed),
   ]
   for at, meaning in legend_meanings {
     parts.push(symbols.text(Spot { x: cells[at].x + 24, y: cells[at].y + 4 }, "meaning", meaning))

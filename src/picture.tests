@@ -41,3 +41,10 @@ test "a junction has room for any number of links, on the backbone or off it" {
     expect_legible(parser.parse("{hub}repeat 1 to {count}\n{spoke}\nend"))
   }
 }
+
+test "two cables to one pontoon arrive apart" {
+  expect_legible(
+    parser.parse(samples.chain(4) + "spring a p1 p4\nspring b p2 p4"),
+    is_folded: false,
+  )
+}

@@ -94,6 +94,13 @@ fn FarEnd.sort_key(self) -> (Int, Int, Int) {
   }
 }
 
+// The distance and the position of the junction that an arm leads to, if that comes after its own.
+// Of the two arms of a link between junctions, just one does.
+pub fn Arm.onward_from(self, junction: Size) -> (Size, Size)? {
+  :junction(distance, far) = @far_end else return none
+  if distance == 0 and far < junction { none } else { (distance, far) }
+}
+
 // How many sections away a section's longest link goes, in either direction.
 pub fn Section.reach(self) -> Size {
   var reach: Size = 0

@@ -1,9 +1,7 @@
-const west = Spot { x: 0, y: 50 }
-const east = Spot { x: 100, y: 50 }
+const west = Spot { x: 22, y: 50 }
+const east = Spot { x: 78, y: 50 }
 
-fn eastward(head_sets: Quantity) -> Text {
-  link(End { spot: west, heading: east }, End { spot: east, heading: west }, head_sets).into_text()
-}
+fn eastward(head_sets: Quantity) -> Text { link([west, east], head_sets).into_text() }
 
 test "the half arrow is at the head, whichever end sets the force" {
   expect eastward(each(Quantity.all)).contains("class='link' d='M22,50 L78,50 L66,43'")
