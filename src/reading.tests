@@ -102,29 +102,10 @@ fn point(text: Str) -> Vec2<F64> {
   vec2(float(x), float(y))
 }
 
-// The points along a path, which has to be unbroken. A curve is followed in short steps.
+// The points along a path, which has to be one unbroken run of straight lines.
 fn path_points(path: Str) -> List<Vec2<F64>> {
-  var words = path.words().list().reversed(), points = List<Vec2<F64>>()
-  while words.pop() is some(word) {
-    expect word.starts_with("M") == points.is_empty()
-    if not word.starts_with("C") {
-      points.push(point(word[1..]))
-      continue
-    }
-
-    a = points[points.size - 1]
-    b = point(word[1..])
-    c = point(words.pop() else panic("a short curve"))
-    d = point(words.pop() else panic("a short curve"))
-    for step in 1..=16 {
-      t = F64(step) / 16.0
-      s = 1.0 - t
-      inner = b.scale(3.0 * s * s * t) + c.scale(3.0 * s * t * t)
-      points.push(a.scale(s * s * s) + inner + d.scale(t * t * t))
-    }
-  }
-
-  points
+  points = path.strip_prefix("M") else panic("a path has no start")
+  points.split_text(" L").map(text => point(text))
 }
 
 pub fn Symbol.is_junction(self) -> Bool { @name.starts_with("#") }
