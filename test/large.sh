@@ -23,3 +23,15 @@ printf 'repeat 1 to 10000\nmass p{i} {i}\nend\n' | "$PROGRAM" - > distinct.svg
 printf 'mass j0\nrepeat 1 to 20000\njoint j{i}\nspring k{i} j{i-1} j{i}\nend\n' > series.bridge
 "$PROGRAM" series.bridge --text > series.txt
 [ "$(grep -c 'shares one force' series.txt)" = 1 ]
+
+# Every pontoon has a cable to one sea, and they all need lanes of their own.
+cat > sea.bridge <<'MODEL'
+joint sea
+motion swell sea
+repeat 1 to 20000
+  mass p{i}
+  spring float{i} p{i} sea
+end
+MODEL
+"$PROGRAM" sea.bridge > sea.svg
+[ "$(grep -c "class='link'" sea.svg)" = 80002 ]  # One of them is in the legend.
