@@ -1,10 +1,7 @@
 # Notes
 
 ## Open questions
-- **Must values match for sections to fold?** SPEC.md names only connections and directions. Here the values have to match too, since a folded section shows one value for all its copies.
-- **Do springs in a closed loop each count as an independent store?** Here they do, as is usual in a bond graph, since each can start with its own tension. So the count can be more than twice the number of masses.
-- **Is a dependent store a conflict?** Here it isn't. It's marked in another way, and left out of the count.
-- **Do waves set a force or a speed?** A model can say either, with `wave` or `motion`. It can also have a rigid `strut`. Masses, springs and dampers alone never conflict.
+None.
 
 ## Rules that must always hold
 1. At each junction, exactly one link sets the shared speed or force, or the junction is marked as a conflict.
@@ -13,15 +10,19 @@
 4. Sections fold together only when their connections and their directions both match, and no section is lost in a fold.
 5. I'm shown a conflict only if my bridge's equations have no single solution, and then I'm always shown one.
 6. The count of independent energy stores is the order of my bridge's equations.
+7. From the picture alone, I can tell which two symbols each link joins, and they're the ones in my bridge's graph.
+8. As drawn, exactly one link sets each junction's shared quantity, or the junction is marked as a conflict.
 
 ## Other rules
 - Everything moves along one axis, such as up and down.
 - A `#` begins a comment anywhere, even in a title. Names are unique, and made of letters, digits and `_`. Repeats count up from 0 or more, and don't nest.
-- A mass's, spring's or damper's value has to be above 0. Values are labels, and never change the counts.
+- A mass's, spring's or damper's value has to be above 0. Values never change the counts, but they have to match for sections to fold.
 - A model is refused if it has no components, if a component joins a point to itself or acts only on anchors, or if a joint has no path to a mass, an anchor or a source.
 - Anchors aren't drawn, since no power passes through them.
 - Simplifying keeps a mass's own junction, and a junction whose two links both bring power in or both take it out.
 - A mass's speed is set by a motion or a strut if one fixes it. Of masses that struts join, the first is the independent one.
+- Springs in a closed loop each count as an independent store, so the count can be more than twice the number of masses.
+- A dependent store isn't a conflict. It's marked in another way, and left out of the count. Masses, springs and dampers alone never conflict.
 - When sources clash, the conflict is marked at one of their junctions, a strut's if there is one. The counts of stores are then called provisional.
 - A section is a mass, the joints that it reaches before any earlier mass does, and their connections to the ground and to later sections.
 - A pattern of several sections can fold as one. A copy's links may reach no further than its own length, so pontoons that all hang from one shared joint don't fold. Give each its own joint.

@@ -40,14 +40,23 @@ A model named `-` is read from standard input. The exit code is 0 even if there 
 
 Declare a point before you use it. Masses are drawn from left to right in the order that you declare them.
 
+## Reading the picture
+
+In every picture, folded or not:
+- Each link is one unbroken line. Each of its ends is within 30 pixels of the symbol that it joins, and nearer to that one than to any other.
+- No link runs through a junction or a component that it doesn't join. Links may cross, and a crossing is never a connection. A long link runs along a lane of its own below the backbone.
+- The causal strokes at a junction don't touch, however many links it has. A busy junction is drawn larger to make room, and its size means nothing else.
+
 ## What's proved, and what's tested
 
 Proved, for every call that returns:
 - A junction is recorded as a conflict if, and only if, the number of links that set its shared quantity isn't exactly one.
 - Simplifying removes, adds and changes no component.
 - Every section is in exactly one stretch of the folded bridge, and the copies in a stretch have equal descriptions: connections, directions, values and conflicts. Making those descriptions from the graph is only tested, and so is finding the folds that exist.
+- The places for links along the top or the bottom of a junction are outside it, within 30 pixels of its edge and at least 20 pixels apart, however many there are. That links are drawn to those places is only tested.
 
 Only tested:
 - The graph behaves as the bridge does, before and after simplifying. There's a conflict just when the bridge's equations have no single solution, and otherwise the count of stores is their order. All of this is compared with a separate solution of Newton's laws, on hundreds to thousands of small random bridges.
-- Reading models, the listing and the picture, including that the links drawn at each junction agree with its mark.
+- The picture is the graph, and keeps the rules under "Reading the picture". The tests read the SVG of hundreds of random bridges, and of junctions with up to 60 links, and take each link to join the symbols nearest its ends. They compare those links and their strokes with the graph's, and with each junction's mark.
+- Reading models, the listing and the rest of the picture.
 - The program finishes without a panic. Indexes and sums are checked at run time. A bridge of 100,000 like pontoons takes about two seconds and 400 MB.
