@@ -44,7 +44,7 @@ Declare a point before you use it. Masses are drawn from left to right in the or
 
 In every picture, folded or not:
 - Each link is one unbroken line. Each of its ends is within 30 pixels of the symbol that it joins, and nearer to that one than to any other.
-- No link runs through a junction or a component that it doesn't join. Links may cross, and a crossing is never a connection. A long link runs along a lane of its own below the backbone.
+- No link runs through a junction or a component that it doesn't join. Links may cross, and a crossing is never a connection. A long link runs level below the backbone, and turns up or down to its junctions.
 - The causal strokes at a junction don't touch, however many links it has. A busy junction is drawn larger to make room, and its size means nothing else.
 
 ## What's proved, and what's tested
