@@ -1,15 +1,11 @@
-import ./build
-import ./model { Model }
+import ./analysis { graph_of }
 import ./parser
 import ./physics
 import ./samples
-import ./simplify
-
-fn analyzed(bridge: Model) -> CausalGraph { assign(simplify.simplified(build.from_model(bridge))) }
 
 // Names the independent stores, the dependent stores and the conflicts.
 fn findings(text: Str) -> (Text, Text, Text) {
-  graph = analyzed(parser.parse(text))
+  graph = graph_of(parser.parse(text))
   var conflicts = List<Text>()
   for at, junction in graph.junctions {
     if graph.conflicts[at] is some(conflict) {
@@ -25,7 +21,7 @@ fn findings(text: Str) -> (Text, Text, Text) {
 }
 
 test "a mass sets its own speed, and all else on it sets a force" {
-  graph = analyzed(parser.parse("mass m\nspring k m ground\ndamper d m ground\nwave w m"))
+  graph = graph_of(parser.parse("mass m\nspring k m ground\ndamper d m ground\nwave w m"))
   expect graph.links.map(link => link.target_sets) == [:speed, :force, :force, :force]
   expect graph.conflicts == [none]
 }
@@ -47,7 +43,7 @@ test "conflicts and stores agree with Newton's laws" {
   var with_conflicts = 0, with_dependent_stores = 0
   for seed in 0..3000 {
     bridge = samples.tangle(seed)
-    graph = analyzed(bridge)
+    graph = graph_of(bridge)
     expect (graph.conflict_count() > 0) == (physics.newton_response(bridge) is none)
     if graph.conflict_count() > 0 {
       with_conflicts += 1

@@ -1,28 +1,25 @@
-import ./build
-import ./causality
-import ./fold
+import ./analysis
+import ./model { Model }
+import ./parser
 import ./samples
-import ./simplify
 
-fn layout_of(found: [Section]) -> Layout { arrange(panels.from_runs(found, fold.folded(found))) }
+fn layout_of(bridge: Model) -> Layout { arrange(panels.of_graph(analysis.graph_of(bridge), true)) }
 
 test "a chain's junctions all lie along the backbone, from left to right" {
-  spots = layout_of(samples.sections_of(samples.chain(9))).junctions
+  spots = layout_of(parser.parse(samples.chain(9))).junctions
     .flat_map(section => section.map(junction => junction.spot))
   expect spots.size == 5 and spots.all(spot => spot.y == 0)
   expect spots.map(spot => spot.x).is_sorted()
 }
 
 test "a mooring hangs below the backbone" {
-  moored = samples.sections_of("mass m\njoint j\nspring k m j\ndamper d j ground")
+  moored = parser.parse("mass m\njoint j\nspring k m j\ndamper d j ground")
   expect layout_of(moored).junctions[0].map(junction => junction.spot.y) == [0, 138]
 }
 
 test "no symbol touches another, or lies outside the picture" {
   for seed in 0..500 {
-    layout = layout_of(
-      sections.cut(causality.assign(simplify.simplified(build.from_model(samples.tangle(seed)))))
-    )
+    layout = layout_of(samples.tangle(seed))
     spots = layout.junctions.flat_map(
       section => section.flat_map(junction => junction.tiles() + [junction.spot])
     )

@@ -1,11 +1,10 @@
 // What a picture owes its reader, checked on the SVG alone and against the bridge's graph.
-import ./build
+import ./analysis
 import ./causality { CausalGraph }
 import ./fold { Run }
 import ./model { Model }
 import ./reading { Drawing, Line }
 import ./sections
-import ./simplify
 
 const max_end_gap = 30.0  // This limit comes from the owner.
 const stroke_width = 3.0
@@ -17,7 +16,7 @@ type Bond { tail: Text, head: Text, stroked: Text }
 
 // Says what's wrong with a bridge's picture, if anything.
 pub fn faults(svg: Str, bridge: Model, is_folded: Bool) -> List<Text> {
-  graph = causality.assign(simplify.simplified(build.from_model(bridge)))
+  graph = analysis.graph_of(bridge)
   all_sections = sections.cut(graph)
   runs = if is_folded { fold.folded(all_sections) } else { fold.unfolded(all_sections) }
   drawing = reading.read_svg(svg)

@@ -2,15 +2,11 @@
 import cli
 import io
 import system
-import ./build
+import ./analysis
 import ./causality { CausalGraph }
-import ./fold
-import ./panels
 import ./parser
 import ./picture
 import ./report
-import ./sections
-import ./simplify
 import ./statements { Mistake }
 
 // Draws a model of a floating bridge as a bond graph, in SVG.
@@ -25,16 +21,14 @@ Options is cli.Cli { model as "MODEL", out as "-o --out" }
 
 fn render(title: Str, graph: CausalGraph, options: Options) -> Text {
   if options.text { return report.listing(title, graph) }
-  all_sections = sections.cut(graph)
-  runs = if options.unfolded { fold.unfolded(all_sections) } else { fold.folded(all_sections) }
-  picture.draw(title, report.summary(graph), panels.from_runs(all_sections, runs))
+  picture.draw(title, graph, not options.unfolded)
 }
 
 fn run(options: Options) {
   input = io.reader_or_stdin(options.model.path()).read_all()
   text = input.utf8() else fail Mistake { line_number: none, message: "the model isn't UTF-8" }
   bridge = parser.parse(text)
-  graph = causality.assign(simplify.simplified(build.from_model(bridge)))
+  graph = analysis.graph_of(bridge)
   output = render(bridge.title, graph, options)
   io.save_or_print(options.out?.path(), add => add(output))
   if options.out is not none { io.print_error(report.summary(graph)) }

@@ -1,11 +1,18 @@
 // Turns runs of sections into the panels that are drawn: one copy of each run, labeled for all the
 // copies, and linked as if the others had been cut out of the bridge.
+import ./causality { CausalGraph }
 import ./fold { Run }
 import ./sections { JunctionNames, Section }
 
 pub data Panel { sections: List<Section>, copies: Int }
 
-pub fn from_runs(sections: [Section], runs: [Run]) -> List<Panel> {
+pub fn of_graph(graph: CausalGraph, is_folded: Bool) -> List<Panel> {
+  all_sections = sections.cut(graph)
+  runs = if is_folded { fold.folded(all_sections) } else { fold.unfolded(all_sections) }
+  from_runs(all_sections, runs)
+}
+
+fn from_runs(sections: [Section], runs: [Run]) -> List<Panel> {
   var shown_position = List<Size?>.filled(sections.size, none), shown_count: Size = 0
   for run in runs {
     for at in run.start..run.start + run.period {

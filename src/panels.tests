@@ -1,10 +1,8 @@
+import ./analysis
 import ./parser
-import ./samples { chain, sections_of }
+import ./samples { chain }
 
-fn panels_of(text: Str) -> List<Panel> {
-  found = sections_of(text)
-  from_runs(found, fold.folded(found))
-}
+fn panels_of(text: Str) -> List<Panel> { of_graph(analysis.graph_of(parser.parse(text)), true) }
 
 test "a folded section is named for its first and last copies" {
   [_, middle, _] = panels_of(chain(9)) else panic("expected three panels")

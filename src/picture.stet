@@ -1,6 +1,7 @@
 // Makes the whole SVG file: a heading, the graph on its bridge and water, and a legend.
 import markup
 import unicode
+import ./causality { CausalGraph }
 import ./diagram
 import ./layout { Layout, Spot, caption_room }
 import ./panels { Panel }
@@ -17,7 +18,11 @@ const title_character_width = 16
 const warning_height = 20
 const wavelength = 48
 
-pub fn draw(title: Str, summary: Str, panels: [Panel]) -> Text {
+pub fn draw(title: Str, graph: CausalGraph, is_folded: Bool) -> Text {
+  draw_panels(title, report.summary(graph), panels.of_graph(graph, is_folded))
+}
+
+fn draw_panels(title: Str, summary: Str, panels: [Panel]) -> Text {
   placed = layout.arrange(panels)
   sections = panels.flat_map(panel => panel.sections)
   warnings = conflict_warnings(sections)

@@ -1,20 +1,12 @@
-import ./build
-import ./causality
-import ./fold
+import ./analysis
 import ./legibility
 import ./model { Model }
 import ./parser
 import ./samples
-import ./simplify
-
-fn svg_of(bridge: Model, is_folded: Bool) -> Text {
-  found = sections.cut(causality.assign(simplify.simplified(build.from_model(bridge))))
-  runs = if is_folded { fold.folded(found) } else { fold.unfolded(found) }
-  draw("Title", "Summary", panels.from_runs(found, runs))
-}
 
 fn expect_legible(bridge: Model, is_folded: Bool = true) {
-  expect legibility.faults(svg_of(bridge, is_folded), bridge, is_folded) == []
+  svg = draw("Title", analysis.graph_of(bridge), is_folded)
+  expect legibility.faults(svg, bridge, is_folded) == []
 }
 
 test "any small bridge's picture is its graph" {

@@ -1,12 +1,10 @@
 // Bridges for the tests of other modules, and a short way to write down a graph.
 import random
+import ./analysis
 import ./bond_graph { BondGraph }
-import ./build
-import ./causality
 import ./model { Model }
 import ./parser
 import ./sections { Section }
-import ./simplify
 
 // Lists each link as its two ends. A junction is written as its symbol and its name.
 pub fn outline(graph: BondGraph) -> List<Text> {
@@ -50,7 +48,7 @@ pub fn tangle(seed: Size) -> Model {
 }
 
 pub fn sections_of(text: Str) -> List<Section> {
-  sections.cut(causality.assign(simplify.simplified(build.from_model(parser.parse(text)))))
+  sections.cut(analysis.graph_of(parser.parse(text)))
 }
 
 // Masses p1, p2 and so on, each joined to the next by a spring.
