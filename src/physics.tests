@@ -1,6 +1,7 @@
 // A reference for the tests, which solves a bridge's equations and its graph's equations
 // separately. It works on their Laplace transforms, modulo a large prime so that every answer is
 // exact.
+import ./backbone
 import ./bond_graph { BondGraph }
 import ./model { Component, Model }
 
@@ -52,26 +53,42 @@ fn eliminate(edit rows: Rows) -> Int {
 
 // Returns (a, b, c), where a × force + b × speed = c. A source's force is the one that it gives,
 // and any other component's is the one that it takes.
+//
+// Every component has a load of its own, as a spring that starts out stretched does. Otherwise a
+// part of a bridge that no source reaches would stand still, and would agree with any graph.
 fn law(component: Component, s: Int) -> (Int, Int, Int) {
   value = (component.value else 0.0).to_int() else panic("sample values are small")
+  var load = 1
+  for byte in component.name.bytes { load = (load * 48_271 + byte) % prime }
   match component.kind {
-    :mass => (1, -value * s % prime, 0)
-    :spring => (s, -value, 0)
-    :damper => (1, -value, 0)
-    :strut => (0, 1, 0)
+    :mass => (1, -value * s % prime, load)
+    :spring => (s, -value, load)
+    :damper => (1, -value, load)
+    :strut => (0, 1, load)
     :wave => (1, 0, value)
     :motion => (0, 1, value)
   }
 }
 
-// A component between two points can be measured from either, which negates both of its answers.
-// So its reading is of two products, which that doesn't change.
-fn reading(component: Component, force: Int, speed: Int) -> (Int, Int) {
-  if component.other is none {
-    (force, speed)
-  } else {
-    (force * force % prime, force * speed % prime)
-  }
+// The bridge, with each component's `point` being the end that it's measured from. As NOTES.md
+// says, that's a joint with a wave or a motion if just one end is, and otherwise the earlier end.
+fn oriented(bridge: Model) -> Model {
+  along = backbone.sections(bridge).flat_map(points => points)
+  ranks = List.filled_by(bridge.points.size, point => {
+    is_driven = not bridge.points[point].has_mass
+      and bridge.components.any(each => each.point == point and each.kind is :wave | :motion)
+    (not is_driven, along.find(point) else panic("every point is on the backbone"))
+  })
+
+  components = bridge.components.map(component => {
+    if component.other is some(other) and ranks[other] < ranks[component.point] {
+      Component { ..component, point: other, other: component.point }
+    } else {
+      component
+    }
+  })
+
+  Model { ..bridge, components }
 }
 
 // The unknowns are each point's speed, and then each component's force.
@@ -95,7 +112,8 @@ fn newton_equations(bridge: Model, s: Int) -> Rows {
 }
 
 // Returns none if the equations have no single solution.
-pub fn newton_response(bridge: Model) -> Response? {
+pub fn newton_response(as_written: Model) -> Response? {
+  bridge = oriented(as_written)
   var rows = newton_equations(bridge, sample_s)
   if eliminate(edit rows) == 0 { return none }
   answers = rows.map(row => row[rows.size])
@@ -104,7 +122,7 @@ pub fn newton_response(bridge: Model) -> Response? {
     speed = answers[component.point]
       - if component.other is some(other) { answers[other] } else { 0 }
     force = answers[bridge.points.size + index]
-    response[component.name] = reading(component, force, speed.floor_mod(prime))
+    response[component.name] = (force, speed.floor_mod(prime))
   }
 
   response
@@ -157,7 +175,7 @@ pub fn graph_response(graph: BondGraph) -> Response? {
   var response: Response = Map()
   for index, link in graph.links {
     :component(component) = link.target else continue
-    response[component.name] = reading(component, rows[2 * index][size], rows[2 * index + 1][size])
+    response[component.name] = (rows[2 * index][size], rows[2 * index + 1][size])
   }
 
   response
