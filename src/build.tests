@@ -23,3 +23,10 @@ test "the graph moves as Newton's laws say that the bridge does" {
     expect physics.graph_response(from_model(bridge)) == physics.newton_response(bridge)
   }
 }
+
+test "so does a large bridge's" {
+  for seed in 0..100 {
+    bridge = samples.sprawl(seed)
+    expect physics.graph_response(from_model(bridge)) == physics.newton_response(bridge)
+  }
+}

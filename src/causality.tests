@@ -1,4 +1,5 @@
 import ./analysis { graph_of }
+import ./model { Model }
 import ./parser
 import ./physics
 import ./samples
@@ -39,19 +40,79 @@ test "sources that clash are a conflict" {
   expect findings("joint j\nwave w j") == ("", "", "1:j unset")
 }
 
-test "conflicts and stores agree with Newton's laws" {
+// Returns how many of the bridges have a conflict, and how many others have a dependent store.
+fn compare_with_newton(bridges: [Model]) -> (Int, Int) {
   var with_conflicts = 0, with_dependent_stores = 0
-  for seed in 0..3000 {
-    bridge = samples.tangle(seed)
+  for bridge in bridges {
     graph = graph_of(bridge)
+    independent = graph.stores(:independent)
+    dependent = graph.stores(:dependent)
+    expect independent.size + dependent.size
+      == bridge.components.count(component => component.kind is :mass | :spring)
     expect (graph.conflict_count() > 0) == (physics.newton_response(bridge) is none)
     if graph.conflict_count() > 0 {
       with_conflicts += 1
     } else {
-      expect graph.stores(:independent).size == physics.order(bridge)
-      if not graph.stores(:dependent).is_empty() { with_dependent_stores += 1 }
+      expect independent.size == physics.order(bridge)
+      expect physics.can_start_freely(bridge, independent)
+      if not dependent.is_empty() { with_dependent_stores += 1 }
     }
   }
 
+  (with_conflicts, with_dependent_stores)
+}
+
+test "conflicts and stores agree with Newton's laws" {
+  (with_conflicts, with_dependent_stores) =
+    compare_with_newton(List.filled_by(3000, seed => samples.tangle(seed)))
   expect with_conflicts > 300 and with_dependent_stores > 300
+}
+
+test "they do on large bridges too" {
+  (with_conflicts, with_dependent_stores) =
+    compare_with_newton(List.filled_by(200, seed => samples.sprawl(seed)))
+  expect with_conflicts > 30 and with_dependent_stores > 100
+}
+
+test "a conflict is marked at a source, and at a motion only if another is on the same point" {
+  for seed in 0..1000 {
+    bridge = if seed % 2 == 0 { samples.tangle(seed) } else { samples.sprawl(seed) }
+    graph = graph_of(bridge)
+    for at, conflict in graph.conflicts {
+      expect conflict is none or graph.links.any(causal => {
+        :component(source) = causal.link.target else return false
+        rivals =
+          bridge.components.count(each => each.kind == :motion and each.point == source.point)
+        causal.link.junction == at
+          and (source.kind is :strut | :wave or (source.kind == :motion and rivals > 1))
+      })
+    }
+  }
+}
+
+// The nodes that struts and motions hold to this one.
+fn held_to(bridge: Model, node: Size) -> Set<Size> {
+  var held = Set.of([node])
+  for _ in bridge.points {
+    for component in bridge.components {
+      (one, other) = component.nodes()
+      if component.kind is :strut | :motion and (held.has(one) or held.has(other)) {
+        held.extend([one, other])
+      }
+    }
+  }
+
+  held
+}
+
+test "a mass is dependent just if it's held to the ground or to an earlier mass" {
+  for seed in 0..200 {
+    bridge = samples.sprawl(seed)
+    masses = bridge.components.filter(component => component.kind == :mass)
+    expected = masses.filter(mass => held_to(bridge, mass.nodes().0).keys().any(node => {
+      node == 0 or (node - 1 < mass.point and bridge.points[node - 1].has_mass)
+    }))
+
+    expect graph_of(bridge).stores(:dependent).filter(store => store.kind == :mass) == expected
+  }
 }

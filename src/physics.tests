@@ -39,10 +39,11 @@ fn eliminate(edit rows: Rows) -> Int {
     determinant = (determinant * rows[column][column]).floor_mod(prime)
     scale = inverse(rows[column][column])
     pivot = rows[column].map(cell => (cell * scale).floor_mod(prime))
+    used = List.filled_by(size + 1, at => at).filter(at => pivot[at] != 0)  // Most cells are 0.
     for edit row in rows {
       factor = row[column]
       if factor == 0 { continue }
-      for at in column..=size { row[at] = (row[at] - factor * pivot[at]).floor_mod(prime) }
+      for at in used { row[at] = (row[at] - factor * pivot[at]).floor_mod(prime) }
     }
 
     rows[column] = pivot
@@ -57,9 +58,9 @@ fn eliminate(edit rows: Rows) -> Int {
 // Every component has a load of its own, as a spring that starts out stretched does. Otherwise a
 // part of a bridge that no source reaches would stand still, and would agree with any graph.
 fn law(component: Component, s: Int) -> (Int, Int, Int) {
-  value = (component.value else 0.0).to_int() else panic("sample values are small")
   var load = 1
   for byte in component.name.bytes { load = (load * 48_271 + byte) % prime }
+  value = (component.value else 1.0).to_int() else panic("sample values are small")
   match component.kind {
     :mass => (1, -value * s % prime, load)
     :spring => (s, -value, load)
@@ -101,10 +102,11 @@ fn newton_equations(bridge: Model, s: Int) -> Rows {
     rows[force][force] = a
     rows[force][component.point] = b
     rows[force][size] = c
-    rows[component.point][force] = if component.kind is :wave | :motion { 1 } else { -1 }
+    push = if component.kind is :wave | :motion { 1 } else { -1 }
+    rows[component.point][force] = push
     if component.other is some(other) {
       rows[force][other] = -b
-      rows[other][force] = 1
+      rows[other][force] = -push
     }
   }
 
@@ -143,6 +145,19 @@ pub fn order(bridge: Model) -> Int {
   }
 
   degree
+}
+
+// Whether these stores can start out at any values, and the rest of the bridge then follows. That's
+// so if there's a single solution when each of them is replaced by a source of its own state, and
+// each other store by a source of the opposite quantity.
+pub fn can_start_freely(bridge: Model, stores: [Component]) -> Bool {
+  components = bridge.components.map(component => match (component.kind, stores.has(component)) {
+    (:mass, true) | (:spring, false) => Component { ..component, kind: :strut }
+    (:mass, false) | (:spring, true) => Component { ..component, kind: :wave }
+    else => component
+  })
+
+  newton_response(Model { ..bridge, components }) is not none
 }
 
 // The unknowns are the force and the speed of each link in turn.

@@ -47,6 +47,43 @@ pub fn tangle(seed: Size) -> Model {
   }
 }
 
+// From 7 to 40 points, mostly joined to their near neighbors, so that there are long chains and
+// rings of joints. Each bridge has its own share of masses, of struts and of sources, since at one
+// fixed rate nearly every large bridge would have a conflict.
+pub fn sprawl(seed: Size) -> Model {
+  var rng = random.new(u64(seed)), text = "mass p0\n", pairs = List<(Int, Int)>()
+  point_count = rng.between(7, 40)
+  mass_share = rng.float()
+  for point in 1..point_count {
+    text.add(if rng.chance(mass_share) { "mass p{point} {point}\n" } else { "joint p{point}\n" })
+    pairs.push((point, point - 1 - rng.below(1 + rng.below(point))))
+  }
+
+  for _ in 0..rng.below(point_count) {
+    one = rng.below(point_count)
+    pairs.push((one, if rng.chance(0.4) { one } else { rng.below(point_count) }))
+  }
+
+  rng.shuffle(edit pairs)
+  strut_share = 0.6 * rng.float()
+  source_share = rng.float()
+  for number, (one, other) in pairs {
+    ends: Text = if one == other { "p{one} ground" } else { "p{one} p{other}" }
+    value = rng.between(1, 1_000_000)
+    text.add(
+      if one == other and rng.chance(source_share) {
+        "{["wave", "motion"][rng.below(2)]} c{number} p{one} {value - 500_000}\n"
+      } else if rng.chance(strut_share) {
+        "strut c{number} {ends}\n"
+      } else {
+        "{["spring", "spring", "damper"][rng.below(3)]} c{number} {ends} {value}\n"
+      }
+    )
+  }
+
+  parser.parse(text) catch _ { panic("a sample is malformed") }
+}
+
 pub fn sections_of(text: Str) -> List<Section> {
   sections.cut(analysis.graph_of(parser.parse(text)))
 }

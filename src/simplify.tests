@@ -1,4 +1,5 @@
 import ./build
+import ./model { Model }
 import ./parser
 import ./physics
 import ./samples
@@ -29,14 +30,37 @@ test "a motion drives its spring directly" {
     == "0:m–sea 1:m, 0:m–sea k, 1:m m, 0:m–sea v"
 }
 
-test "a simplified graph has all of its components, and moves as the bridge does" {
-  for seed in 0..1000 {
-    bridge = samples.tangle(seed)
-    graph = simplified(build.from_model(bridge))
-    for component in bridge.components {
-      expect graph.links.count(link => link.target == :component(component)) == 1
-    }
+fn expect_faithful(bridge: Model) {
+  graph = simplified(build.from_model(bridge))
+  for component in bridge.components {
+    expect graph.links.count(link => link.target == :component(component)) == 1
+  }
 
-    expect physics.graph_response(graph) == physics.newton_response(bridge)
+  expect physics.graph_response(graph) == physics.newton_response(bridge)
+}
+
+test "a simplified graph has all of its components, and moves as the bridge does" {
+  for seed in 0..1000 { expect_faithful(samples.tangle(seed)) }
+}
+
+test "that's still so for a large bridge" {
+  for seed in 0..200 { expect_faithful(samples.sprawl(seed)) }
+}
+
+test "nothing is left to simplify, and each mass keeps its own junction" {
+  for seed in 0..500 {
+    graph = simplified(build.from_model(samples.sprawl(seed)))
+    for at, junction in graph.junctions {
+      links = graph.links.filter(link => link.junction == at or link.target == :junction(at))
+      masses = links.filter(link => link.target is :component(mass) and mass.kind == :mass)
+      expect masses.size == Int(junction.holds_mass)
+
+      neighbors = links.flat_map(link => link.junctions()).filter(other => other != at)
+      expect neighbors.all(other => graph.junctions[other].shares != junction.shares)
+      expect Set.of(neighbors).size == neighbors.size
+
+      inward = links.count(link => link.junction != at or link.target.supplies_power())
+      expect junction.holds_mass or neighbors.is_empty() or (links.size, inward) != (2, 1)
+    }
   }
 }
