@@ -2,6 +2,7 @@
 import ./analysis
 import ./causality { CausalGraph }
 import ./fold { Run }
+import ./lettering
 import ./model { Model }
 import ./reading { Drawing, Line }
 import ./sections
@@ -12,7 +13,7 @@ const line_width = 1.5
 const clear_water = 5.0  // Things that are any closer seem to touch.
 
 // A link, by the names of its symbols. The one with the causal stroke is named twice.
-type Bond { tail: Text, head: Text, stroked: Text }
+pub data Bond { tail: Text, head: Text, stroked: Text }
 
 // Says what's wrong with a bridge's picture, if anything.
 pub fn faults(svg: Str, bridge: Model, is_folded: Bool) -> List<Text> {
@@ -26,6 +27,7 @@ pub fn faults(svg: Str, bridge: Model, is_folded: Bool) -> List<Text> {
   found += crowding(drawing, drawn)
   found += wrong_marks(drawing, drawn)
   found += misplaced_symbols(drawing, drawn, bridge)
+  found += lettering.faults(drawing, drawn, bridge, graph)
   if described(drawn) != described(bonds(graph, runs)) {
     found.push("the links aren't the graph's")
   }
@@ -136,7 +138,7 @@ fn wrong_marks(drawing: Drawing, drawn: [Bond]) -> List<Text> {
         and (bond.stroked == symbol.name) == (symbol.letter == "0")
     })
 
-    if (setter_count == 1) != symbol.is_conflict { return none }
+    if (setter_count == 1) != symbol.is_conflict() { return none }
     some("{symbol.name} is set by {setter_count} links")
   })
 }

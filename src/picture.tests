@@ -40,3 +40,18 @@ test "two cables to one pontoon arrive apart" {
     is_folded: false,
   )
 }
+
+test "that's still so for large bridges" {
+  for seed in 0..60 { expect_legible(samples.sprawl(seed)) }
+}
+
+test "symbols that mean different things have different colors" {
+  fills = ["speed circle", "force circle", "conflict circle"].map(selector => fill_of(selector))
+  expect Set.of(fills).size == 3
+  expect Set.of(["plain", "independent", "dependent"].map(look => fill_of("{look} rect"))).size == 3
+}
+
+fn fill_of(selector: Str) -> Text {
+  rule = style.text().cut_text(" .{selector} \{ fill: ").1 else panic("{selector} has no color")
+  rule.cut(' ').0.trim_suffix(";")
+}

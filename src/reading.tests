@@ -10,7 +10,8 @@ pub data Symbol {
   center: Vec2<F64>,
   half_width: F64,
   corner_radius: F64,
-  is_conflict: Bool = false,
+  look: Text,  // The class that gives it its colors.
+  caption: List<Text> = [],
 }
 
 pub data Segment { from: Vec2<F64>, to: Vec2<F64> }
@@ -26,10 +27,11 @@ pub data Drawing {
   captions: List<Segment>,
   top_left: Vec2<F64>,
   bottom_right: Vec2<F64>,
+  legend: Map<Text, Text>,  // What each look means.
 }
 
 pub fn read_svg(svg: Str) -> Drawing {
-  body = svg.cut_text("<g class='legend'>").0
+  (body, some(key)) = svg.cut_text("<g class='legend'>") else panic("the picture has no legend")
   origin = point(between(body, "translate(", ")").replace(" ", ","))
   var symbols = List<Symbol>(), lines = List<Line>(), captions = List<Segment>()
   var junction_count = 0
@@ -47,6 +49,7 @@ pub fn read_svg(svg: Str) -> Drawing {
       edit named = symbols[symbols.size - 1]
       expect named.center.x == middle.x and (named.center.y - middle.y).abs() < 60.0
       if named.name.is_empty() { named.name = words }
+      named.caption.push(words)
     } else if row.starts_with("<path class='link'") {
       course = path_points(between(row, "class='link' d='", "'"))
       [from, to] = path_points(between(row, "class='cause' d='", "'")) else panic("a bent stroke")
@@ -58,7 +61,18 @@ pub fn read_svg(svg: Str) -> Drawing {
   seabed_y = float(between(between(body, "class='water'", ">"), " V", " "))
   top_left = vec2(0.0, heading_y) - origin
   bottom_right = vec2(number(body, "width"), seabed_y) - origin
-  Drawing { symbols, lines, captions, top_left, bottom_right }
+  Drawing { symbols, lines, captions, top_left, bottom_right, legend: read_legend(key) }
+}
+
+// Each symbol means what the nearest words say.
+fn read_legend(svg: Str) -> Map<Text, Text> {
+  rows = svg.lines()
+  meanings = rows.filter(row => row.starts_with("<text class='meaning'"))
+  Map.of(rows.filter(row => row.starts_with("<g class=")), row => {
+    symbol = if row.starts_with("<g class='junction") { junction(row, 0) } else { tile(row) }
+    beside = meanings.min_by(words => symbol.distance(vec2(number(words, "x"), number(words, "y"))))
+    (symbol.look, between(beside else panic("the legend has no words"), ">", "<"))
+  })
 }
 
 fn junction(row: Str, position: Int) -> Symbol {
@@ -70,7 +84,7 @@ fn junction(row: Str, position: Int) -> Symbol {
     center: vec2(number(row, "cx"), number(disc, "cy")),
     half_width: radius,
     corner_radius: radius,
-    is_conflict: row.contains("junction conflict"),
+    look: between(row, "class='junction ", "'"),
   }
 }
 
@@ -82,6 +96,7 @@ fn tile(row: Str) -> Symbol {
     center: vec2(number(row, "x") + half_width, number(row, "y") + half_width),
     half_width,
     corner_radius: number(row, "rx"),
+    look: between(row, "class='component ", "'"),
   }
 }
 
@@ -109,6 +124,8 @@ fn path_points(path: Str) -> List<Vec2<F64>> {
 }
 
 pub fn Symbol.is_junction(self) -> Bool { @name.starts_with("#") }
+
+pub fn Symbol.is_conflict(self) -> Bool { @look == "conflict" }
 
 // How far a point is outside the symbol's edge.
 pub fn Symbol.distance(self, to: Vec2<F64>) -> F64 {
