@@ -4,7 +4,8 @@ import ./causality { CausalGraph }
 import ./fold { Run }
 import ./lettering
 import ./model { Model }
-import ./reading { Drawing, Line }
+import ./multiplying
+import ./reading { Drawing, Line, Symbol }
 import ./sections
 
 const max_end_gap = 30.0  // This limit comes from the owner.
@@ -28,6 +29,8 @@ pub fn faults(svg: Str, bridge: Model, is_folded: Bool) -> List<Text> {
   found += wrong_marks(drawing, drawn)
   found += misplaced_symbols(drawing, drawn, bridge)
   found += lettering.faults(drawing, drawn, bridge, graph)
+  found += multiplying.faults(drawing, drawn, graph)
+  if not is_folded and not drawing.frames.is_empty() { found.push("it's folded") }
   if described(drawn) != described(bonds(graph, runs)) {
     found.push("the links aren't the graph's")
   }
@@ -130,16 +133,19 @@ fn misplaced_symbols(drawing: Drawing, drawn: [Bond], bridge: Model) -> List<Tex
 }
 
 // The end with the stroke sets the speed, so a 1-junction's setter is stroked at its far end.
+pub fn setter_count(junction: Symbol, drawn: [Bond]) -> Int {
+  drawn.count(bond => {
+    (bond.tail == junction.name or bond.head == junction.name)
+      and (bond.stroked == junction.name) == (junction.letter == "0")
+  })
+}
+
 fn wrong_marks(drawing: Drawing, drawn: [Bond]) -> List<Text> {
   drawing.symbols.filter_map(symbol => {
     if not symbol.is_junction() { return none }
-    setter_count = drawn.count(bond => {
-      (bond.tail == symbol.name or bond.head == symbol.name)
-        and (bond.stroked == symbol.name) == (symbol.letter == "0")
-    })
-
-    if (setter_count == 1) != symbol.is_conflict() { return none }
-    some("{symbol.name} is set by {setter_count} links")
+    count = setter_count(symbol, drawn)
+    if (count == 1) != symbol.is_conflict() { return none }
+    some("{symbol.name} is set by {count} links")
   })
 }
 

@@ -19,6 +19,9 @@ pub data Segment { from: Vec2<F64>, to: Vec2<F64> }
 // `course` runs from the tail to the head, and leaves out the half arrow.
 pub data Line { course: List<Vec2<F64>>, stroke: Segment }
 
+// The frame around a fold, and the number that's written above it.
+pub data Frame { left: F64, right: F64, copies: Int }
+
 // `captions` has a segment through the middle of each line of text. The corners are those of
 // the space between the heading and the legend.
 pub data Drawing {
@@ -28,6 +31,9 @@ pub data Drawing {
   top_left: Vec2<F64>,
   bottom_right: Vec2<F64>,
   legend: Map<Text, Text>,  // What each look means.
+  frames: List<Frame>,
+  summary: Text,
+  warnings: List<Text>,
 }
 
 pub fn read_svg(svg: Str) -> Drawing {
@@ -42,7 +48,7 @@ pub fn read_svg(svg: Str) -> Drawing {
     } else if row.starts_with("<g class='component") {
       symbols.push(tile(row))
     } else if row.starts_with("<text class='caption'") {
-      words = between(row, ">", "<")
+      words = words_of(row)
       middle = vec2(number(row, "x"), number(row, "y") - 4.0)
       half = vec2(3.0 * F64(words.char_count()), 0.0)
       captions.push(Segment { from: middle - half, to: middle + half })
@@ -61,17 +67,45 @@ pub fn read_svg(svg: Str) -> Drawing {
   seabed_y = float(between(between(body, "class='water'", ">"), " V", " "))
   top_left = vec2(0.0, heading_y) - origin
   bottom_right = vec2(number(body, "width"), seabed_y) - origin
-  Drawing { symbols, lines, captions, top_left, bottom_right, legend: read_legend(key) }
+  Drawing {
+    symbols,
+    lines,
+    captions,
+    top_left,
+    bottom_right,
+    legend: read_legend(key),
+    frames: read_frames(body),
+    summary: words_of(rows_of(body, "<text class='summary'")[0]),
+    warnings: rows_of(body, "<text class='warning'").map(row => words_of(row)),
+  }
+}
+
+fn rows_of(svg: Str, start: Str) -> List<Text> {
+  svg.lines().filter(row => row.starts_with(start)).map(row => "{row}")
+}
+
+fn words_of(row: Str) -> Text { between(row, ">", "<") }
+
+fn read_frames(svg: Str) -> List<Frame> {
+  counts = rows_of(svg, "<text class='copies'")
+  outlines = rows_of(svg, "<rect class='fold'")
+  expect counts.size == outlines.size
+  outlines.map(row => {
+    left = number(row, "x")
+    right = left + number(row, "width")
+    [count] = counts.filter(each => left < number(each, "x") < right) else panic("no single count")
+    copies = between(count, ">× ", "<").replace(",", "").to_int() else panic("a count is no number")
+    Frame { left, right, copies }
+  })
 }
 
 // Each symbol means what the nearest words say.
 fn read_legend(svg: Str) -> Map<Text, Text> {
-  rows = svg.lines()
-  meanings = rows.filter(row => row.starts_with("<text class='meaning'"))
-  Map.of(rows.filter(row => row.starts_with("<g class=")), row => {
+  meanings = rows_of(svg, "<text class='meaning'")
+  Map.of(rows_of(svg, "<g class="), row => {
     symbol = if row.starts_with("<g class='junction") { junction(row, 0) } else { tile(row) }
     beside = meanings.min_by(words => symbol.distance(vec2(number(words, "x"), number(words, "y"))))
-    (symbol.look, between(beside else panic("the legend has no words"), ">", "<"))
+    (symbol.look, words_of(beside else panic("the legend has no words")))
   })
 }
 
@@ -136,6 +170,10 @@ pub fn Symbol.distance(self, to: Vec2<F64>) -> F64 {
 
 pub fn Drawing.nearest(self, to: Vec2<F64>) -> Symbol {
   @symbols.min_by(symbol => symbol.distance(to)) else panic("the picture is empty")
+}
+
+pub fn Drawing.frame_around(self, symbol: Symbol) -> Size? {
+  @frames.find_where(frame => frame.left < symbol.center.x < frame.right)
 }
 
 pub fn Drawing.shows(self, center: Vec2<F64>, radius: F64) -> Bool {
