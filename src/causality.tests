@@ -1,6 +1,7 @@
 import ./analysis { graph_of }
 import ./model { Model }
 import ./parser
+import ./patterns { Pattern }
 import ./physics
 import ./samples
 
@@ -72,6 +73,13 @@ test "they do on large bridges too" {
   (with_conflicts, with_dependent_stores) =
     compare_with_newton(List.filled_by(200, seed => samples.sprawl(seed)))
   expect with_conflicts > 30 and with_dependent_stores > 100
+}
+
+test "and on bridges that repeat" {
+  (with_conflicts, with_dependent_stores) = compare_with_newton(
+    List.filled_by(200, seed => parser.parse(Pattern(seed).with_flaw(5, seed + 1000)))
+  )
+  expect with_conflicts > 20 and with_dependent_stores > 50
 }
 
 test "a conflict is marked at a source, and at a motion only if another is on the same point" {

@@ -1,3 +1,4 @@
+import ./patterns { Pattern }
 import ./samples { chain, sections_of }
 
 // Writes each run as the names of its first copy, and the number of copies if there are several.
@@ -51,4 +52,15 @@ test "a pattern of several pontoons folds as one" {
 test "a copy is as long as its longest link" {
   expect folds(chain(10) + "repeat 3 to 10\nspring brace\{i} p\{i-2} p\{i}\nend")
     == "p1 p2 p3+p4×3 p9 p10"
+}
+
+test "any pattern that's repeated many times folds" {
+  for seed in 0..500 {
+    pattern = Pattern(seed)
+    shown = folded(sections_of(pattern.repeated(40))).sum(run => run.period)
+
+    // A link spans up to three patterns, so a copy may need three. Two at each end of the bridge
+    // lack some links, and two may be left over.
+    expect shown <= 9 * pattern.masses.size
+  }
 }

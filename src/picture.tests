@@ -2,6 +2,8 @@ import ./analysis
 import ./legibility
 import ./model { Model }
 import ./parser
+import ./patterns { Pattern }
+import ./reading
 import ./samples
 
 fn expect_legible(bridge: Model, is_folded: Bool = true) {
@@ -44,6 +46,26 @@ test "two cables to one pontoon arrive apart" {
 test "that's still so for large bridges" {
   for seed in 0..60 { expect_legible(samples.sprawl(seed)) }
 }
+
+test "a repeated pattern's picture multiplies out to its graph, even if one copy is a little off" {
+  has_flaw = each(false, true)
+  var folded_count = 0, with_folded_conflicts = 0
+  for seed in 0..400 {
+    pattern = Pattern(seed)
+    count = 4 + seed % 7
+    text = if has_flaw { pattern.with_flaw(count, seed + 1000) } else { pattern.repeated(count) }
+    bridge = parser.parse(text)
+    svg = draw("Title", analysis.graph_of(bridge), true)
+    expect legibility.faults(svg, bridge, true) == []
+    drawing = reading.read_svg(svg)
+    if not drawing.frames.is_empty() { folded_count += 1 }
+    if drawing.warnings.any(warning => warning.contains("…")) { with_folded_conflicts += 1 }
+  }
+
+  expect folded_count > 250 and with_folded_conflicts > 10
+}
+
+test "a fold's count can have several digits" { expect_legible(parser.parse(samples.chain(1003))) }
 
 test "symbols that mean different things have different colors" {
   fills = ["speed circle", "force circle", "conflict circle"].map(selector => fill_of(selector))
