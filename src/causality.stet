@@ -18,11 +18,17 @@ pub type CausalGraph {
   pub readonly conflicts: List<Conflict?>,  // One for each junction.
 }
   claim @conflicts.size == @junctions.size
+  claim every causal in @links { is_within(causal.link, @junctions.size) }
 
   // A junction is marked as a conflict unless exactly one link sets what it shares, and only then.
   claim every at, junction in @junctions {
     (@conflicts[at] is none) == (@links.count(link => gives(link, at, junction.shares)) == 1)
   }
+
+spec fn is_within(link: Link, junction_count: Int) -> Bool {
+  link.junction < junction_count
+    and if link.target is :junction(target) { target < junction_count } else { true }
+}
 
 // Whether a link is on this junction, and its far end sets this quantity.
 spec fn gives(causal: CausalLink, junction: Int, quantity: Quantity) -> Bool {
@@ -49,6 +55,7 @@ pub fn assign(graph: BondGraph) -> CausalGraph {
 
 fn setter_counts(junctions: [Junction], links: [CausalLink]) -> List<Int> {
   claim result.size == junctions.size
+  claim every causal in links { is_within(causal.link, junctions.size) }
   claim every at, junction in junctions {
     result[at] == links.count(link => gives(link, at, junction.shares))
   }

@@ -1,7 +1,7 @@
 // Cuts a causal graph into the sections of its backbone. Each is described with no reference to its
 // names or its position, so that two sections are alike exactly when their shapes are equal.
-import ./bond_graph { Quantity }
-import ./causality { CausalGraph, Conflict }
+import ./bond_graph { Junction, Quantity }
+import ./causality { CausalGraph, CausalLink, Conflict }
 import ./model { Kind }
 
 // What's at the other end of a link. A distance counts sections, and `junction` is a position
@@ -26,10 +26,86 @@ pub data Section { shape: List<JunctionShape>, names: List<JunctionNames> }
 // Where a junction is: in which section, and at which position within it.
 type Place { section: Size, junction: Size }
 
+// How many of these junctions are in a section.
+pub spec fn member_count(junctions: [Junction], section: Int) -> Int {
+  junctions.count(junction => junction.section == section)
+}
+
+// A junction's position within its section.
+pub spec fn position(junctions: [Junction], at: Int) -> Int {
+  member = junctions.get(at) else return -1
+  member_count(junctions[..at], member.section)
+}
+
+// Whether `far_end` says where the junction `to` is, as seen from the junction `from`.
+spec fn points_to(far_end: FarEnd, junctions: [Junction], from: Int, to: Int) -> Bool {
+  here = junctions.get(from) else return false
+  there = junctions.get(to) else return false
+  match far_end {
+    :component(_, _) => false
+    :junction(distance, junction) =>
+      there.section == here.section + distance and junction == position(junctions, to)
+    :earlier_section(distance) => distance > 0 and there.section == here.section - distance
+  }
+}
+
+// Whether a link starts at this junction, and `arm` is what it looks like from there.
+spec fn starts_as(causal: CausalLink, junctions: [Junction], at: Int, arm: Arm) -> Bool {
+  causal.link.junction == at
+    and arm.far_end_sets == causal.target_sets
+    and match causal.link.target {
+      :junction(far) => arm.power_leaves and points_to(arm.far_end, junctions, at, far)
+      :component(component) => arm.power_leaves == (component.kind is not :wave | :motion)
+        and arm.far_end == :component(component.kind, component.value)
+    }
+}
+
+// The same, for a link whose target is this junction.
+spec fn ends_as(causal: CausalLink, junctions: [Junction], at: Int, arm: Arm) -> Bool {
+  causal.link.target is :junction(target)
+    and target == at
+    and arm.far_end_sets != causal.target_sets
+    and not arm.power_leaves
+    and points_to(arm.far_end, junctions, at, causal.link.junction)
+}
+
+// How many of a junction's links have this arm's far end, direction of cause and half arrow.
+pub spec fn links_like(junctions: [Junction], links: [CausalLink], at: Int, arm: Arm) -> Int {
+  links.count(causal => starts_as(causal, junctions, at, arm))
+    + links.count(causal => ends_as(causal, junctions, at, arm))
+}
+
+// Whether a shape has all that's so of a junction and its links, and nothing else.
+spec fn describes(shape: JunctionShape, graph: CausalGraph, at: Int) -> Bool {
+  0 <= at < graph.junctions.size
+    and shape.shares == graph.junctions[at].shares
+    and shape.conflict == graph.conflicts[at]
+    and every arm: Arm {
+      shape.arms.count(each => each == arm) == links_like(graph.junctions, graph.links, at, arm)
+    }
+}
+
+// Whether the junction is described in its own section, at its own position.
+pub spec fn is_described(sections: [Section], graph: CausalGraph, at: Int) -> Bool {
+  junction = graph.junctions.get(at) else return false
+  section = sections.get(junction.section) else return false
+  section.shape.get(position(graph.junctions, at)) is some(shape) and describes(shape, graph, at)
+}
+
 pub fn cut(graph: CausalGraph) -> List<Section> {
+  claim every at in 0..graph.junctions.size { is_described(result, graph, at) }
+  claim every at, section in result { section.shape.size == member_count(graph.junctions, at) }
+
   arms = named_arms(graph)
   var sections = List<Section>()
   for at, junction in graph.junctions {
+    invariant every done in 0..at { graph.junctions[done].section < sections.size }
+    invariant every index, section in sections {
+      section.shape.size == member_count(graph.junctions[..at], index)
+    }
+
+    invariant every done in 0..at { is_described(sections, graph, done) }
+
     if junction.section == sections.size { sections.push(Section { shape: [], names: [] }) }
     in_order = arms[at].sorted_by(((arm, _)) => arm.far_end.sort_key())
     edit section = sections[junction.section]
@@ -48,14 +124,43 @@ pub fn cut(graph: CausalGraph) -> List<Section> {
   sections
 }
 
-fn named_arms(graph: CausalGraph) -> List<List<(Arm, Text)>> {
-  var places = List<Place>()
-  for members in graph.junctions.chunks_by(junction => junction.section) {
-    for junction, member in members { places.push(Place { section: member.section, junction }) }
+fn places_of(junctions: [Junction]) -> List<Place> {
+  claim result.size == junctions.size
+  claim every at, place in result {
+    place.section == junctions[at].section and place.junction == position(junctions, at)
   }
 
+  var places = List<Place>(), sizes = List<Size>()
+  for at, member in junctions {
+    invariant every done in 0..at { junctions[done].section < sizes.size }
+    invariant every section, size in sizes { size == member_count(junctions[..at], section) }
+
+    if member.section == sizes.size { sizes.push(0) }
+    places.push(Place { section: member.section, junction: sizes[member.section] })
+    sizes[member.section] += 1
+  }
+
+  places
+}
+
+fn named_arms(graph: CausalGraph) -> List<List<(Arm, Text)>> {
+  claim result.size == graph.junctions.size
+  claim every at, named in result {
+    every arm: Arm {
+      named.count(each => each.0 == arm) == links_like(graph.junctions, graph.links, at, arm)
+    }
+  }
+
+  places = places_of(graph.junctions)
   var arms = List.filled(graph.junctions.size, List<(Arm, Text)>())
-  for causal in graph.links {
+  for done, causal in graph.links {
+    invariant every at, named in arms {
+      every arm: Arm {
+        named.count(each => each.0 == arm)
+          == links_like(graph.junctions, graph.links[..done], at, arm)
+      }
+    }
+
     near = causal.link.junction
     (far_end, name) = match causal.link.target {
       :component(component) => (FarEnd.component(component.kind, component.value), component.name)
