@@ -8,7 +8,7 @@ pub fn Run.copies(self) -> Int { (@end - @start) / @period }
 
 // Each section after the first copy has the connections, directions, values and conflicts of the
 // one that stands in its place in the copy before.
-spec fn repeats(sections: [Section], run: Run) -> Bool {
+pub spec fn repeats(sections: [Section], run: Run) -> Bool {
   run.end <= sections.size
     and (run.end - run.start) % run.period == 0
     and every at in run.start + run.period..run.end {
@@ -17,7 +17,7 @@ spec fn repeats(sections: [Section], run: Run) -> Bool {
 }
 
 // The runs follow one another from 0 to `end`, with no gap and no overlap.
-spec fn covers(runs: [Run], end: Int) -> Bool {
+pub spec fn covers(runs: [Run], end: Int) -> Bool {
   if runs.size == 0 { return end == 0 }
   runs[0].start == 0
     and runs[runs.size - 1].end == end
@@ -40,6 +40,9 @@ pub fn folded(sections: [Section]) -> List<Run> {
 }
 
 pub fn unfolded(sections: [Section]) -> List<Run> {
+  claim every run in result { repeats(sections, run) and run.copies() == 1 }
+  claim covers(result, sections.size)
+
   List.filled_by(sections.size, start => Run { start, end: start + 1, period: 1 })
 }
 

@@ -6,7 +6,7 @@ fn panels_of(text: Str) -> List<Panel> { of_graph(analysis.graph_of(parser.parse
 
 test "a folded section is named for its first and last copies" {
   [_, middle, _] = panels_of(chain(9)) else panic("expected three panels")
-  expect middle.copies == 7
+  expect middle.run.copies() == 7
   expect middle.sections[0].names.map(names => names.arms[0]) == ["p2 … p8", "k3 … k9"]
 }
 
@@ -20,7 +20,7 @@ test "the panels account for every component" {
     text = samples.patchy_chain(seed)
     accounted = panels_of(text).sum(panel => {
       arms = panel.sections.flat_map(section => section.shape.flat_map(junction => junction.arms))
-      panel.copies * arms.count(arm => arm.far_end is :component(_, _))
+      panel.run.copies() * arms.count(arm => arm.far_end is :component(_, _))
     })
 
     expect accounted == parser.parse(text).components.size

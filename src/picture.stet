@@ -95,7 +95,7 @@ fn fold_frames(panels: [Panel], placed: Layout) -> List<Html> {
   height = placed.bottom + caption_room - top
   var frames = List<Html>()
   for at, panel in panels {
-    if panel.copies == 1 { continue }
+    if panel.run.copies() == 1 { continue }
     (left, right) = placed.panel_spans[at]
     frames.push(
       "<rect class='fold' x='{left - 4}' y='{top}' width='{right - left + 8}' height='{height}' rx='14'/>\n"
@@ -104,7 +104,7 @@ fn fold_frames(panels: [Panel], placed: Layout) -> List<Html> {
       symbols.text(
         Spot { x: (left + right) / 2, y: top - 9 },
         "copies",
-        "× {panel.copies.with_commas()}",
+        "× {panel.run.copies().with_commas()}",
       )
     )
   }

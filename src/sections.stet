@@ -92,6 +92,42 @@ pub spec fn is_described(sections: [Section], graph: CausalGraph, at: Int) -> Bo
   section.shape.get(position(graph.junctions, at)) is some(shape) and describes(shape, graph, at)
 }
 
+// Two junctions are of one kind, and their links have the same far ends and the same directions.
+pub spec fn are_alike(graph: CausalGraph, one: Int, other: Int) -> Bool {
+  graph.junctions.get(one)?.shares == graph.junctions.get(other)?.shares
+    and graph.conflicts.get(one) == graph.conflicts.get(other)
+    and every arm: Arm {
+      links_like(graph.junctions, graph.links, one, arm)
+        == links_like(graph.junctions, graph.links, other, arm)
+    }
+}
+
+proof fn equal_arms_count_alike(one: [Arm], other: [Arm], arm: Arm) {
+  require one == other
+  claim one.count(each => each == arm) == other.count(each => each == arm)
+
+  if one.size > 0 {
+    equal_arms_count_alike(one[..one.size - 1], other[..other.size - 1], arm)
+  }
+}
+
+// This is why it's enough for the search for folds to compare shapes.
+pub proof fn equal_shapes_are_alike(sections: [Section], graph: CausalGraph, one: Int, other: Int) {
+  require is_described(sections, graph, one), is_described(sections, graph, other)
+  require sections[graph.junctions[one].section].shape
+    == sections[graph.junctions[other].section].shape
+  require position(graph.junctions, one) == position(graph.junctions, other)
+  claim are_alike(graph, one, other)
+
+  first = sections[graph.junctions[one].section].shape[position(graph.junctions, one)]
+  second = sections[graph.junctions[other].section].shape[position(graph.junctions, other)]
+  prove every arm: Arm {
+    first.arms.count(each => each == arm) == second.arms.count(each => each == arm)
+  } by {
+    equal_arms_count_alike(first.arms, second.arms, arm)
+  }
+}
+
 pub fn cut(graph: CausalGraph) -> List<Section> {
   claim every at in 0..graph.junctions.size { is_described(result, graph, at) }
   claim every at, section in result { section.shape.size == member_count(graph.junctions, at) }
