@@ -5,17 +5,35 @@ import ./model { Model }
 // reached from it without passing another mass, unless an earlier section has them. The masses keep
 // the model's order. Joints that no mass reaches make up sections of their own, at the end.
 pub fn sections(bridge: Model) -> List<List<Size>> {
+  // Each point is in exactly one section.
+  claim every point: Size {
+    result.flat_map(points => points).count_of(point) == Int(point < bridge.points.size)
+  }
+
   neighbors = neighbors_of_points(bridge)
   starts = List
     .filled_by(bridge.points.size, point => Size(point))
     .sorted_by(point => not bridge.points[point].has_mass)
   var found = List<List<Size>>(), is_placed = List.filled(bridge.points.size, false)
-  for start in starts {
+  prove every point in 0..bridge.points.size { starts.has(point) }
+  for at, start in starts {
+    invariant every done in starts[..at] { is_placed[done] }
+    invariant every point: Size {
+      found.flat_map(points => points).count_of(point) == Int(is_placed.get(point) == true)
+    }
+
     if is_placed[start] { continue }
 
     // The search is depth first, so that the joints of a chain stay together and in order.
     var section = List<Size>(), pending: List<Size> = [start]
     while pending.pop() is some(point) {
+      invariant every done in starts[..at] { is_placed[done] }
+      invariant is_placed[start] or pending == [start]
+      invariant every each: Size {
+        found.flat_map(points => points).count_of(each) + section.count_of(each)
+          == Int(is_placed.get(each) == true)
+      }
+
       if is_placed[point] { continue }
       is_placed[point] = true
       section.push(point)

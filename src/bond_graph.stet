@@ -27,6 +27,15 @@ pub data Link { junction: Size, target: Target }
 // The junctions are in the backbone's order, and links refer to them by position.
 pub data BondGraph { junctions: List<Junction>, links: List<Link> }
 
+// The components that these links lead to.
+pub spec fn components(links: [Link]) -> [Component] {
+  links.filter_map(link => if link.target is :component(component) {
+    some(component)
+  } else {
+    none
+  })
+}
+
 pub fn Target.supplies_power(self) -> Bool {
   self is :component(component) and component.kind.supplies_power
 }

@@ -2,16 +2,7 @@
 // nothing, so that the junction at one end is absorbed by the one at the other:
 // - A junction that only passes power from one link to another is absorbed by a neighbor.
 // - Two neighbors that share the same quantity become one.
-import ./bond_graph { BondGraph, Junction, Link }
-import ./model { Component }
-
-spec fn components(links: [Link]) -> [Component] {
-  links.filter_map(link => if link.target is :component(component) {
-    some(component)
-  } else {
-    none
-  })
-}
+import ./bond_graph { BondGraph, Junction, Link, components }
 
 pub fn simplified(take graph: BondGraph) -> BondGraph {
   // No component is removed, added or changed.
