@@ -25,6 +25,14 @@ pub type CausalGraph {
     (@conflicts[at] is none) == (@links.count(link => gives(link, at, junction.shares)) == 1)
   }
 
+  // It's called unset just if no link does.
+  claim every at, junction in @junctions {
+    (@conflicts[at] == :unset) == (@links.count(link => gives(link, at, junction.shares)) == 0)
+  }
+
+  // A conflict is never hidden by turning a source around.
+  claim every causal in @links { directions.suits_source(causal.link, causal.target_sets) }
+
 spec fn is_within(link: Link, junction_count: Int) -> Bool {
   link.junction < junction_count
     and if link.target is :junction(target) { target < junction_count } else { true }
@@ -86,7 +94,16 @@ pub table storage(element: Element, sets: Quantity) -> Storage? {
   _           | _      => none
 }
 
+// A mass is an independent store if it sets its speed, and a spring is if it sets its force.
+spec fn is_store(causal: CausalLink, wanted: Storage) -> Bool {
+  :component(component) = causal.link.target else return false
+  is_independent = (component.kind == :mass) == (causal.target_sets == :speed)
+  component.kind is :mass | :spring and is_independent == (wanted == :independent)
+}
+
 pub fn CausalGraph.stores(self, wanted: Storage) -> List<Component> {
+  claim result.size == @links.count(causal => is_store(causal, wanted))
+
   @links.filter_map(causal => {
     :component(component) = causal.link.target else return none
     if storage(component.kind.element, causal.target_sets) == wanted {

@@ -3,8 +3,21 @@ import graph { UnionFind }
 import ./bond_graph { BondGraph, Link, Quantity }
 import ./model { Component, Kind }
 
+// A wave sets the force, and a motion or a strut sets the speed.
+pub spec fn suits_source(link: Link, target_sets: Quantity) -> Bool {
+  :component(component) = link.target else return true
+  match component.kind {
+    :wave => target_sets == :force
+    :motion | :strut => target_sets == :speed
+    :mass | :spring | :damper => true
+  }
+}
+
 // For each link, returns the quantity that its target sets.
 pub fn choose(bonds: BondGraph) -> List<Quantity> {
+  claim result.size == bonds.links.size
+  claim every at, link in bonds.links { suits_source(link, result[at]) }
+
   var target_sets = component_directions(bonds.links)
   propagate(bonds, edit target_sets)
 
