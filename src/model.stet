@@ -27,6 +27,13 @@ pub data Point { name: Text, has_mass: Bool }
 // is none, it acts against the ground, as a mass, a wave and a motion always do.
 pub data Component { name: Text, kind: Kind, point: Size, other: Size? = none, value: F64? = none }
 
+// All that a fold keeps of a component, since the copies in a fold have different names.
+pub data Variety { kind: Kind, value: F64? }
+
+pub spec fn is_of(component: Component, variety: Variety) -> Bool {
+  component.kind == variety.kind and component.value == variety.value
+}
+
 pub data Model { title: Text, points: List<Point>, components: List<Component> }
 
 // A component's ends as the nodes of a network, in which the ground is 0 and the points follow it.

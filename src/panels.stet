@@ -1,9 +1,15 @@
 // Turns runs of sections into the panels that are drawn: one copy of each run, labeled for all the
 // copies, and linked as if the others had been cut out of the bridge.
+part proofs/panels
+
 import ./bond_graph { Junction }
 import ./causality { CausalGraph }
 import ./fold { Run }
-import ./sections { JunctionNames, Section, are_alike, is_described, member_count, position }
+import ./model { Variety }
+import ./sections {
+  Arm, JunctionNames, JunctionShape, Section, are_alike, is_described, leads_to, member_count,
+  position, tally,
+}
 
 // `sections` is the one copy of the run that's drawn.
 pub data Panel { run: Run, sections: List<Section> }
@@ -31,21 +37,43 @@ spec fn copies_match(graph: CausalGraph, run: Run) -> Bool {
   }
 }
 
-proof fn repeats_match(all_sections: [Section], graph: CausalGraph, run: Run) {
-  require every at in 0..graph.junctions.size { is_described(all_sections, graph, at) }
-  require every at, section in all_sections {
-    section.shape.size == member_count(graph.junctions, at)
-  }
+// How many components of one variety the panels stand for, once each is multiplied by its count.
+pub spec fn multiplied_tally(panels: [Panel], variety: Variety) -> Int {
+  panels.sum(panel => copy_count(panel.run) * total_tally(panel.sections, variety))
+}
 
-  require fold.repeats(all_sections, run)
-  claim copies_match(graph, run)
+spec fn copy_count(run: Run) -> Int { (run.end - run.start) / run.period }
 
-  prove every one: Size {
-    every other: Size {
-      if is_next_copy(graph.junctions, run, one, other) { are_alike(graph, one, other) }
+spec fn total_tally(some_sections: [Section], variety: Variety) -> Int {
+  some_sections.sum(section => tally(section.shape, variety))
+}
+
+// The two are the same, except perhaps for how many sections ahead a link leads.
+spec fn keeps_arm(drawn: Arm, original: Arm) -> Bool {
+  drawn.far_end_sets == original.far_end_sets
+    and drawn.power_leaves == original.power_leaves
+    and match (drawn.far_end, original.far_end) {
+      (:junction(_, one), :junction(_, other)) => one == other
+      else => identical(drawn.far_end, original.far_end)
     }
-  } by {
-    sections.equal_shapes_are_alike(all_sections, graph, one, other)
+}
+
+spec fn keeps_junction(drawn: JunctionShape, original: JunctionShape) -> Bool {
+  drawn.shares == original.shares
+    and drawn.conflict == original.conflict
+    and drawn.arms.size == original.arms.size
+    and every at, arm in drawn.arms { keeps_arm(arm, original.arms[at]) }
+}
+
+spec fn keeps_shape(drawn: [JunctionShape], original: [JunctionShape]) -> Bool {
+  drawn.size == original.size
+    and every at, junction in drawn { keeps_junction(junction, original[at]) }
+}
+
+spec fn shows_first_copy(panel: Panel, all_sections: [Section]) -> Bool {
+  panel.sections.size == panel.run.period and every offset, section in panel.sections {
+    all_sections.get(panel.run.start + offset) is some(original)
+      and keeps_shape(section.shape, original.shape)
   }
 }
 
@@ -60,17 +88,30 @@ pub fn of_graph(graph: CausalGraph, is_folded: Bool) -> List<Panel> {
   claim fold.covers(result.map(panel => panel.run), result.last()?.run.end else 0)
   claim every junction in graph.junctions { junction.section < (result.last()?.run.end else 0) }
 
+  // Multiplied out, the panels have as many components of each kind and value as the graph has.
+  claim every variety: Variety {
+    multiplied_tally(result, variety) == sections.graph_tally(graph.links, variety)
+  }
+
   all_sections = sections.cut(graph)
   runs = if is_folded { fold.folded(all_sections) } else { fold.unfolded(all_sections) }
   prove every run in runs { copies_match(graph, run) } by {
     repeats_match(all_sections, graph, run)
   }
 
-  from_runs(all_sections, runs)
+  panels = from_runs(all_sections, runs)
+  prove every variety: Variety {
+    multiplied_tally(panels, variety) == total_tally(all_sections, variety)
+  } by {
+    panels_tally(panels, all_sections, all_sections.size, variety)
+  }
+
+  panels
 }
 
 fn from_runs(sections: [Section], runs: [Run]) -> List<Panel> {
   claim result.map(panel => panel.run) == runs
+  claim every panel in result { shows_first_copy(panel, sections) }
 
   var shown_position = List<Size?>.filled(sections.size, none), shown_count: Size = 0
   for run in runs {
@@ -90,6 +131,8 @@ fn from_runs(sections: [Section], runs: [Run]) -> List<Panel> {
 }
 
 fn shown(sections: [Section], shown_position: [Size?], run: Run, at: Size) -> Section {
+  claim at < sections.size and keeps_shape(result.shape, sections[at].shape)
+
   here = shown_position[at] else panic("a run's first copy is shown")
   var shape = copy sections[at].shape
   for edit junction in shape {

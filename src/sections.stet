@@ -2,7 +2,7 @@
 // names or its position, so that two sections are alike exactly when their shapes are equal.
 import ./bond_graph { Junction, Quantity }
 import ./causality { CausalGraph, CausalLink, Conflict }
-import ./model { Kind }
+import ./model { Kind, Variety }
 
 // What's at the other end of a link. A distance counts sections, and `junction` is a position
 // within that section. A link between sections is described in full by the earlier one.
@@ -128,7 +128,26 @@ pub proof fn equal_shapes_are_alike(sections: [Section], graph: CausalGraph, one
   }
 }
 
+pub spec fn leads_to(arm: Arm, variety: Variety) -> Bool {
+  arm.far_end is :component(kind, value) and kind == variety.kind and value == variety.value
+}
+
+// How many components of one variety a section has.
+pub spec fn tally(shape: [JunctionShape], variety: Variety) -> Int {
+  shape.sum(junction => junction.arms.count(arm => leads_to(arm, variety)))
+}
+
+pub spec fn graph_tally(links: [CausalLink], variety: Variety) -> Int {
+  links.count(
+    causal => causal.link.target is :component(component) and model.is_of(component, variety)
+  )
+}
+
 pub fn cut(graph: CausalGraph) -> List<Section> {
+  claim every variety: Variety {
+    result.sum(section => tally(section.shape, variety)) == graph_tally(graph.links, variety)
+  }
+
   claim every at in 0..graph.junctions.size { is_described(result, graph, at) }
   claim every at, section in result { section.shape.size == member_count(graph.junctions, at) }
 
@@ -141,6 +160,10 @@ pub fn cut(graph: CausalGraph) -> List<Section> {
     }
 
     invariant every done in 0..at { is_described(sections, graph, done) }
+    invariant every variety: Variety {
+      sections.sum(section => tally(section.shape, variety))
+        == arms[..at].sum(named => named.count(each => leads_to(each.0, variety)))
+    }
 
     if junction.section == sections.size { sections.push(Section { shape: [], names: [] }) }
     in_order = arms[at].sorted_by(((arm, _)) => arm.far_end.sort_key())
@@ -181,6 +204,11 @@ fn places_of(junctions: [Junction]) -> List<Place> {
 
 fn named_arms(graph: CausalGraph) -> List<List<(Arm, Text)>> {
   claim result.size == graph.junctions.size
+  claim every variety: Variety {
+    result.sum(named => named.count(each => leads_to(each.0, variety)))
+      == graph_tally(graph.links, variety)
+  }
+
   claim every at, named in result {
     every arm: Arm {
       named.count(each => each.0 == arm) == links_like(graph.junctions, graph.links, at, arm)
@@ -190,6 +218,11 @@ fn named_arms(graph: CausalGraph) -> List<List<(Arm, Text)>> {
   places = places_of(graph.junctions)
   var arms = List.filled(graph.junctions.size, List<(Arm, Text)>())
   for done, causal in graph.links {
+    invariant every variety: Variety {
+      arms.sum(named => named.count(each => leads_to(each.0, variety)))
+        == graph_tally(graph.links[..done], variety)
+    }
+
     invariant every at, named in arms {
       every arm: Arm {
         named.count(each => each.0 == arm)
