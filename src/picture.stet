@@ -19,30 +19,43 @@ const warning_height = 20
 const wavelength = 48
 
 pub fn draw(title: Str, graph: CausalGraph, is_folded: Bool) -> Text {
-  draw_panels(title, report.summary(graph), panels.of_graph(graph, is_folded))
+  page(title, report.summary(graph), panels.of_graph(graph, is_folded)).xml()
 }
 
-fn draw_panels(title: Str, summary: Str, panels: [Panel]) -> Text {
+fn page(title: Str, summary: Str, panels: [Panel]) -> Html {
+  // Each junction and each component of each panel is drawn, where the layout put it.
+  claim diagram.shows(result, panels.flat_map(panel => panel.sections), layout.arrange(panels))
+
   placed = layout.arrange(panels)
   sections = panels.flat_map(panel => panel.sections)
-  warnings = conflict_warnings(sections)
+  (opening, closing) = surroundings(title, summary, conflict_warnings(sections), panels, placed)
+  bonds = diagram.draw(sections, placed)
+  svg: Html = "{opening}{bonds}{closing}"
+  proof diagram.still_shows(svg, bonds, sections, placed)
+  svg
+}
+
+// What comes before the graph in the file, and what comes after it.
+fn surroundings(
+  title: Str,
+  summary: Str,
+  warnings: [Text],
+  panels: [Panel],
+  placed: Layout,
+) -> (Html, Html) {
   width = 2 * margin + max(max(placed.width, legend_width), heading_width(title, warnings))
   backbone_y = 124 + warnings.size * warning_height + caption_room - placed.top
   seabed_y = backbone_y + placed.bottom + caption_room + 16
   height = seabed_y + legend_height
   shift = "translate({(width - placed.width) / 2} {backbone_y})"
-  page: Html = """
+  opening: Html = """
     <svg xmlns='http://www.w3.org/2000/svg' width='{width}' height='{height}' viewBox='0 0 {width} {height}'>
     <title>{title}</title>
     {style}<rect class='sky' width='{width}' height='{height}'/>
     {scenery(width, backbone_y, seabed_y)}{heading(title, summary, warnings)}<g transform='{shift}'>
-    {fold_frames(panels, placed)}{diagram.draw(sections, placed)}</g>
-    <g class='legend'>
-    {legend(seabed_y)}</g>
-    </svg>
-
+    {fold_frames(panels, placed)}
     """
-  page.xml()
+  (opening, "</g>\n<g class='legend'>\n{legend(seabed_y)}</g>\n</svg>\n")
 }
 
 fn conflict_warnings(sections: [Section]) -> List<Text> {
