@@ -20,11 +20,6 @@ pub fn graph_of(bridge: Model) -> CausalGraph {
       == bridge.components.count(each => model.is_of(each, variety))
   } by {
     tally_counts_components(graph.links, variety)
-    permutation_filter(
-      components(graph.links.map(causal => causal.link)),
-      bridge.components,
-      each => model.is_of(each, variety),
-    )
   }
 
   graph

@@ -81,11 +81,7 @@ fn links_of(placed: [Placed], junction_of_point: [Size], is_driven: [Bool]) -> L
   }
 
   var links = List<Link>()
-  for at, Placed { connection, difference } in placed {
-    invariant every each: Component {
-      bond_graph.components(links).count_of(each) == held_by_placed(placed[..at], each)
-    }
-
+  for Placed { connection, difference } in placed {
     spec earlier = bond_graph.components(links)
 
     // Power is counted along the backbone, except that it always leaves a driven joint, so that it
@@ -128,13 +124,6 @@ fn connections_of_points(bridge: Model, order: [Size]) -> List<List<Connection>>
   prove every each: Component {
     by_ends.entry_list().sum(entry => entry.value.count_of(each))
       == bridge.components.count_of(each)
-  } by {
-    sum_by_groups(
-      bridge.components,
-      component => ends(component, position),
-      by_ends,
-      component => Int(identical(component, each)),
-    )
   }
 
   var connections = List.filled(bridge.points.size, List<Connection>())

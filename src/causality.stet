@@ -25,7 +25,7 @@ pub type CausalGraph {
     (@conflicts[at] is none) == (@links.count(link => gives(link, at, junction.shares)) == 1)
   }
 
-  // It's called unset just if no link does.
+  // A conflict is called unset just if no link sets it.
   claim every at, junction in @junctions {
     (@conflicts[at] == :unset) == (@links.count(link => gives(link, at, junction.shares)) == 0)
   }

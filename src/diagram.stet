@@ -51,10 +51,7 @@ pub fn draw(sections: [Section], layout: Layout) -> Html {
 
   var hulls = List<Html>(), nodes: Html = "", links = List<Html>()
   for at, section in sections {
-    invariant shows(nodes, sections[..at], layout)
-
     for index, junction in section.shape {
-      invariant shows(nodes, sections[..at], layout)
       invariant shows_section(nodes, section.shape[..index], layout.junctions.get(at) else [])
 
       placed = layout.junctions[at][index]
@@ -78,9 +75,7 @@ pub fn draw(sections: [Section], layout: Layout) -> Html {
     }
   }
 
-  svg: Html = "{hulls}{nodes}{links}"
-  proof still_shows(svg, nodes, sections, layout)
-  svg
+  "{hulls}{nodes}{links}"
 }
 
 // `course` starts at the arm's own junction.
@@ -105,12 +100,10 @@ fn with_components(junction: JunctionShape, names: JunctionNames, placed: Placed
 
     :component(kind, value) = arm.far_end else continue
     spot = spots.get(at) else panic("a junction's components come first, and each has a place")
-    spec earlier = svg
     svg.add(
       symbols.component(spot, kind.element, causality.storage(kind.element, arm.far_end_sets))
     )
     svg.add(caption(spot, labels.caption(names.arms[at], kind, value)))
-    proof includes_parts(svg, earlier)
   }
 
   svg

@@ -29,10 +29,7 @@ fn page(title: Str, summary: Str, panels: [Panel]) -> Html {
   placed = layout.arrange(panels)
   sections = panels.flat_map(panel => panel.sections)
   (opening, closing) = surroundings(title, summary, conflict_warnings(sections), panels, placed)
-  bonds = diagram.draw(sections, placed)
-  svg: Html = "{opening}{bonds}{closing}"
-  proof diagram.still_shows(svg, bonds, sections, placed)
-  svg
+  "{opening}{diagram.draw(sections, placed)}{closing}"
 }
 
 // What comes before the graph in the file, and what comes after it.

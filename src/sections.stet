@@ -102,15 +102,6 @@ pub spec fn are_alike(graph: CausalGraph, one: Int, other: Int) -> Bool {
     }
 }
 
-proof fn equal_arms_count_alike(one: [Arm], other: [Arm], arm: Arm) {
-  require one == other
-  claim one.count(each => each == arm) == other.count(each => each == arm)
-
-  if one.size > 0 {
-    equal_arms_count_alike(one[..one.size - 1], other[..other.size - 1], arm)
-  }
-}
-
 // This is why it's enough for the search for folds to compare shapes.
 pub proof fn equal_shapes_are_alike(sections: [Section], graph: CausalGraph, one: Int, other: Int) {
   require is_described(sections, graph, one), is_described(sections, graph, other)
@@ -123,8 +114,6 @@ pub proof fn equal_shapes_are_alike(sections: [Section], graph: CausalGraph, one
   second = sections[graph.junctions[other].section].shape[position(graph.junctions, other)]
   prove every arm: Arm {
     first.arms.count(each => each == arm) == second.arms.count(each => each == arm)
-  } by {
-    equal_arms_count_alike(first.arms, second.arms, arm)
   }
 }
 

@@ -25,15 +25,6 @@ spec fn lead_alike(one: [Arm], other: [Arm], variety: Variety) -> Bool {
     and every at, arm in one { leads_to(arm, variety) == leads_to(other[at], variety) }
 }
 
-proof fn same_count(one: [Arm], other: [Arm], variety: Variety) {
-  require lead_alike(one, other, variety)
-  claim one.count(arm => leads_to(arm, variety)) == other.count(arm => leads_to(arm, variety))
-
-  if one.size > 0 {
-    same_count(one[..one.size - 1], other[..other.size - 1], variety)
-  }
-}
-
 proof fn same_tally(one: [JunctionShape], other: [JunctionShape], variety: Variety) {
   require one.size == other.size
   require every at, junction in one { lead_alike(junction.arms, other[at].arms, variety) }
@@ -42,7 +33,6 @@ proof fn same_tally(one: [JunctionShape], other: [JunctionShape], variety: Varie
   if one.size > 0 {
     last = one.size - 1
     same_tally(one[..last], other[..last], variety)
-    same_count(one[last].arms, other[last].arms, variety)
   }
 }
 
