@@ -183,6 +183,7 @@ test "each way to fail" with scenarios {
     write_file("binary", [u8(255)])
     expect run_command("binary") == failure(1, "the model isn't UTF-8")
     expect run_command("x") == failure(2, "\"x\": no such file or folder")
+    expect run_command("pair --folded").exit_code == 2
     expect run_command("pair -o ./pair") == failure(2, "--out would overwrite the model")
     expect read_file("pair") == pair
   })
