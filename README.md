@@ -49,14 +49,17 @@ In every picture, folded or not:
 
 ## What's proved, and what's tested
 
-Proved, for every call that returns:
-- A junction is recorded as a conflict if, and only if, the number of links that set its shared quantity isn't exactly one.
-- Simplifying removes, adds and changes no component.
-- Every section is in exactly one stretch of the folded bridge, and the copies in a stretch have equal descriptions: connections, directions, values and conflicts. Making those descriptions from the graph is only tested, and so is finding the folds that exist.
-- The places for links along the top or the bottom of a junction are outside it, within 30 pixels of its edge and at least 20 pixels apart, however many there are. That links are drawn to those places is only tested.
+Proved, for every call that returns, from the model as it was read:
+- **Conflicts.** A junction is recorded as a conflict if, and only if, the number of links that set its shared quantity isn't exactly one, and the record says whether none does or several do. A wave always sets the force, and a motion or a strut the speed, so no conflict is hidden by turning a source around. That the directions cause no needless conflict is only tested.
+- **Components in the graph.** Building, simplifying and assigning directions lose, repeat and change no component. That each is on the right junction, and that simplifying does all that it can, are only tested.
+- **Folds.** Every section is in exactly one stretch of the picture, and with `--unfolded` no stretch has a second copy. In the graph itself, each copy in a stretch matches the one before it, junction for junction: in what's shared, in any conflict, and in each link's direction of cause, half arrow and far end. A far end is a component's kind and value, or a junction and how many sections ahead it is. For a link from an earlier section, it's just how far back that section is. Finding the folds that exist, and joining a fold's links to its neighbors in the picture, are only tested.
+- **Components in the picture.** The copies that are drawn, multiplied by their counts, have as many components of each kind and value as the model. The SVG has a symbol for each junction and each component of those copies. The proof stops at what each symbol is made from: a junction's kind and conflict, and a component's kind and direction. How a symbol looks, that no two are in one place, the captions, the printed counts and turning the SVG into the file's text are only tested.
+- **Stores.** The count of independent stores is that of the masses that set their speed and the springs that set their force, and the rest of them are the dependent ones. That this is the order of the bridge's equations is only tested.
+- **Ports.** The places for links along the top or the bottom of a junction are outside it, within 30 pixels of its edge and at least 20 pixels apart, however many there are. That links are drawn to those places is only tested.
 
 Only tested:
-- The graph behaves as the bridge does, before and after simplifying. There's a conflict just when the bridge's equations have no single solution, and otherwise the count of stores is their order. All of this is compared with a separate solution of Newton's laws, on hundreds to thousands of small random bridges.
-- The picture is the graph, and keeps the rules under "Reading the picture". The tests read the SVG of hundreds of random bridges, and of junctions with up to 60 links, and take each link to join the symbols nearest its ends. They compare those links and their strokes with the graph's, and with each junction's mark.
-- Reading models, the listing and the rest of the picture.
+- The graph behaves as the bridge does, before and after simplifying: every component has the same force and speed, signs included. There's a conflict just when the bridge's equations have no single solution. Otherwise the count of stores is their order, and the stores that are marked independent can start at any values. All of this is compared with a separate solution of Newton's laws, on thousands of random bridges of up to six points and hundreds of up to 40.
+- The picture is the graph, and keeps the rules under "Reading the picture". The tests read the SVG of over a thousand random bridges, and of junctions with up to 60 links, and take each link to join the symbols nearest its ends. They compare each component's letter, value and mark with the bridge, and each junction's mark with its strokes. Then they multiply the folds out by their printed counts, and compare that with the whole graph, and with the heading's counts and warnings. The bridges include repeated patterns in which one copy differs in just one thing.
+- The listing is the graph, on hundreds of random bridges.
+- Reading models, and the rest of the picture.
 - The program finishes without a panic. Indexes and sums are checked at run time. A bridge of 100,000 like pontoons takes about two seconds and 400 MB.
