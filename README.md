@@ -61,5 +61,6 @@ Only tested:
 - The graph behaves as the bridge does, before and after simplifying: every component has the same force and speed, signs included. There's a conflict just when the bridge's equations have no single solution. Otherwise the count of stores is their order, and the stores that are marked independent can start at any values. All of this is compared with a separate solution of Newton's laws, on thousands of random bridges of up to six points and hundreds of up to 40.
 - The picture is the graph, and keeps the rules under "Reading the picture". The tests read the SVG of over a thousand random bridges, and of junctions with up to 60 links, and take each link to join the symbols nearest its ends. They compare each component's letter, value and mark with the bridge, and each junction's mark with its strokes. Then they multiply the folds out by their printed counts, and compare that with the whole graph, and with the heading's counts and warnings. The bridges include repeated patterns in which one copy differs in just one thing.
 - The listing is the graph, on hundreds of random bridges.
+- That the command hands the finished graph to the folding, and the folded copies to the drawing, unchanged.
 - Reading models, and the rest of the picture.
 - The program finishes without a panic. Indexes and sums are checked at run time. A bridge of 100,000 like pontoons takes about two seconds and 400 MB.
