@@ -22,6 +22,10 @@ printf 'mass a\nmass b\nspring k a b\n' > pair.bridge
 expect_exit 0 "$PROGRAM" pair.bridge -o saved
 expect_text saved '3 independent energy stores'
 
+cp pair.bridge kept
+expect_exit 2 "$PROGRAM" - -o pair.bridge < pair.bridge
+cmp pair.bridge kept
+
 printf 'boat\n' > bad.bridge
 expect_exit 1 "$PROGRAM" bad.bridge
 expect_text err 'line 1'
