@@ -29,3 +29,4 @@ None.
 - A pattern of several sections can fold as one. A copy's links may reach no further than its own length, so pontoons that all hang from one shared joint don't fold. Give each its own joint.
 - The counts cover the whole bridge, including the copies that a fold hides. `--text` never folds.
 - With `--out`, the counts are also printed on standard error.
+- `--out` is refused if it is the model's own file, by any name or as `- < FILE`. A model that comes through a pipe can't be traced to its file.

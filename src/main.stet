@@ -34,10 +34,13 @@ fn run(options: Options) {
   if options.out is not none { io.print_error(report.summary(graph)) }
 }
 
+// Standard input counts too, if it's redirected from a file.
 fn overwrites_model(options: Options) -> Bool {
-  options.model.path() is some(model)
-    and options.out is some(out)
-    and io.is_same_file(model, out.path())
+  out = options.out else return false
+  if options.model.path() is some(model) { return io.is_same_file(model, out.path()) }
+  Stdin.stat_file() is :ok(input)
+    and io.stat(out.path()) is some(old_output)
+    and input.is_same_file(old_output)
 }
 
 fn report_error(exit_code: u8, message: Str) -> u8 {
