@@ -49,6 +49,11 @@ test "a pattern of several pontoons folds as one" {
   expect folds("repeat 1 to 3\nmass a\{i} 1\nmass b\{i} 1\nmass c\{i} 2\nend") == "a1+b1+c1×3"
 }
 
+test "like pontoons fold between moorings that are evenly spaced" {
+  moorings = "spring west p34 ground\nspring east p67 ground"
+  expect folds(chain(100) + moorings) == "p1 p2×32 p34 p35×32 p67 p68×32 p100"
+}
+
 test "a copy is as long as its longest link" {
   expect folds(chain(10) + "repeat 3 to 10\nspring brace\{i} p\{i-2} p\{i}\nend")
     == "p1 p2 p3+p4×3 p9 p10"
