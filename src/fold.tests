@@ -1,3 +1,4 @@
+import random
 import ./patterns { Pattern }
 import ./samples { chain, sections_of }
 
@@ -67,5 +68,52 @@ test "any pattern that's repeated many times folds" {
     // A link spans up to three patterns, so a copy may need three. Two at each end of the bridge
     // lack some links, and two may be left over.
     expect shown <= 9 * pattern.masses.size
+  }
+}
+
+// The fewest pontoons that a row with these weights can be drawn with. A fold takes all of the
+// copies that follow it, and its copy isn't itself a shorter pattern over and over.
+fn fewest_drawn(weights: [Int]) -> Int {
+  var fewest = List.filled(weights.size + 1, 0)  // For the row from each position on.
+  for start in reverse 0..weights.size {
+    fewest[start] = 1 + fewest[start + 1]
+    var folded_rows = List<List<Int>>()
+    for period in 1..=(weights.size - start) / 2 {
+      pattern = weights[start..start + period]
+      var row = copy pattern
+      while weights[start + row.size..].first_items(period) == pattern { row.extend(pattern) }
+      if row.size == period or folded_rows.any(shorter => shorter.size >= 2 * period) { continue }
+      folded_rows.push(row)
+      fewest[start] = min(fewest[start], period + fewest[start + row.size])
+    }
+  }
+
+  fewest[0]
+}
+
+fn expect_short(weights: [Int]) {
+  var text = ""
+  for at, weight in weights { text.add("mass p{at} {weight}\n") }
+  expect folded(sections_of(text)).sum(run => run.period) <= fewest_drawn(weights)
+}
+
+test "no other choice of folds draws fewer pontoons, in any short row" {
+  for count in 1..=11 {
+    for bits in 0..1 << count {
+      expect_short(List.filled_by(count, at => 1 + ((bits >> at) & 1)))
+    }
+  }
+}
+
+test "nor in a long row that has repeats within repeats" {
+  for seed in 0..300 {
+    var rng = random.new(u64(seed)), weights = List<Int>()
+    for _ in 0..rng.between(1, 3) {
+      var pattern = List<Int>()
+      for _ in 0..rng.between(1, 3) { pattern.grow_by(rng.between(1, 12), rng.between(1, 3)) }
+      for _ in 0..rng.between(1, 4) { weights.extend(pattern) }
+    }
+
+    expect_short(weights)
   }
 }
