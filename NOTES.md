@@ -26,6 +26,7 @@ None.
 - A dependent store isn't a conflict. It's marked in another way, and left out of the count. Masses, springs and dampers alone never conflict.
 - When sources clash, the conflict is marked at one of their junctions, a strut's if there is one. The counts of stores are then called provisional.
 - A section is a mass, the joints that it reaches before any earlier mass does, and their connections to the ground and to later sections.
+- The folds are chosen to draw the fewest sections. Each takes all of the copies that follow it, and folds don't nest.
 - A pattern of several sections can fold as one. A copy's links may reach no further than its own length, so pontoons that all hang from one shared joint don't fold. Give each its own joint.
 - The counts cover the whole bridge, including the copies that a fold hides. `--text` never folds.
 - With `--out`, the counts are also printed on standard error.

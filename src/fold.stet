@@ -1,4 +1,5 @@
 // Finds the stretches of a bridge that repeat, so that each can be drawn once.
+import graph { Search, Step }
 import ./sections { Section }
 
 // The sections `start..end`, which are one or more copies of the first `period` of them.
@@ -24,19 +25,41 @@ pub spec fn covers(runs: [Run], end: Int) -> Bool {
     and every at in 1..runs.size { runs[at].start == runs[at - 1].end }
 }
 
+// Chooses the runs that leave the fewest sections to draw. That's a shortest path from one end of
+// the bridge to the other, on which each run is a step that costs its period.
 pub fn folded(sections: [Section]) -> List<Run> {
   claim every run in result { repeats(sections, run) }
   claim covers(result, sections.size)
 
   reaches = sections.map(section => section.reach())
-  var runs = List<Run>(), start: Size = 0
-  while start < sections.size {
-    run = best_run(sections, reaches, start)
-    runs.push(run)
-    start = run.end
+  var search = Search.new(sections.size + 1)
+  var best_ending_at = List<Run?>.filled(sections.size + 1, none)
+  search.start([Step { to: 0, cost: 0 }])
+  while search.next() is some((start, drawn)) and start < sections.size {
+    invariant every end, best in best_ending_at {
+      if best is some(run) { run.end == end and repeats(sections, run) }
+    }
+
+    for run in runs_from(sections, reaches, start) {
+      _ = search.relax(Step { to: run.end, cost: u32(run.period) })
+
+      // The later of two equal paths wins, so that spare sections come after a fold.
+      if search.paths.cost(run.end) == drawn + run.period { best_ending_at[run.end] = run }
+    }
   }
 
-  runs
+  var runs = List<Run>(), end: Size = sections.size
+  while end > 0 {
+    invariant end == (runs.last()?.start else sections.size)
+    invariant runs.size == 0 or runs[0].end == sections.size
+    invariant every at in 1..runs.size { runs[at].end == runs[at - 1].start }
+
+    run = best_ending_at[end] else panic("each step of the path is a run")
+    runs.push(run)
+    end = run.start
+  }
+
+  runs.reversed()
 }
 
 pub fn unfolded(sections: [Section]) -> List<Run> {
@@ -46,24 +69,28 @@ pub fn unfolded(sections: [Section]) -> List<Run> {
   List.filled_by(sections.size, start => Run { start, end: start + 1, period: 1 })
 }
 
-// Looks for the run from `start` that hides the most sections.
-fn best_run(sections: [Section], reaches: [Size], start: Size) -> Run {
+// The section at `start` by itself, and then each fold that can begin there, shortest first.
+fn runs_from(sections: [Section], reaches: [Size], start: Size) -> List<Run> {
   require start < sections.size
-  claim result.start == start and repeats(sections, result)
+  claim every run in result { repeats(sections, run) }
 
-  var best = Run { start, end: start + 1, period: 1 }, reach: Size = 0
+  var runs: List<Run> = [Run { start, end: start + 1, period: 1 }]
+  var reach: Size = 0, most_hidden: Size = 0
   for period in 1..=(sections.size - start) / 2 {
     // A link that jumps over a whole copy couldn't be shown once the copies are drawn as one.
     reach = max(reach, reaches[start + period - 1])
     if reach > period { continue }
 
     // A period this short would only divide up the stretch that's already been found.
-    if period <= best.hidden_count() { continue }
+    if period <= most_hidden { continue }
     run = longest_run(sections, start, period)
-    if run.hidden_count() > best.hidden_count() { best = run }
+    if run.copies() > 1 {
+      runs.push(run)
+      most_hidden = run.hidden_count()
+    }
   }
 
-  best
+  runs
 }
 
 pub fn Run.hidden_count(self) -> Size { @end - @start - @period }

@@ -50,6 +50,10 @@ test "a pattern of several pontoons folds as one" {
   expect folds("repeat 1 to 3\nmass a\{i} 1\nmass b\{i} 1\nmass c\{i} 2\nend") == "a1+b1+c1×3"
 }
 
+test "a spare section comes after the fold" {
+  expect folds("mass a 1\nmass b 2\nmass c 1\nmass d 2\nmass e 1") == "a+b×2 e"
+}
+
 test "like pontoons fold between moorings that are evenly spaced" {
   moorings = "spring west p34 ground\nspring east p67 ground"
   expect folds(chain(100) + moorings) == "p1 p2×32 p34 p35×32 p67 p68×32 p100"
