@@ -15,9 +15,19 @@ grep -qF '× 99,999' long.svg
 "$PROGRAM" long.bridge --text > long.txt
 [ "$(grep -c 'shares one' long.txt)" = 200001 ]
 
-# The search for folds is slowest when no two sections are alike.
-printf 'repeat 1 to 10000\nmass p{i} {i}\nend\n' | "$PROGRAM" - > distinct.svg
-[ "$(grep -c "class='pontoon'" distinct.svg)" = 10000 ]
+# Draws 100,000 pontoons in stretches of $1 like ones, and checks that looking for the folds takes
+# little longer than drawing them all does.
+expect_quick_search() {
+  awk -v size="$1" 'BEGIN { for (i = 0; i < 100000; i++) print "mass p" i, int(i / size) + 1 }' > row
+  began=$(date +%s)
+  "$PROGRAM" row --unfolded > /dev/null
+  allowed=$((4 * ($(date +%s) - began) + 5))
+  timeout "$allowed" "$PROGRAM" row > row.svg || { echo "stretches of $1 were too slow"; exit 1; }
+  [ "$(grep -c "class='pontoon'" row.svg)" = $((100000 / $1)) ]
+}
+
+expect_quick_search 1
+expect_quick_search 100
 
 # All of these joints simplify into one junction.
 printf 'mass j0\nrepeat 1 to 20000\njoint j{i}\nspring k{i} j{i-1} j{i}\nend\n' > series.bridge
