@@ -32,6 +32,7 @@ pub fn folded(sections: [Section]) -> List<Run> {
   claim covers(result, sections.size)
 
   reaches = sections.map(section => section.reach())
+  last_alike = last_alike_of(sections)
   var search = Search.new(sections.size + 1)
   var best_ending_at = List<Run?>.filled(sections.size + 1, none)
   search.start([Step { to: 0, cost: 0 }])
@@ -40,7 +41,7 @@ pub fn folded(sections: [Section]) -> List<Run> {
       if best is some(run) { run.end == end and repeats(sections, run) }
     }
 
-    for run in runs_from(sections, reaches, start) {
+    for run in runs_from(sections, reaches, start, last_alike[start]) {
       _ = search.relax(Step { to: run.end, cost: u32(run.period) })
 
       // The later of two equal paths wins, so that spare sections come after a fold.
@@ -69,14 +70,23 @@ pub fn unfolded(sections: [Section]) -> List<Run> {
   List.filled_by(sections.size, start => Run { start, end: start + 1, period: 1 })
 }
 
+// For each section, the position of the last one that has its shape.
+fn last_alike_of(sections: [Section]) -> List<Size> {
+  // A shape holds floats, so it can't be a key, but its text can.
+  var last = Map<Text, Size>(), found = List<Size>()
+  for at, section in reverse sections { found.push(last.get_or_insert("{section.shape}", at)) }
+  found.reversed()
+}
+
 // The section at `start` by itself, and then each fold that can begin there, shortest first.
-fn runs_from(sections: [Section], reaches: [Size], start: Size) -> List<Run> {
+// A second copy can't begin after `last_alike`.
+fn runs_from(sections: [Section], reaches: [Size], start: Size, last_alike: Size) -> List<Run> {
   require start < sections.size
   claim every run in result { repeats(sections, run) }
 
   var runs: List<Run> = [Run { start, end: start + 1, period: 1 }]
   var reach: Size = 0, most_hidden: Size = 0
-  for period in 1..=(sections.size - start) / 2 {
+  for period in 1..=min(last_alike - start, (sections.size - start) / 2) {
     // A link that jumps over a whole copy couldn't be shown once the copies are drawn as one.
     reach = max(reach, reaches[start + period - 1])
     if reach > period { continue }

@@ -39,6 +39,7 @@ test "sections with the same connections don't fold if their directions differ" 
 
 test "values have to match, however they're written" {
   expect folds("mass a 1000\nmass b 1e3\nmass c 1001\nmass d") == "a×2 c d"
+  expect folds("mass a\nwave v a 0\nmass b\nwave w b -0") == "a×2"
 }
 
 test "the order of a section's lines and of a spring's ends doesn't matter" {
