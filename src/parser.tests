@@ -34,6 +34,10 @@ test "reads a file from a Windows editor" {
   expect parse("\u{feff}mass a\r\nmass\tb\r\n") == parse("mass a\nmass b")
 }
 
+test "a comment ends at a carriage return" {
+  expect parse("mass a # west\rmass b\r") == parse("mass a\nmass b")
+}
+
 test "refuses a line of the wrong form" {
   expect refusal("\nboat a") == (2, "a line can't begin with boat")
   expect refusal("mass") == (1, "expected: mass NAME [VALUE]")
