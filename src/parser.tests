@@ -38,6 +38,17 @@ test "a comment ends at a carriage return" {
   expect parse("mass a # west\rmass b\r") == parse("mass a\nmass b")
 }
 
+test "line endings and comments, in any mix, change neither a model nor its line numbers" {
+  lines = ["title Pair", "mass a 2", "mass b", "spring k a b"]
+  var text = ""
+  for line in lines {
+    text.add(line + each("", " # note") + each("\n", "\r\n", "\r"))
+  }
+
+  expect parse(text) == parse(lines.join("\n"))
+  expect refusal(text + "boat") == (5, "a line can't begin with boat")
+}
+
 test "refuses a line of the wrong form" {
   expect refusal("\nboat a") == (2, "a line can't begin with boat")
   expect refusal("mass") == (1, "expected: mass NAME [VALUE]")
