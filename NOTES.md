@@ -15,7 +15,7 @@ None.
 
 ## Other rules
 - Everything moves along one axis, such as up and down.
-- A `#` begins a comment anywhere, even in a title. Names are unique, and made of letters, digits and `_`. Repeats count up from 0 or more, and don't nest.
+- A line ends with LF, CR LF or CR. A `#` begins a comment anywhere, even in a title. Names are unique, and made of letters, digits and `_`. Repeats count up from 0 or more, and don't nest.
 - A mass's, spring's or damper's value has to be above 0. Values never change the counts, but they have to match for sections to fold.
 - A model is refused if it has no components, if a component joins a point to itself or acts only on anchors, or if a joint has no path to a mass, an anchor or a source.
 - A component between two points is measured from the one that's earlier along the backbone, so its half arrows run from there. But if just one of the two is a joint with a wave or a motion, it's measured from that one.

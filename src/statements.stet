@@ -44,7 +44,8 @@ pub fn read(text: Str) -> List<Statement> {
 
 fn split(text: Str) -> List<Statement> {
   var statements = List<Statement>()
-  for index, line in text.trim_prefix("\u{feff}").lines() {
+  plain = text.trim_prefix("\u{feff}").replace("\r\n", "\n").replace("\r", "\n")
+  for index, line in plain.lines() {
     line_number = index + 1
     (before_comment, _) = line.cut('#')
     var words = List<Text>()
