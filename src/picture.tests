@@ -65,6 +65,18 @@ test "a repeated pattern's picture multiplies out to its graph, even if one copy
   expect folded_count > 250 and with_folded_conflicts > 10
 }
 
+test "names in capitals don't run together" {
+  bridge = parser.parse("""
+    mass m
+    spring k m ground
+    spring MOORING_NORTH_MAIN m ground 1
+    damper DAMPER_WEST_MAIN m ground 1
+    """)
+  svg = draw("Title", analysis.graph_of(bridge), true)
+  captions = reading.read_svg(svg).captions
+  for at, caption in captions { expect captions[..at].all(other => other.gap(caption) > 5.0) }
+}
+
 test "a fold's count can have several digits" { expect_legible(parser.parse(samples.chain(1003))) }
 
 test "symbols that mean different things have different colors" {

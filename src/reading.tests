@@ -1,6 +1,7 @@
 // Reads a picture back from its SVG, as a person would: a link joins whichever symbols are nearest
 // to its ends. Nothing here knows how the picture was laid out.
 import vectors { Vec2, vec2 }
+import ./typeface
 
 // A junction's disc or a component's tile, as a square with rounded corners. A component is named
 // by its caption, and a junction by its position among the junctions, as in "#2".
@@ -50,7 +51,7 @@ pub fn read_svg(svg: Str) -> Drawing {
     } else if row.starts_with("<text class='caption'") {
       words = words_of(row)
       middle = vec2(number(row, "x"), number(row, "y") - 4.0)
-      half = vec2(3.0 * F64(words.char_count()), 0.0)
+      half = vec2(typeface.width(words, 11.0) / 2.0, 0.0)
       captions.push(Segment { from: middle - half, to: middle + half })
       edit named = symbols[symbols.size - 1]
       expect named.center.x == middle.x and (named.center.y - middle.y).abs() < 60.0
