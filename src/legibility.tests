@@ -26,6 +26,7 @@ pub fn faults(svg: Str, bridge: Model, is_folded: Bool) -> List<Text> {
   var found = List<Text>()
   for at, line in drawing.lines { found += line_faults(drawing, line, drawn[at]) }
   found += crowding(drawing, drawn)
+  found += cramped_words(drawing)
   found += wrong_marks(drawing, drawn)
   found += misplaced_symbols(drawing, drawn, bridge)
   found += lettering.faults(drawing, drawn, bridge, graph)
@@ -96,6 +97,22 @@ fn crowding(drawing: Drawing, drawn: [Bond]) -> List<Text> {
     }
   }
 
+  found
+}
+
+fn cramped_words(drawing: Drawing) -> List<Text> {
+  var found = List<Text>()
+  for at, caption in drawing.captions {
+    if drawing.captions[..at].any(other => other.gap(caption) <= clear_water) {
+      found.push("two captions run together")
+    }
+
+    if not drawing.shows(caption.from, clear_water) or not drawing.shows(caption.to, clear_water) {
+      found.push("a caption is cut off")
+    }
+  }
+
+  if drawing.heading_right > drawing.bottom_right.x { found.push("the heading is cut off") }
   found
 }
 

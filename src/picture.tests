@@ -77,6 +77,20 @@ test "names in capitals don't run together" {
   for at, caption in captions { expect captions[..at].all(other => other.gap(caption) > 5.0) }
 }
 
+test "a name or a title has room, whichever letter it's made of" {
+  letters = "abcdefghijklmnopqrstuvwxyzABCDEFGHIJKLMNOPQRSTUVWXYZ0123456789_æÆ橋".char_list()
+  word = "{letters[each(0..letters.size)]}".repeat(each(8, 200))
+
+  // These names are in captions that are side by side, in a fold, and in a conflict's warning.
+  bridge = parser.parse(
+    "repeat 1 to 2\nmass {word}\{i}\nmotion {word}u\{i} {word}\{i}\nmotion v\{i} {word}\{i}\nend"
+  )
+  expect_legible(bridge)
+
+  plain = parser.parse("mass m")
+  expect legibility.faults(draw(word, analysis.graph_of(plain), true), plain, true) == []
+}
+
 test "a fold's count can have several digits" { expect_legible(parser.parse(samples.chain(1003))) }
 
 test "symbols that mean different things have different colors" {

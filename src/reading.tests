@@ -35,6 +35,7 @@ pub data Drawing {
   frames: List<Frame>,
   summary: Text,
   warnings: List<Text>,
+  heading_right: F64,  // The x at which the heading's longest line ends.
 }
 
 pub fn read_svg(svg: Str) -> Drawing {
@@ -78,7 +79,18 @@ pub fn read_svg(svg: Str) -> Drawing {
     frames: read_frames(body),
     summary: words_of(rows_of(body, "<text class='summary'")[0]),
     warnings: rows_of(body, "<text class='warning'").map(row => words_of(row)),
+    heading_right: heading_right(body) - origin.x,
   }
+}
+
+fn heading_right(svg: Str) -> F64 {
+  fonts = [("title", 24.0, true), ("summary", 14.0, false), ("warning", 12.0, true)]
+  ends = fonts.flat_map(((class, size, is_bold)) => {
+    rows_of(svg, "<text class='{class}'")
+      .map(row => number(row, "x") + typeface.width(words_of(row), size, is_bold))
+  })
+
+  ends.max() else panic("the picture has no heading")
 }
 
 fn rows_of(svg: Str, start: Str) -> List<Text> {
