@@ -1,4 +1,4 @@
-<svg xmlns='http://www.w3.org/2000/svg' width='951' height='738' viewBox='0 0 951 738'>
+<svg xmlns='http://www.w3.org/2000/svg' width='1022' height='738' viewBox='0 0 1022 738'>
 <title>Fjord crossing, twelve pontoons</title>
 <style>
   text { font: 12px Helvetica, Arial, sans-serif; fill: #1d3342 }
@@ -24,17 +24,17 @@
   .dependent rect { fill: #ffe2a3; stroke: #a86a00; stroke-width: 2; stroke-dasharray: 4 3 }
   .speed text, .conflict text, .independent text { fill: #fff }
 </style>
-<rect class='sky' width='951' height='738'/>
-<path class='water' d='M0,328 q12,-6 24,0 t24,0 q12,-6 24,0 t24,0 q12,-6 24,0 t24,0 q12,-6 24,0 t24,0 q12,-6 24,0 t24,0 q12,-6 24,0 t24,0 q12,-6 24,0 t24,0 q12,-6 24,0 t24,0 q12,-6 24,0 t24,0 q12,-6 24,0 t24,0 q12,-6 24,0 t24,0 q12,-6 24,0 t24,0 q12,-6 24,0 t24,0 q12,-6 24,0 t24,0 q12,-6 24,0 t24,0 q12,-6 24,0 t24,0 q12,-6 24,0 t24,0 q12,-6 24,0 t24,0 q12,-6 24,0 t24,0 q12,-6 24,0 t24,0 V634 H0 z'/>
-<rect class='deck' y='290' width='951' height='24'/>
+<rect class='sky' width='1022' height='738'/>
+<path class='water' d='M0,328 q12,-6 24,0 t24,0 q12,-6 24,0 t24,0 q12,-6 24,0 t24,0 q12,-6 24,0 t24,0 q12,-6 24,0 t24,0 q12,-6 24,0 t24,0 q12,-6 24,0 t24,0 q12,-6 24,0 t24,0 q12,-6 24,0 t24,0 q12,-6 24,0 t24,0 q12,-6 24,0 t24,0 q12,-6 24,0 t24,0 q12,-6 24,0 t24,0 q12,-6 24,0 t24,0 q12,-6 24,0 t24,0 q12,-6 24,0 t24,0 q12,-6 24,0 t24,0 q12,-6 24,0 t24,0 q12,-6 24,0 t24,0 q12,-6 24,0 t24,0 q12,-6 24,0 t24,0 q12,-6 24,0 t24,0 V634 H0 z'/>
+<rect class='deck' y='290' width='1022' height='24'/>
 <text class='title' x='36' y='48'>Fjord crossing, twelve pontoons</text>
 <text class='summary' x='36' y='73'>37 independent energy stores, 0 dependent, 0 conflicts</text>
 <g transform='translate(36 302)'>
-<rect class='fold' x='363' y='-178' width='298' height='494' rx='14'/>
-<text class='copies' x='512' y='-187'>× 10</text>
+<rect class='fold' x='391' y='-178' width='336' height='494' rx='14'/>
+<text class='copies' x='559' y='-187'>× 10</text>
 <path class='pontoon' d='M52,-27 h100 v50 q0,22 -22,22 h-56 q-22,0 -22,-22 z'/>
-<path class='pontoon' d='M397,-21 h88 v38 q0,22 -22,22 h-44 q-22,0 -22,-22 z'/>
-<path class='pontoon' d='M725,-27 h100 v50 q0,22 -22,22 h-56 q-22,0 -22,-22 z'/>
+<path class='pontoon' d='M438,-21 h88 v38 q0,22 -22,22 h-44 q-22,0 -22,-22 z'/>
+<path class='pontoon' d='M791,-27 h100 v50 q0,22 -22,22 h-56 q-22,0 -22,-22 z'/>
 <g class='junction speed'><circle cx='102' cy='0' r='21'/><text x='102' y='5'>1</text></g>
 <g class='component independent'><rect x='19' y='-123' width='30' height='30' rx='7'/><text x='34' y='-103'>I</text></g>
 <text class='caption' x='34' y='-144'>p1</text>
@@ -42,90 +42,90 @@
 <g class='component independent'><rect x='87' y='-123' width='30' height='30' rx='7'/><text x='102' y='-103'>C</text></g>
 <text class='caption' x='102' y='-144'>float1</text>
 <text class='caption' x='102' y='-131'>6 MN/m</text>
-<g class='component independent'><rect x='156' y='-123' width='30' height='30' rx='7'/><text x='171' y='-103'>C</text></g>
-<text class='caption' x='171' y='-144'>west_ramp</text>
-<text class='caption' x='171' y='-131'>90 MN/m</text>
-<g class='component plain'><rect x='51' y='93' width='30' height='30' rx='7'/><text x='66' y='113'>R</text></g>
-<text class='caption' x='66' y='139'>drag1</text>
-<text class='caption' x='66' y='152'>300 kN·s/m</text>
-<g class='component plain'><rect x='124' y='93' width='30' height='30' rx='7'/><text x='139' y='113'>Se</text></g>
-<text class='caption' x='139' y='139'>wave1</text>
-<text class='caption' x='139' y='152'>800 kN</text>
-<g class='junction force'><circle cx='276' cy='0' r='15'/><text x='276' y='5'>0</text></g>
-<g class='junction speed'><circle cx='276' cy='138' r='15'/><text x='276' y='143'>1</text></g>
-<g class='component independent'><rect x='225' y='231' width='30' height='30' rx='7'/><text x='240' y='251'>C</text></g>
-<text class='caption' x='240' y='277'>deck1</text>
-<text class='caption' x='240' y='290'>40 MN/m</text>
-<g class='component plain'><rect x='297' y='231' width='30' height='30' rx='7'/><text x='312' y='251'>R</text></g>
-<text class='caption' x='312' y='277'>loss1</text>
-<text class='caption' x='312' y='290'>100 kN·s/m</text>
-<g class='junction speed'><circle cx='441' cy='0' r='15'/><text x='441' y='5'>1</text></g>
-<g class='component independent'><rect x='392' y='-123' width='30' height='30' rx='7'/><text x='407' y='-103'>I</text></g>
-<text class='caption' x='407' y='-157'>p2</text>
-<text class='caption' x='407' y='-144'>… p11</text>
-<text class='caption' x='407' y='-131'>1200 t</text>
-<g class='component independent'><rect x='461' y='-123' width='30' height='30' rx='7'/><text x='476' y='-103'>C</text></g>
-<text class='caption' x='476' y='-157'>float2</text>
-<text class='caption' x='476' y='-144'>… float11</text>
-<text class='caption' x='476' y='-131'>6 MN/m</text>
-<g class='component plain'><rect x='390' y='93' width='30' height='30' rx='7'/><text x='405' y='113'>R</text></g>
-<text class='caption' x='405' y='139'>drag2</text>
-<text class='caption' x='405' y='152'>… drag11</text>
-<text class='caption' x='405' y='165'>300 kN·s/m</text>
-<g class='component plain'><rect x='463' y='93' width='30' height='30' rx='7'/><text x='478' y='113'>Se</text></g>
-<text class='caption' x='478' y='139'>wave2</text>
-<text class='caption' x='478' y='152'>… wave11</text>
-<text class='caption' x='478' y='165'>800 kN</text>
-<g class='junction force'><circle cx='582' cy='0' r='15'/><text x='582' y='5'>0</text></g>
-<g class='junction speed'><circle cx='582' cy='138' r='15'/><text x='582' y='143'>1</text></g>
-<g class='component independent'><rect x='531' y='231' width='30' height='30' rx='7'/><text x='546' y='251'>C</text></g>
-<text class='caption' x='546' y='277'>deck2</text>
-<text class='caption' x='546' y='290'>… deck11</text>
-<text class='caption' x='546' y='303'>40 MN/m</text>
-<g class='component plain'><rect x='603' y='231' width='30' height='30' rx='7'/><text x='618' y='251'>R</text></g>
-<text class='caption' x='618' y='277'>loss2</text>
-<text class='caption' x='618' y='290'>… loss11</text>
-<text class='caption' x='618' y='303'>100 kN·s/m</text>
-<g class='junction speed'><circle cx='775' cy='0' r='21'/><text x='775' y='5'>1</text></g>
-<g class='component independent'><rect x='692' y='-123' width='30' height='30' rx='7'/><text x='707' y='-103'>I</text></g>
-<text class='caption' x='707' y='-144'>p12</text>
-<text class='caption' x='707' y='-131'>1200 t</text>
-<g class='component independent'><rect x='760' y='-123' width='30' height='30' rx='7'/><text x='775' y='-103'>C</text></g>
-<text class='caption' x='775' y='-144'>float12</text>
-<text class='caption' x='775' y='-131'>6 MN/m</text>
-<g class='component independent'><rect x='829' y='-123' width='30' height='30' rx='7'/><text x='844' y='-103'>C</text></g>
-<text class='caption' x='844' y='-144'>east_ramp</text>
-<text class='caption' x='844' y='-131'>90 MN/m</text>
-<g class='component plain'><rect x='724' y='93' width='30' height='30' rx='7'/><text x='739' y='113'>R</text></g>
-<text class='caption' x='739' y='139'>drag12</text>
-<text class='caption' x='739' y='152'>300 kN·s/m</text>
-<g class='component plain'><rect x='797' y='93' width='30' height='30' rx='7'/><text x='812' y='113'>Se</text></g>
-<text class='caption' x='812' y='139'>wave12</text>
-<text class='caption' x='812' y='152'>800 kN</text>
+<g class='component independent'><rect x='161' y='-123' width='30' height='30' rx='7'/><text x='176' y='-103'>C</text></g>
+<text class='caption' x='176' y='-144'>west_ramp</text>
+<text class='caption' x='176' y='-131'>90 MN/m</text>
+<g class='component plain'><rect x='47' y='93' width='30' height='30' rx='7'/><text x='62' y='113'>R</text></g>
+<text class='caption' x='62' y='139'>drag1</text>
+<text class='caption' x='62' y='152'>300 kN·s/m</text>
+<g class='component plain'><rect x='127' y='93' width='30' height='30' rx='7'/><text x='142' y='113'>Se</text></g>
+<text class='caption' x='142' y='139'>wave1</text>
+<text class='caption' x='142' y='152'>800 kN</text>
+<g class='junction force'><circle cx='292' cy='0' r='15'/><text x='292' y='5'>0</text></g>
+<g class='junction speed'><circle cx='292' cy='138' r='15'/><text x='292' y='143'>1</text></g>
+<g class='component independent'><rect x='236' y='231' width='30' height='30' rx='7'/><text x='251' y='251'>C</text></g>
+<text class='caption' x='251' y='277'>deck1</text>
+<text class='caption' x='251' y='290'>40 MN/m</text>
+<g class='component plain'><rect x='318' y='231' width='30' height='30' rx='7'/><text x='333' y='251'>R</text></g>
+<text class='caption' x='333' y='277'>loss1</text>
+<text class='caption' x='333' y='290'>100 kN·s/m</text>
+<g class='junction speed'><circle cx='482' cy='0' r='15'/><text x='482' y='5'>1</text></g>
+<g class='component independent'><rect x='432' y='-123' width='30' height='30' rx='7'/><text x='447' y='-103'>I</text></g>
+<text class='caption' x='447' y='-157'>p2</text>
+<text class='caption' x='447' y='-144'>… p11</text>
+<text class='caption' x='447' y='-131'>1200 t</text>
+<g class='component independent'><rect x='503' y='-123' width='30' height='30' rx='7'/><text x='518' y='-103'>C</text></g>
+<text class='caption' x='518' y='-157'>float2</text>
+<text class='caption' x='518' y='-144'>… float11</text>
+<text class='caption' x='518' y='-131'>6 MN/m</text>
+<g class='component plain'><rect x='426' y='93' width='30' height='30' rx='7'/><text x='441' y='113'>R</text></g>
+<text class='caption' x='441' y='139'>drag2</text>
+<text class='caption' x='441' y='152'>… drag11</text>
+<text class='caption' x='441' y='165'>300 kN·s/m</text>
+<g class='component plain'><rect x='508' y='93' width='30' height='30' rx='7'/><text x='523' y='113'>Se</text></g>
+<text class='caption' x='523' y='139'>wave2</text>
+<text class='caption' x='523' y='152'>… wave11</text>
+<text class='caption' x='523' y='165'>800 kN</text>
+<g class='junction force'><circle cx='636' cy='0' r='15'/><text x='636' y='5'>0</text></g>
+<g class='junction speed'><circle cx='636' cy='138' r='15'/><text x='636' y='143'>1</text></g>
+<g class='component independent'><rect x='580' y='231' width='30' height='30' rx='7'/><text x='595' y='251'>C</text></g>
+<text class='caption' x='595' y='277'>deck2</text>
+<text class='caption' x='595' y='290'>… deck11</text>
+<text class='caption' x='595' y='303'>40 MN/m</text>
+<g class='component plain'><rect x='662' y='231' width='30' height='30' rx='7'/><text x='677' y='251'>R</text></g>
+<text class='caption' x='677' y='277'>loss2</text>
+<text class='caption' x='677' y='290'>… loss11</text>
+<text class='caption' x='677' y='303'>100 kN·s/m</text>
+<g class='junction speed'><circle cx='841' cy='0' r='21'/><text x='841' y='5'>1</text></g>
+<g class='component independent'><rect x='758' y='-123' width='30' height='30' rx='7'/><text x='773' y='-103'>I</text></g>
+<text class='caption' x='773' y='-144'>p12</text>
+<text class='caption' x='773' y='-131'>1200 t</text>
+<g class='component independent'><rect x='826' y='-123' width='30' height='30' rx='7'/><text x='841' y='-103'>C</text></g>
+<text class='caption' x='841' y='-144'>float12</text>
+<text class='caption' x='841' y='-131'>6 MN/m</text>
+<g class='component independent'><rect x='897' y='-123' width='30' height='30' rx='7'/><text x='912' y='-103'>C</text></g>
+<text class='caption' x='912' y='-144'>east_ramp</text>
+<text class='caption' x='912' y='-131'>90 MN/m</text>
+<g class='component plain'><rect x='786' y='93' width='30' height='30' rx='7'/><text x='801' y='113'>R</text></g>
+<text class='caption' x='801' y='139'>drag12</text>
+<text class='caption' x='801' y='152'>300 kN·s/m</text>
+<g class='component plain'><rect x='866' y='93' width='30' height='30' rx='7'/><text x='881' y='113'>Se</text></g>
+<text class='caption' x='881' y='139'>wave12</text>
+<text class='caption' x='881' y='152'>800 kN</text>
 <path class='link' d='M82,-21 L34,-85 L46.8,-79.6'/><path class='cause' d='M39.6,-89.2 L28.4,-80.8'/>
 <path class='link' d='M102,-29 L102,-85 L109,-73'/><path class='cause' d='M109,-29 L95,-29'/>
-<path class='link' d='M122,-21 L171,-85 L158.1,-79.7'/><path class='cause' d='M116.4,-25.3 L127.6,-16.7'/>
-<path class='link' d='M92,27 L66,85 L64.5,71.2'/><path class='cause' d='M85.6,24.1 L98.4,29.9'/>
-<path class='link' d='M139,85 L112,27 L123.4,34.9'/><path class='cause' d='M118.3,24 L105.7,30'/>
-<path class='link' d='M131,0 L253,0 L241,-7'/><path class='cause' d='M131,-7 L131,7'/>
-<path class='link' d='M276,23 L276,115 L283,103'/><path class='cause' d='M283,23 L269,23'/>
-<path class='link' d='M299,0 L418,0 L406,-7'/><path class='cause' d='M418,-7 L418,7'/>
-<path class='link' d='M266,158 L240,223 L238,209.3'/><path class='cause' d='M259.5,155.4 L272.5,160.6'/>
-<path class='link' d='M286,158 L312,223 L314,209.3'/><path class='cause' d='M292.5,155.4 L279.5,160.6'/>
-<path class='link' d='M431,-20 L407,-85 L417.7,-76.2'/><path class='cause' d='M413.6,-87.4 L400.4,-82.6'/>
-<path class='link' d='M451,-20 L476,-85 L465.2,-76.3'/><path class='cause' d='M444.5,-22.5 L457.5,-17.5'/>
-<path class='link' d='M431,20 L405,85 L403,71.3'/><path class='cause' d='M424.5,17.4 L437.5,22.6'/>
-<path class='link' d='M478,85 L451,20 L462.1,28.4'/><path class='cause' d='M457.5,17.3 L444.5,22.7'/>
-<path class='link' d='M464,0 L559,0 L547,-7'/><path class='cause' d='M464,-7 L464,7'/>
-<path class='link' d='M582,23 L582,115 L589,103'/><path class='cause' d='M589,23 L575,23'/>
-<path class='link' d='M605,0 L746,0 L734,-7'/><path class='cause' d='M746,-7 L746,7'/>
-<path class='link' d='M572,158 L546,223 L544,209.3'/><path class='cause' d='M565.5,155.4 L578.5,160.6'/>
-<path class='link' d='M592,158 L618,223 L620,209.3'/><path class='cause' d='M598.5,155.4 L585.5,160.6'/>
-<path class='link' d='M755,-21 L707,-85 L719.8,-79.6'/><path class='cause' d='M712.6,-89.2 L701.4,-80.8'/>
-<path class='link' d='M775,-29 L775,-85 L782,-73'/><path class='cause' d='M782,-29 L768,-29'/>
-<path class='link' d='M795,-21 L844,-85 L831.1,-79.7'/><path class='cause' d='M789.4,-25.3 L800.6,-16.7'/>
-<path class='link' d='M765,27 L739,85 L737.5,71.2'/><path class='cause' d='M758.6,24.1 L771.4,29.9'/>
-<path class='link' d='M812,85 L785,27 L796.4,34.9'/><path class='cause' d='M791.3,24 L778.7,30'/>
+<path class='link' d='M122,-21 L176,-85 L162.9,-80.3'/><path class='cause' d='M116.6,-25.5 L127.4,-16.5'/>
+<path class='link' d='M92,27 L62,85 L61.3,71.1'/><path class='cause' d='M85.8,23.8 L98.2,30.2'/>
+<path class='link' d='M142,85 L112,27 L123.7,34.4'/><path class='cause' d='M118.2,23.8 L105.8,30.2'/>
+<path class='link' d='M131,0 L269,0 L257,-7'/><path class='cause' d='M131,-7 L131,7'/>
+<path class='link' d='M292,23 L292,115 L299,103'/><path class='cause' d='M299,23 L285,23'/>
+<path class='link' d='M315,0 L459,0 L447,-7'/><path class='cause' d='M459,-7 L459,7'/>
+<path class='link' d='M282,158 L251,223 L249.8,209.2'/><path class='cause' d='M275.7,155 L288.3,161'/>
+<path class='link' d='M302,158 L333,223 L334.2,209.2'/><path class='cause' d='M308.3,155 L295.7,161'/>
+<path class='link' d='M472,-20 L447,-85 L457.8,-76.3'/><path class='cause' d='M453.5,-87.5 L440.5,-82.5'/>
+<path class='link' d='M492,-20 L518,-85 L507,-76.5'/><path class='cause' d='M485.5,-22.6 L498.5,-17.4'/>
+<path class='link' d='M472,20 L441,85 L439.8,71.2'/><path class='cause' d='M465.7,17 L478.3,23'/>
+<path class='link' d='M523,85 L492,20 L503.5,27.8'/><path class='cause' d='M498.3,17 L485.7,23'/>
+<path class='link' d='M505,0 L613,0 L601,-7'/><path class='cause' d='M505,-7 L505,7'/>
+<path class='link' d='M636,23 L636,115 L643,103'/><path class='cause' d='M643,23 L629,23'/>
+<path class='link' d='M659,0 L812,0 L800,-7'/><path class='cause' d='M812,-7 L812,7'/>
+<path class='link' d='M626,158 L595,223 L593.8,209.2'/><path class='cause' d='M619.7,155 L632.3,161'/>
+<path class='link' d='M646,158 L677,223 L678.2,209.2'/><path class='cause' d='M652.3,155 L639.7,161'/>
+<path class='link' d='M821,-21 L773,-85 L785.8,-79.6'/><path class='cause' d='M778.6,-89.2 L767.4,-80.8'/>
+<path class='link' d='M841,-29 L841,-85 L848,-73'/><path class='cause' d='M848,-29 L834,-29'/>
+<path class='link' d='M861,-21 L912,-85 L899,-80'/><path class='cause' d='M855.5,-25.4 L866.5,-16.6'/>
+<path class='link' d='M831,27 L801,85 L800.3,71.1'/><path class='cause' d='M824.8,23.8 L837.2,30.2'/>
+<path class='link' d='M881,85 L851,27 L862.7,34.4'/><path class='cause' d='M857.2,23.8 L844.8,30.2'/>
 </g>
 <g class='legend'>
 <g class='junction speed'><circle cx='51' cy='666' r='15'/><text x='51' y='671'>1</text></g>

@@ -1,4 +1,5 @@
-// The words that go beside a component in the picture.
+// The words that go beside a component in the picture, and the room that words need.
+import unicode
 import ./model { Kind }
 
 const prefixes: List<(F64, Text)> = [(1e12, "T"), (1e9, "G"), (1e6, "M"), (1e3, "k")]
@@ -13,6 +14,17 @@ pub fn caption(name: Str, kind: Kind, value: F64?) -> List<Text> {
 
   if value is some(number) { lines.push(with_unit(number, kind)) }
   lines
+}
+
+// The most pixels that these words take in style.html's font, whether or not it's bold.
+pub fn width(words: Str, font_size: Int) -> Int {
+  narrow = (font_size * 62).ceil_div(100)
+  wide = font_size + 1
+  words.char_list().sum(character => match character {
+    'A'..='Z' | 'm' | 'w' | '@' | '%' | '&' => wide
+    ' '..='~' => narrow
+    else => max(wide, unicode.char_width(character) * narrow)
+  })
 }
 
 fn with_unit(value: F64, kind: Kind) -> Text {

@@ -4,7 +4,6 @@
 // column to itself. Half of its components are above it, and the rest below. Under those is the
 // channel, then a row of the junctions that branch off the backbone, and then their components.
 import graph
-import unicode
 import ./channel { Channel, Seat }
 import ./fans { Slot, Spoke }
 import ./fitting
@@ -36,11 +35,12 @@ pub data Layout {
   bottom: Int,
 }
 
-pub const character_width = 7  // A generous average, for a label's font.
-pub const caption_room = 70    // From the center of a component to the far side of its caption.
+pub const caption_room = 70  // From the center of a component to the far side of its caption.
 pub const tile_half_width = 15
 const tile_reach = tile_half_width + rim.link_gap
 const min_component_width = 68
+const caption_font_size = 11
+const caption_gap = 7
 const panel_gap = 16
 const lane_gap = 16
 const branch_approach = 30  // The vertical end of a link to a branch, at its shortest.
@@ -224,7 +224,7 @@ fn component_slots(section: Section, junction: Size) -> List<Slot> {
     :component(kind, value) = arm.far_end else continue
     var width = min_component_width
     for line in labels.caption(section.names[junction].arms[at], kind, value) {
-      width = max(width, (unicode.display_width(line) + 1) * character_width)
+      width = max(width, labels.width(line, caption_font_size) + caption_gap)
     }
 
     slots.push(Slot { extent: fans.centered(width) })

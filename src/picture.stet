@@ -1,8 +1,8 @@
 // Makes the whole SVG file: a heading, the graph on its bridge and water, and a legend.
 import markup
-import unicode
 import ./causality { CausalGraph }
 import ./diagram
+import ./labels
 import ./layout { Layout, Spot, caption_room }
 import ./panels { Panel }
 import ./report
@@ -14,7 +14,8 @@ const style: Html = embed "style.html"
 const margin = 36
 const legend_width = 800
 const legend_height = 104
-const title_character_width = 16
+const title_font_size = 24
+const warning_font_size = 12
 const warning_height = 20
 const wavelength = 48
 
@@ -69,10 +70,8 @@ fn conflict_warnings(sections: [Section]) -> List<Text> {
 }
 
 fn heading_width(title: Str, warnings: [Text]) -> Int {
-  var width = unicode.display_width(title) * title_character_width
-  for warning in warnings {
-    width = max(width, unicode.display_width(warning) * layout.character_width)
-  }
+  var width = labels.width(title, title_font_size)
+  for warning in warnings { width = max(width, labels.width(warning, warning_font_size)) }
 
   width
 }
