@@ -11,7 +11,7 @@ Turns a model of masses, springs and dampers into a bond graph. It simplifies th
     tmp/main examples/jammed.bridge --unfolded > tmp/jammed.svg   # draws every section
     tmp/main examples/jammed.bridge --text                        # lists the junctions in words
 
-A model named `-` is read from standard input. The exit code is 0 even if there are conflicts, 1 for a mistake in the model, and 2 for a bad option or a file that can't be read or written.
+A model named `-` is read from standard input. The exit code is 0 even if there are conflicts, 1 for a mistake in the model, and 2 for a bad option, a file that can't be read or written, or an `--out` that would overwrite the model.
 
 ## Writing a model
 
@@ -45,6 +45,7 @@ Declare a point before you use it. Masses are drawn from left to right in the or
 In every picture, folded or not:
 - Each link is one unbroken line. Each of its ends is within 30 pixels of the symbol that it joins, and nearer to that one than to any other.
 - No link runs through a junction or a component that it doesn't join. Links may cross, and a crossing is never a connection. A long link runs level below the backbone, and turns up or down to its junctions.
+- Captions don't run together, and no words are cut off, in Helvetica or Arial.
 - The causal strokes at a junction don't touch, however many links it has. A busy junction is drawn larger to make room, and its size means nothing else.
 
 ## What's proved, and what's tested
@@ -60,7 +61,9 @@ Proved, for every call that returns, from the model as it was read:
 Only tested:
 - The graph behaves as the bridge does, before and after simplifying: every component has the same force and speed, signs included. There's a conflict just when the bridge's equations have no single solution. Otherwise the count of stores is their order, and the stores that are marked independent can start at any values. All of this is compared with a separate solution of Newton's laws, on thousands of random bridges of up to six points and hundreds of up to 40.
 - The picture is the graph, and keeps the rules under "Reading the picture". The tests read the SVG of over a thousand random bridges, and of junctions with up to 60 links, and take each link to join the symbols nearest its ends. They compare each component's letter, value and mark with the bridge, and each junction's mark with its strokes. Then they multiply the folds out by their printed counts, and compare that with the whole graph, and with the heading's counts and warnings. The bridges include repeated patterns in which one copy differs in just one thing.
+- No other choice of folds draws fewer pontoons. That's compared with a slow search, on thousands of rows of unconnected masses.
+- `--out` never overwrites the model's file, whether that's named or redirected to standard input.
 - The listing is the graph, on hundreds of random bridges.
 - That the command hands the finished graph to the folding, and the folded copies to the drawing, unchanged.
 - Reading models, and the rest of the picture.
-- The program finishes without a panic. Indexes and sums are checked at run time. A bridge of 100,000 like pontoons takes about two seconds and 400 MB.
+- The program finishes without a panic. Indexes and sums are checked at run time. A bridge of 100,000 like pontoons takes about two seconds and 400 MB. If a few kinds of pontoon come in no order, the search for folds grows with the square of their number, and takes about two seconds for 20,000.

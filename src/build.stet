@@ -110,7 +110,7 @@ fn links_of(placed: [Placed], junction_of_point: [Size], is_driven: [Bool]) -> L
 }
 
 // Gives each connection to whichever of its ends comes first in `order`. The connections and their
-// components are sorted, so that sections come out alike however their lines were ordered.
+// components are sorted, so that the order of the lines matters only by way of `order`.
 fn connections_of_points(bridge: Model, order: [Size]) -> List<List<Connection>> {
   claim result.size == bridge.points.size
   claim every each: Component {
