@@ -61,7 +61,7 @@ Proved, for every call that returns, from the model as it was read:
 Only tested:
 - The graph behaves as the bridge does, before and after simplifying: every component has the same force and speed, signs included. There's a conflict just when the bridge's equations have no single solution. Otherwise the count of stores is their order, and the stores that are marked independent can start at any values. All of this is compared with a separate solution of Newton's laws, on thousands of random bridges of up to six points and hundreds of up to 40.
 - The picture is the graph, and keeps the rules under "Reading the picture". The tests read the SVG of over a thousand random bridges, and of junctions with up to 60 links, and take each link to join the symbols nearest its ends. They compare each component's letter, value and mark with the bridge, and each junction's mark with its strokes. Then they multiply the folds out by their printed counts, and compare that with the whole graph, and with the heading's counts and warnings. The bridges include repeated patterns in which one copy differs in just one thing.
-- No other choice of folds draws fewer pontoons. That's compared with a slow search, on thousands of rows of unconnected masses.
+- No other choice of folds draws fewer pontoons, given that a fold takes all of the copies that follow it. That's compared with a slow search, on thousands of rows of unconnected masses.
 - `--out` never overwrites the model's file, whether that's named or redirected to standard input.
 - The listing is the graph, on hundreds of random bridges.
 - That the command hands the finished graph to the folding, and the folded copies to the drawing, unchanged.

@@ -59,6 +59,8 @@ pub fn draw(sections: [Section], layout: Layout) -> Html {
       node = with_components(junction, section.names[index], placed)
       nodes.add(node)
       proof still_shows(nodes, earlier, sections[..at], layout)
+
+      // Adding a junction keeps the ones before it in its own section, too.
       proof still_shows_section(nodes, earlier, section.shape[..index], layout.junctions[at])
       proof still_shows_junction(nodes, node, junction, placed)
       if junction.arms.any(arm => arm.far_end is :component(:mass, _)) {
