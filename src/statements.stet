@@ -1,6 +1,9 @@
 // Splits a model's text into statements, each of which is a keyword and the words after it,
 // and writes out the copies that a `repeat` block asks for.
 
+// The most lines that a model may have, once its repeats are written out.
+const max_lines = 1_000_000
+
 pub data Statement { line_number: Int, keyword: Text, arguments: List<Text> }
 
 // Something that's wrong with a model. It has no line number if it's about the whole model.
@@ -18,6 +21,8 @@ pub fn Statement.mistake(self, message: Str) -> Mistake {
 type Repeat { opening: Statement, first: Size, last: Size, body: List<Statement> = [] }
 
 pub fn read(text: Str) -> List<Statement> {
+  claim if succeeds { result.size <= 1_000_000 }
+
   var statements = List<Statement>(), open: Repeat? = none
   for statement in split(text) {
     match statement.keyword {
