@@ -1,11 +1,10 @@
 # Notes
 
 ## Open questions
-1. Should a model have a largest size? It has none. Two million masses take 1.6 GB, and a slip such as `repeat 1 to 10000000000` fills memory at over 1 GB a second, with no message. A limit, such as a million lines, would name the line, but would also refuse a model that large.
-2. Should pontoons that all ride on one `joint sea` fold? They don't, so 100 of them are all drawn. Folding them needs a sign for one link that stands for a link from each copy.
-3. Should pontoons fold if their joints' lines are in different orders? Two with the same pair of unlike moorings fold only if the moorings are written in the same order. Sorting the joints would mend that, but would move some junctions and turn some half arrows in today's pictures.
-4. Should `spring k b a` be measured from b? It's measured along the backbone, whichever end is written first, so that like sections fold. The other way would turn its half arrows.
-5. Should two springs side by side count as two independent stores? They do, since each can start with its own stretch. Counting them as one spring would give a lower count.
+1. Should pontoons that all ride on one `joint sea` fold? They don't, so 100 of them are all drawn. Folding them needs a sign for one link that stands for a link from each copy.
+2. Should pontoons fold if their joints' lines are in different orders? Two with the same pair of unlike moorings fold only if the moorings are written in the same order. Sorting the joints would mend that, but would move some junctions and turn some half arrows in today's pictures.
+3. Should `spring k b a` be measured from b? It's measured along the backbone, whichever end is written first, so that like sections fold. The other way would turn its half arrows.
+4. Should two springs side by side count as two independent stores? They do, since each can start with its own stretch. Counting them as one spring would give a lower count.
 
 ## Rules that must always hold
 1. At each junction, exactly one link sets the shared speed or force, or the junction is marked as a conflict.
@@ -16,10 +15,11 @@
 6. The count of independent energy stores is the order of my bridge's equations.
 7. From the picture alone, I can tell which two symbols each link joins, and they're the ones in my bridge's graph.
 8. As drawn, exactly one link sets each junction's shared quantity, or the junction is marked as a conflict.
+9. A model that's over the limit on lines is refused before it can fill memory, and one within it is never refused for its size.
 
 ## Other rules
 - Everything moves along one axis, such as up and down.
-- A line ends with LF, CR LF or CR. A `#` begins a comment anywhere, even in a title. Names are unique, and made of letters, digits and `_`. Repeats count up from 0 or more, and don't nest.
+- A line ends with LF, CR LF or CR. A `#` begins a comment anywhere, even in a title. Names are unique, and made of letters, digits and `_`. Repeats count up from 0 or more, and don't nest. A `title` counts toward the limit on lines.
 - A mass's, spring's or damper's value has to be above 0. Values never change the counts, but they have to match exactly for sections to fold. A caption rounds a value of 1,000 or more to three places of its unit, as in `2.346 MN/m`.
 - A model is refused if it has no components, if a component joins a point to itself or acts only on anchors, or if a joint has no path to a mass, an anchor or a source.
 - A component between two points is measured from the one that's earlier along the backbone, so its half arrows run from there. But if just one of the two is a joint with a wave or a motion, it's measured from that one.

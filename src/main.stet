@@ -7,7 +7,7 @@ import ./causality { CausalGraph }
 import ./parser
 import ./picture
 import ./report
-import ./statements { Mistake }
+import ./statements { Mistake, Statement }
 
 // Draws a model of a floating bridge as a bond graph, in SVG.
 data Options {
@@ -24,10 +24,16 @@ fn render(title: Str, graph: CausalGraph, options: Options) -> Text {
   picture.draw(title, graph, not options.unfolded)
 }
 
+fn read_statements(model: cli.FileOrDash) -> List<Statement> {
+  claim if succeeds { result.size <= 1_000_000 }
+
+  var input = io.reader_or_stdin(model.path()), reader = statements.Reader()
+  while input.next() is some(piece) { reader.add(piece) }
+  reader.finish()
+}
+
 fn run(options: Options) {
-  input = io.reader_or_stdin(options.model.path()).read_all()
-  text = input.utf8() else fail Mistake { line_number: none, message: "the model isn't UTF-8" }
-  bridge = parser.parse(text)
+  bridge = parser.from_statements(read_statements(options.model))
   graph = analysis.graph_of(bridge)
   output = render(bridge.title, graph, options)
   io.save_or_print(options.out?.path(), add => add(output))

@@ -15,9 +15,11 @@ type Parser {
   names: Map<Text, Named>,
 }
 
-pub fn parse(text: Str) -> Model {
+pub fn parse(text: Str) -> Model { from_statements(statements.read(text)) }
+
+pub fn from_statements(lines: [Statement]) -> Model {
   var parser = Parser { names: Map.of_pairs([("ground", :anchor)]) }
-  for statement in statements.read(text) { parser.read(statement) }
+  for statement in lines { parser.read(statement) }
   if parser.components.is_empty() {
     fail Mistake { line_number: none, message: "the model has no components" }
   }

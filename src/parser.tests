@@ -100,9 +100,19 @@ test "refuses a bad repeat" {
 }
 
 test "refuses a bad range" {
-  range = each("2 to 1", "-1 to 1", "1 2", "1 to 9223372036854775807")
+  range = each("2 to 1", "-1 to 1", "+1 to 2", "1 2")
   expect refusal("repeat {range}")
     == (1, "expected: repeat FIRST to LAST, counting up from 0 or more")
+}
+
+test "a range that's too long is told the limit, but a short or an empty one isn't" {
+  huge = "9223372036854775807"
+  expect refusal("repeat 1 to {huge}\nmass p\{i}\nend")
+    == (1, "this takes the model over its limit of 1,000,000 lines, with repeats written out")
+  expect refusal("repeat 1 to {huge}\nend") == (1, "this repeat is empty")
+  expect refusal("repeat {huge} to {huge}\nmass p\{i}\nend")
+    == (1, "expected: repeat FIRST to LAST, counting up from 0 or more")
+  expect parse("repeat 10000000000 to 10000000000\nmass p\{i}\nend") == parse("mass p10000000000")
 }
 
 test "refuses a bad counter" {
