@@ -1,10 +1,7 @@
 # Notes
 
 ## Open questions
-1. Should pontoons that all ride on one `joint sea` fold? They don't, so 100 of them are all drawn. Folding them needs a sign for one link that stands for a link from each copy.
-2. Should pontoons fold if their joints' lines are in different orders? Two with the same pair of unlike moorings fold only if the moorings are written in the same order. Sorting the joints would mend that, but would move some junctions and turn some half arrows in today's pictures.
-3. Should `spring k b a` be measured from b? It's measured along the backbone, whichever end is written first, so that like sections fold. The other way would turn its half arrows.
-4. Should two springs side by side count as two independent stores? They do, since each can start with its own stretch. Counting them as one spring would give a lower count.
+1. Which gives way when drawing floats with their pontoons would take more pontoons than before shared seas folded? Take a deck on four seas of three pontoons each, where only `float3` is stiffer. It was drawn with 6 pontoons, and needs 7 if every float is with its own. The count wins: the seas of the folds that would be lost are drawn as plain joints, with all of their floats beside their first pontoon. `--unfolded` always draws each float with its pontoon.
 
 ## Rules that must always hold
 1. At each junction, exactly one link sets the shared speed or force, or the junction is marked as a conflict.
@@ -16,6 +13,7 @@
 7. From the picture alone, I can tell which two symbols each link joins, and they're the ones in my bridge's graph.
 8. As drawn, exactly one link sets each junction's shared quantity, or the junction is marked as a conflict.
 9. A model that's over the limit on lines is refused before it can fill memory, and one within it is never refused for its size.
+10. With each frame and labeled link multiplied out, the picture is my whole bridge's graph, with each pontoon on the right sea.
 
 ## Other rules
 - Everything moves along one axis, such as up and down.
@@ -29,9 +27,12 @@
 - Springs in a closed loop each count as an independent store, so the count can be more than twice the number of masses.
 - A dependent store isn't a conflict. It's marked in another way, and left out of the count. Masses, springs and dampers alone never conflict.
 - When sources clash, the conflict is marked at one of their junctions, a strut's if there is one. The counts of stores are then called provisional.
-- A section is a mass, the joints that it reaches before any earlier mass does, and their connections to the ground and to later sections.
+- A section is a mass, the joints that it reaches before any earlier mass does, and their connections to the ground and to later sections. In a picture, nothing is reached by way of a shared sea, so what's between a sea and a pontoon is in that pontoon's section. The listing keeps all of that with the sea.
+- A shared sea is drawn in the water, just before its first pontoon and outside any frame. But if that would draw more pontoons, as when each pair has a sea of its own, the sea is a part of its first pontoon's section, and is repeated with it.
+- No bridge is drawn with more pontoons than it would be if its shared seas were plain joints.
 - The folds are chosen to draw the fewest sections. Each takes all of the copies that follow it, and folds don't nest.
-- A pattern of several sections can fold as one. A copy's links may reach no further than its own length, so pontoons that all hang from one shared joint don't fold. Give each its own joint.
+- A pattern of several sections can fold as one. A copy's links may reach no further than its own length, unless they lead to a shared sea. So pontoons that all hang from one joint with no `motion` don't fold.
+- If a copy has several connections to shared seas, each has a labeled link of its own.
 - The counts cover the whole bridge, including the copies that a fold hides. `--text` never folds.
 - With `--out`, the counts are also printed on standard error.
 - `--out` is refused if it is the model's own file, by any name or as `- < FILE`. A model that comes through a pipe can't be traced to its file.

@@ -38,7 +38,7 @@ A model named `-` is read from standard input. The exit code is 0 even if there 
 | `repeat FIRST to LAST` … `end` | copies of the lines between, with `{i}`, `{i+N}` and `{i-N}` filled in | |
 | `title WORDS` | the picture's heading | |
 
-Declare a point before you use it. Masses are drawn from left to right in the order that you declare them.
+Declare a point before you use it. Masses are drawn from left to right in the order that you declare them. Pontoons with several unlike moorings fold only if those are written in the same order.
 
 A model may have at most 1,000,000 lines once its repeats are written out. Blank lines, comments, `repeat` and `end` don't count. A larger one is a mistake, and the message names the line that takes it over the limit, or the `repeat` that it's in.
 
