@@ -1,5 +1,5 @@
 // A bond graph with a direction of cause on each link, and what follows from those directions.
-import ./bond_graph { BondGraph, Junction, Link, Quantity }
+import ./bond_graph { BondGraph, Junction, Link, Quantity, Target }
 import ./directions
 import ./model { Component, Element }
 
@@ -57,8 +57,51 @@ pub fn assign(graph: BondGraph) -> CausalGraph {
     target_sets: chosen[at],
   })
 
-  conflicts = setter_counts(graph.junctions, links).map(count => conflict_of(count))
-  CausalGraph { junctions: graph.junctions, links, conflicts }
+  with_conflicts(graph.junctions, links)
+}
+
+fn with_conflicts(take junctions: List<Junction>, take links: List<CausalLink>) -> CausalGraph {
+  proved require every causal in links { directions.suits_source(causal.link, causal.target_sets) }
+
+  conflicts = setter_counts(junctions, links).map(count => conflict_of(count))
+  CausalGraph { junctions, links, conflicts }
+}
+
+// Whether `moved` is the same link in the same direction, once the junctions are in this order.
+spec fn is_moved(moved: CausalLink, original: CausalLink, order: [Size]) -> Bool {
+  moved.target_sets == original.target_sets
+    and order.get(moved.link.junction) == original.link.junction
+    and match (moved.link.target, original.link.target) {
+      (:junction(one), :junction(other)) => order.get(one) == other
+      (:component(one), :component(other)) => identical(one, other)
+      else => false
+    }
+}
+
+// The same graph, with its junctions in this order, and each in the section that's given for it.
+pub fn CausalGraph.rearranged(self, order: [Size], sections: [Size]) -> CausalGraph {
+  proved require order.size == @junctions.size and every at in 0..order.size { order.has(at) }
+  claim result.junctions.size == @junctions.size and result.links.size == @links.size
+  claim every at, junction in result.junctions { junction.shares == @junctions[order[at]].shares }
+  claim every at, moved in result.links { is_moved(moved, @links[at], order) }
+
+  var positions = List<Size>.filled(order.size, 0)
+  for at, old_at in order {
+    invariant every done in order[..at] { done < order.size and order.get(positions[done]) == done }
+
+    positions[old_at] = at
+  }
+
+  links = @links.map(causal => {
+    target: Target = match causal.link.target {
+      :junction(far) => :junction(positions[far])
+      :component(component) => :component(component)
+    }
+
+    CausalLink { ..causal, link: Link { junction: positions[causal.link.junction], target } }
+  })
+
+  with_conflicts(order.map(at => Junction { ..@junctions[at], section: sections[at] }), links)
 }
 
 fn setter_counts(junctions: [Junction], links: [CausalLink]) -> List<Int> {

@@ -251,10 +251,10 @@ fn columns(section: Section) -> List<Column> {
   })
 }
 
-// The shortest path from a section's first junction to one that leads to the nearest later section.
+// The shortest path from a section's first junction to one that leads to the nearest later pontoon.
 fn backbone_path(section: Section) -> List<Size> {
   onward = section.shape.map(junction => junction.arms.filter_map(arm => {
-    if arm.far_end is :junction(distance, _) and distance > 0 { some(distance) } else { none }
+    if arm.far_end is :junction(distance, 0) and distance > 0 { some(distance) } else { none }
   }))
 
   nearest = onward.flat_map(distances => distances).min() else return [0]

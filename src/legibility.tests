@@ -6,6 +6,7 @@ import ./lettering
 import ./model { Model }
 import ./multiplying
 import ./reading { Drawing, Line, Symbol }
+import ./seas
 import ./sections
 
 const max_end_gap = 30.0  // This limit comes from the owner.
@@ -18,7 +19,7 @@ pub data Bond { tail: Text, head: Text, stroked: Text }
 
 // Says what's wrong with a bridge's picture, if anything.
 pub fn faults(svg: Str, bridge: Model, is_folded: Bool) -> List<Text> {
-  graph = analysis.graph_of(bridge)
+  graph = seas.arranged(analysis.graph_of(bridge))
   all_sections = sections.cut(graph)
   runs = if is_folded { fold.folded(all_sections) } else { fold.unfolded(all_sections) }
   drawing = reading.read_svg(svg)

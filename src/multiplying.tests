@@ -92,12 +92,12 @@ fn facts_of_picture(drawing: Drawing, bonds: [Bond], junctions: [Drawn]) -> List
 }
 
 // Where a link from one copy of `near` leads. A link out of a frame is the last copy's, and from
-// any other copy it reaches the same number of pontoons ahead.
+// any other copy it reaches the same place on the pontoon that's as many ahead.
 fn far_copy(junctions: [Drawn], pontoons: [Int], near: Drawn, number: Int, far: Drawn) -> Int {
   if far.frame == near.frame { return far.copies[number] }
   per_copy = junctions.count(junction => junction.frame == near.frame and junction.has_mass)
-  reached = pontoons.find(far.copies[0]) else panic("a link between sections ends at a pontoon")
-  pontoons[reached - (near.copies.size - 1 - number) * per_copy]
+  reached = pontoons.find_last_where(at => at <= far.copies[0]) else panic("it has no pontoon")
+  pontoons[reached - (near.copies.size - 1 - number) * per_copy] + far.copies[0] - pontoons[reached]
 }
 
 fn name_in_copy(tile: Symbol, number: Int, copies: Int) -> Text? {

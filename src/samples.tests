@@ -149,6 +149,76 @@ pub fn on_one_sea(count: Int) -> Text {
     """
 }
 
+// Seas that each carry `size` pontoons, and begin `step` pontoons apart.
+pub fn on_seas(count: Int, size: Int, step: Int) -> Text {
+  var text = "repeat 1 to {(count - 1) * step + size}\nmass p\{i}\nend\n"
+  for sea in 0..count {
+    text.add("joint sea{sea}\nmotion swell{sea} sea{sea}\n")
+    for at in sea * step + 1..=sea * step + size {
+      text.add("spring float{at}_{sea} p{at} sea{sea} 1\n")
+    }
+  }
+
+  text
+}
+
+// Up to 24 pontoons on a few sets of seas. A set is one sea along some stretch, or a row of like
+// seas, which may overlap. Then a few odd components are added anywhere.
+pub fn seaway(seed: Size) -> Text {
+  var rng = random.new(u64(seed)), count = rng.between(2, 24)
+  var text = "repeat 1 to {count}\nmass p\{i}\nend\n"
+  var points: List<Text> = List.filled_by(count, at => "p{at + 1}")
+  if rng.chance(0.7) { text.add(deck(count)) }
+  for set in 0..rng.between(1, 3) {
+    first = if rng.chance(0.6) { 1 } else { rng.between(1, count) }
+    last = if rng.chance(0.6) { count } else { rng.between(first, count) }
+    size = if rng.chance(0.5) { count } else { rng.between(2, 4) }
+    step = size - [0, 0, 0, 1, -1][rng.below(5)]
+    stride = [1, 1, 1, 2][rng.below(4)]
+    (float, extra) = (rng.below(floats.size), rng.below(2 * sea_extras.size))
+    for start in first..=last by step {
+      sea = "sea{set}_{start}"
+      text.add("joint {sea}\nmotion swell_{sea} {sea}\n")
+      text.add(
+        (sea_extras.get(extra) else "")
+          .replace("SEA", sea)
+          .replace("OTHER", points[points.size - 1])
+      )
+      for at in start..=min(start + size - 1, last) by stride {
+        text.add(
+          floats[float].replace("ID", "{at}_{sea}").replace("SEA", sea).replace("HULL", "p{at}")
+        )
+      }
+
+      if start + stride <= last { points.push(sea) }
+    }
+  }
+
+  for number in 0..[0, 0, 1, 1, 2, 3][rng.below(6)] {
+    one = points[rng.below(points.size)]
+    other = points[rng.below(points.size)]
+    kind = ["spring", "damper", "strut"][rng.below(3)]
+    text.add("{kind} odd{number} {one} {if one == other { "ground" } else { other }}\n")
+  }
+
+  text
+}
+
+const floats: List<Text> = [
+  "spring fID HULL SEA\n",
+  "spring fID SEA HULL 2\ndamper dID HULL SEA\n",
+  "strut fID HULL SEA\n",
+  "spring fID HULL SEA\njoint jID\nspring kID HULL jID\ndamper dID jID SEA\n",
+  "damper fID HULL SEA\njoint jID\nspring kID HULL jID\ndamper dID jID ground\n",
+]
+
+const sea_extras: List<Text> = [
+  "motion tide_SEA SEA\n",
+  "wave gust_SEA SEA\nspring bed_SEA SEA ground\n",
+  "joint buoy_SEA\nspring a_SEA SEA buoy_SEA\ndamper b_SEA buoy_SEA ground\n",
+  "damper tie_SEA SEA OTHER\n",
+]
+
 // Eight pontoons, each with this many moorings.
 pub fn moored(mooring_count: Int) -> Text {
   var text = "repeat 1 to 8\n{pontoon}"
@@ -174,7 +244,7 @@ const pontoon = """
 
   """
 
-fn deck(count: Int) -> Text {
+pub fn deck(count: Int) -> Text {
   """
     repeat 2 to {count}
     spring deck\{i} p\{i-1} p\{i}

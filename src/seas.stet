@@ -1,0 +1,108 @@
+// Redivides a graph into sections for its picture, so that what's between a pontoon and a shared
+// sea is in that pontoon's section. As it's built, a graph has all of that with the sea's first
+// pontoon.
+import graph { UnionFind }
+import ./causality { CausalGraph }
+
+// What's left of a graph once the junctions of its masses and its seas are taken out falls into
+// pieces, such as a float or a mooring. Each has the first pontoon's section that it's linked to,
+// and the junctions of the seas that it's linked to.
+type Piece { pontoon: Size? = none, seas: List<Size> = [] }
+
+// The order of a section's junctions. It mustn't depend on which pontoon reached a sea first, or
+// like pontoons wouldn't match.
+type Rank = hull | float | other | sea
+
+pub fn arranged(graph: CausalGraph) -> CausalGraph {
+  seas = shared_seas(graph)
+  if seas.is_empty() { graph } else { rehomed(graph, seas) }
+}
+
+// The junctions of the joints that have a motion, and that components join directly to two or more
+// masses. Such a junction has too many links to be simplified away.
+fn shared_seas(graph: CausalGraph) -> List<Size> {
+  var masses = Set<Size>(), moved = Map<Size, Size>(), pairs = Set<(Size, Size)>()
+  for causal in graph.links {
+    :component(component) = causal.link.target else continue
+    if component.kind == :mass { masses.add(component.point) }
+    if component.kind == :motion { moved[component.point] = causal.link.junction }
+    if component.other is some(other) {
+      pairs.extend([(component.point, other), (other, component.point)])
+    }
+  }
+
+  var mass_counts = Map<Size, Int>()
+  for (point, other) in pairs {
+    if moved.has(point) and not masses.has(point) and masses.has(other) {
+      mass_counts.increment(point)
+    }
+  }
+
+  mass_counts
+    .filter_map((point, count) => if count >= 2 { moved.get(point) } else { none })
+    .sorted()
+}
+
+// Returns the pieces, and the position among them of each junction's.
+fn pieces_of(graph: CausalGraph, seas: Set<Size>) -> (List<Piece>, List<Size>) {
+  is_cut =
+    List.filled_by(graph.junctions.size, at => graph.junctions[at].holds_mass or seas.has(at))
+  var joined = UnionFind.new(), borders = List<(Size, Size)>()
+  for causal in graph.links {
+    :junction(far) = causal.link.target else continue
+    near = causal.link.junction
+    if is_cut[near] {
+      borders.push((far, near))
+    } else if is_cut[far] {
+      borders.push((near, far))
+    } else {
+      _ = joined.union(near, far)
+    }
+  }
+
+  piece_of = List.filled_by(graph.junctions.size, at => joined.find(at))
+  var pieces = List.filled(graph.junctions.size, Piece {})
+  for (inside, outside) in borders {
+    edit piece = pieces[piece_of[inside]]
+    section = graph.junctions[outside].section
+    if seas.has(outside) {
+      piece.seas.push(outside)
+    } else {
+      piece.pontoon = min(piece.pontoon else section, section)
+    }
+  }
+
+  (pieces, piece_of)
+}
+
+// Each sea stays with its first pontoon.
+fn rehomed(graph: CausalGraph, seas: [Size]) -> CausalGraph {
+  (pieces, piece_of) = pieces_of(graph, Set.of(seas))
+  var sea_sections = Map<Size, Size>()
+  for piece in pieces {
+    pontoon = piece.pontoon else continue
+    for sea in piece.seas {
+      sea_sections[sea] = min(sea_sections.get(sea) else pontoon, pontoon)
+    }
+  }
+
+  first_seas =
+    pieces.map(piece => piece.seas.map(sea => (section_of(sea, sea_sections), sea)).min())
+  places: List<(Size, Rank, Size)> = List.filled_by(graph.junctions.size, at => {
+    junction = graph.junctions[at]
+    if junction.holds_mass { return (junction.section, :hull, 0) }
+    if sea_sections.get(at) is some(section) { return (section, :sea, 0) }
+    (sea_section, sea) = first_seas[piece_of[at]] else return (junction.section, :other, 0)
+    pontoon = pieces[piece_of[at]].pontoon else return (sea_section, :sea, 0)
+    (pontoon, :float, sea)
+  })
+
+  order = List
+    .filled_by(graph.junctions.size, at => Size(at))
+    .sorted_by(at => (places[at].0, Int(places[at].1), places[at].2))
+  graph.rearranged(order, places.map(place => place.0))
+}
+
+fn section_of(sea: Size, sea_sections: Map<Size, Size>) -> Size {
+  sea_sections.get(sea) else panic("a shared sea has a pontoon")
+}

@@ -1,0 +1,84 @@
+import ./analysis
+import ./legibility
+import ./parser
+import ./picture
+import ./reading { Drawing }
+import ./samples
+
+fn graph_of(text: Str) -> CausalGraph { analysis.graph_of(parser.parse(text)) }
+
+fn sea_names(text: Str) -> List<Text> {
+  graph = graph_of(text)
+  shared_seas(graph).map(sea => graph.junctions[sea].name)
+}
+
+test "a shared sea is a joint with a motion that's joined directly to two masses" {
+  start = "mass a\nmass b\njoint s\nspring k a s\n"
+  expect sea_names("{start}motion u s\nstrut d s b") == ["s"]
+  expect sea_names("{start}wave u s\ndamper d s b") == []
+  expect sea_names("{start}motion u s\ndamper d s a") == []
+  expect sea_names("{start}motion u s\njoint j\ndamper d s j\nspring q j b") == []
+  expect sea_names("mass a\nmass b\nmass s\nmotion u s\nspring k a s\nspring q b s") == []
+}
+
+// A bridge's picture, once it's been checked against the graph and the rules for reading it.
+fn drawing_of(text: Str, is_folded: Bool = true) -> Drawing {
+  svg = picture.draw("Title", graph_of(text), is_folded)
+  expect legibility.faults(svg, parser.parse(text), is_folded) == []
+  reading.read_svg(svg)
+}
+
+// The components between a pontoon and a shared sea that aren't drawn between that pontoon's
+// neighbors. In the samples, a joint on the way to a sea has that sea's name at the end of its own.
+fn strays(text: Str, drawing: Drawing) -> List<Text> {
+  bridge = parser.parse(text)
+  shared = sea_names(text)
+  hulls = drawing.symbols.filter(symbol => symbol.letter == "I")
+  bridge.components.filter_map(component => {
+    ends = [component.point, try component.other].map(point => bridge.points[point].name)
+    pontoon = try ends.first_where(name => name.starts_with("p"))
+    is_float = ends.any(name => shared.any(sea => name.ends_with(sea)))
+    tile = try drawing.symbols.first_where(symbol => is_float and symbol.name == component.name)
+    at = hulls.find_where(hull => hull.name == pontoon) else return component.name
+    is_between = hulls[..at].all(hull => hull.center.x < tile.center.x)
+      and hulls[at + 1..].all(hull => hull.center.x > tile.center.x)
+    if is_between { none } else { some(component.name) }
+  })
+}
+
+test "a float is drawn with its own pontoon" {
+  text = each(samples.on_one_sea(6), samples.on_seas(4, 3, 3), samples.on_seas(5, 3, 1))
+  expect strays(text, drawing_of(text, each(true, false))) == []
+}
+
+test "that's so on any seas, and the picture is still the graph" {
+  set_time_limit(120s)
+  for seed in 0..150 {
+    text = samples.seaway(seed)
+    expect strays(text, drawing_of(text, is_folded: false)) == []
+  }
+}
+
+test "a folded picture of any seas multiplies out to its graph" {
+  set_time_limit(120s)
+  for seed in 0..300 { _ = drawing_of(samples.seaway(seed)) }
+}
+
+// Every link, as the names and kinds of its ends, its direction of cause and any conflict.
+fn described(graph: CausalGraph) -> List<Text> {
+  ends: List<Text> = List.filled_by(graph.junctions.size, at => {
+    "{graph.junctions[at].shares} {graph.junctions[at].name} {graph.conflicts[at]?.name else ""}"
+  })
+
+  graph.links.map(causal => match causal.link.target {
+    :junction(far) => "{ends[causal.link.junction]} to {ends[far]}: {causal.target_sets}"
+    :component(part) => "{ends[causal.link.junction]} to {part.name}: {causal.target_sets}"
+  })
+}
+
+test "arranging a graph changes none of its junctions or links" {
+  for seed in 0..300 {
+    graph = graph_of(samples.seaway(seed))
+    expect described(arranged(graph)) == described(graph)
+  }
+}
