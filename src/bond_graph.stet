@@ -16,6 +16,7 @@ pub data Junction {
   name: Text,
   section: Size,  // Its section's position along the backbone.
   holds_mass: Bool = false,
+  is_offshore: Bool = false,  // Its section is a shared sea, which a picture draws by itself.
 }
 
 pub type Target = junction(Size) | component(Component)

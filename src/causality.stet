@@ -79,7 +79,12 @@ spec fn is_moved(moved: CausalLink, original: CausalLink, order: [Size]) -> Bool
 }
 
 // The same graph, with its junctions in this order, and each in the section that's given for it.
-pub fn CausalGraph.rearranged(self, order: [Size], sections: [Size]) -> CausalGraph {
+pub fn CausalGraph.rearranged(
+  self,
+  order: [Size],
+  sections: [Size],
+  first_offshore: Size,
+) -> CausalGraph {
   proved require order.size == @junctions.size and every at in 0..order.size { order.has(at) }
   claim result.junctions.size == @junctions.size and result.links.size == @links.size
   claim every at, junction in result.junctions { junction.shares == @junctions[order[at]].shares }
@@ -101,7 +106,13 @@ pub fn CausalGraph.rearranged(self, order: [Size], sections: [Size]) -> CausalGr
     CausalLink { ..causal, link: Link { junction: positions[causal.link.junction], target } }
   })
 
-  with_conflicts(order.map(at => Junction { ..@junctions[at], section: sections[at] }), links)
+  junctions = order.map(at => Junction {
+    ..@junctions[at],
+    section: sections[at],
+    is_offshore: sections[at] >= first_offshore,
+  })
+
+  with_conflicts(junctions, links)
 }
 
 fn setter_counts(junctions: [Junction], links: [CausalLink]) -> List<Int> {

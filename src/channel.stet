@@ -5,24 +5,28 @@
 // vertically, runs along a lane and leaves vertically, so it only crosses links at right angles.
 
 // Where a junction is: in which column of the whole backbone, and at which position among that
-// column's branches. `branch` is none for the junction that's on the backbone.
-pub data Seat { column: Size, branch: Size? }
+// column's branches. `branch` is none for the junction that's on the backbone. An offshore sea's
+// junctions are in the branches' row, just before their column, with nothing above them.
+pub data Seat { column: Size, branch: Size?, is_offshore: Bool = false }
 
 // Sorts the places where cables enter the channel, from left to right.
-fn Seat.order(self) -> (Int, Int) {
-  (@column, if @branch is some(at) { at } else { -1 })
+pub fn Seat.order(self) -> (Int, Int, Int) {
+  (@column, Int(not @is_offshore), if @branch is some(at) { at } else { -1 })
 }
 
 // Whether two junctions are next to each other in one row.
 pub fn Seat.is_beside(self, other: Seat) -> Bool {
   match (@branch, other.branch) {
     (none, none) => (@column - other.column).abs() == 1
-    (some(one), some(another)) => @column == other.column and (one - another).abs() == 1
+    (some(one), some(another)) =>
+      @column == other.column and @is_offshore == other.is_offshore and (one - another).abs() == 1
     else => false
   }
 }
 
-fn Seat.is_above(self, other: Seat) -> Bool { @column == other.column and @branch is none }
+pub fn Seat.is_above(self, other: Seat) -> Bool {
+  @column == other.column and @branch is none and not other.is_offshore
+}
 
 // Two junctions never have more than one link between them, so a link is known by its ends.
 type Span { left: Seat, right: Seat }
@@ -59,7 +63,10 @@ pub fn Channel.new(links: [(Seat, Seat)]) -> Channel {
     others[left_count..].reverse()
   }
 
-  cables.sort_by(cable => (cable.left.order(), -cable.right.order().0, -cable.right.order().1))
+  cables.sort_by(cable => {
+    (column, part, branch) = cable.right.order()
+    (cable.left.order(), -column, -part, -branch)
+  })
 
   // This has the last cable in each lane, and gives the one that ends soonest.
   var latest = Heap<(Span, Size)>(), lanes = Map<Span, Size>()

@@ -70,8 +70,8 @@ pub fn draw(sections: [Section], layout: Layout) -> Html {
       for position, arm in junction.arms {
         if arm.far_end is :component(_, _) {
           links.push(link(arm, placed.course_to(position)))
-        } else if arm.onward_from(index) is some((distance, far)) {
-          links.push(link(arm, layout.course(placed, layout.junctions[at + distance][far])))
+        } else if arm.onward_from(at, index) is some((far_section, far)) {
+          links.push(link(arm, layout.course(placed, layout.junctions[far_section][far])))
         }
       }
     }

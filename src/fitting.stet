@@ -8,7 +8,7 @@ import ./rim
 const junction_margin = 41  // On each side, for a hull and half of the link to a neighbor.
 
 // A branch, and its slot in the row below the backbone, from which its spot is measured.
-pub type Branch { junction: PlacedJunction, slot: Slot }
+pub data Branch { junction: PlacedJunction, slot: Slot }
 
 // A branch's components are below it, and its links to the channel go straight up from their ports.
 pub fn fit_branch(components: [Slot], seat: Seat, planned: Channel) -> Branch {
@@ -51,9 +51,9 @@ pub fn fit_column(
   upper = components[..components.size.ceil_div(2)]
   lower = components[upper.size..]
   partners = planned.partners_of(seat)
-  leftward = partners.filter(other => other.column < seat.column)
+  leftward = partners.filter(other => other.order() < seat.order())
   rightward = partners.filter(other => other.column > seat.column)
-  downward = partners.filter(other => other.column == seat.column)
+  downward = partners.filter(other => seat.is_above(other))
   cable = Slot { extent: fans.centered(rim.port_pitch) }
   var slots = List.filled(leftward.size, cable)
   slots.extend(lower)

@@ -3,6 +3,7 @@
 // The backbone runs from left to right along y = 0, and y grows downward. Each junction on it has a
 // column to itself. Half of its components are above it, and the rest below. Under those is the
 // channel, then a row of the junctions that branch off the backbone, and then their components.
+// An offshore sea is in that row too, just before the first panel that's linked to it.
 import graph
 import ./channel { Channel, Seat }
 import ./fans { Slot, Spoke }
@@ -23,8 +24,9 @@ pub data PlacedJunction {
   exits: Map<Seat, Spoke>,  // Its ways into the channel, by the junctions that they lead to.
 }
 
-// `junctions` has a list for each section of each panel in turn. `panel_spans` has each panel's
-// left and right edges. `top` and `bottom` are the y of the highest and the lowest row.
+// `junctions` has a list for each section of each panel in turn. `panel_spans` has the left and
+// right edges of each panel on the backbone. `top` and `bottom` are the y of the highest and the
+// lowest row.
 pub data Layout {
   junctions: List<List<PlacedJunction>>,
   channel: Channel,
@@ -50,16 +52,25 @@ type Column { root: Size, branches: List<Size> }
 
 pub fn arrange(panels: [Panel]) -> Layout {
   sections = panels.flat_map(panel => panel.sections)
-  all_columns = sections.map(section => columns(section))
-  seats = seat_all(all_columns)
+  seas = seas_before(panels)
+  sea_count = seas.sum(before => before.size)
+  all_columns = sections[..sections.size - sea_count].map(section => columns(section))
+  var seats = seat_all(all_columns)
+  seat_seas(edit seats, sections, seas)
   planned = Channel(links_between(sections, seats))
-  var junctions = List<List<PlacedJunction>>(), panel_spans = List<(Int, Int)>(), width = 0
-  for at, panel in panels {
+  var junctions = List.filled(sections.size, List<PlacedJunction>())
+  var panel_spans = List<(Int, Int)>(), width = 0, index = 0
+  for at, panel in panels[..panels.size - sea_count] {
     if at > 0 { width += panel_gap }
+    for sea in seas[index] {
+      junctions[sea] = place_sea(sections[sea], seats[sea], planned, edit width)
+    }
+
     left = width
     for section in panel.sections {
-      index = junctions.size
-      junctions.push(place_section(section, all_columns[index], seats[index], planned, edit width))
+      junctions[index] =
+        place_section(section, all_columns[index], seats[index], planned, edit width)
+      index += 1
     }
 
     panel_spans.push((left, width))
@@ -141,13 +152,44 @@ fn seat_all(all_columns: [List<Column>]) -> List<List<Seat>> {
   seats
 }
 
+// For each section, the offshore seas that are drawn just before it. Each is a panel by itself.
+fn seas_before(panels: [Panel]) -> List<List<Size>> {
+  var seas = List<List<Size>>(), seen = Set<Size>()
+  for panel in panels {
+    first = seas.size
+    seas.grow_by(panel.sections.size, [])
+    for section in panel.sections {
+      for sea in section.seas() {
+        if seen.add(sea) { seas[first].push(sea) }
+      }
+    }
+  }
+
+  seas
+}
+
+// Adds the seats of the offshore seas, given those of all the sections before them.
+fn seat_seas(edit seats: List<List<Seat>>, sections: [Section], seas: [List<Size>]) {
+  seats.grow_to(sections.size, [])
+  for at, before in seas {
+    var taken: Size = 0
+    for sea in before {
+      column = seats[at][0].column
+      count = sections[sea].shape.size
+      seats[sea] =
+        List.filled_by(count, each => Seat { column, branch: taken + each, is_offshore: true })
+      taken += count
+    }
+  }
+}
+
 fn links_between(sections: [Section], seats: [List<Seat>]) -> List<(Seat, Seat)> {
   var links = List<(Seat, Seat)>()
   for at, section in sections {
     for index, junction in section.shape {
       for arm in junction.arms {
-        (distance, far) = arm.onward_from(index) else continue
-        links.push((seats[at][index], seats[at + distance][far]))
+        (far_section, far) = arm.onward_from(at, index) else continue
+        links.push((seats[at][index], seats[far_section][far]))
       }
     }
   }
@@ -179,6 +221,23 @@ fn place_section(
   }
 
   placed.map(junction => junction else panic("a section's junctions are all connected"))
+}
+
+// The same, for an offshore sea, whose junctions are all in the branches' row.
+fn place_sea(
+  sea: Section,
+  seats: [Seat],
+  planned: Channel,
+  edit edge: Int,
+) -> List<PlacedJunction> {
+  var placed = List<PlacedJunction>()
+  for at, seat in seats {
+    branch = fitting.fit_branch(component_slots(sea, at), seat, planned)
+    placed.push(branch.junction.shifted(edge + branch.slot.extent.left))
+    edge += branch.slot.extent.left + branch.slot.extent.right
+  }
+
+  placed
 }
 
 pub fn PlacedJunction.shifted(self, right: Int) -> PlacedJunction {

@@ -19,7 +19,7 @@ pub data Bond { tail: Text, head: Text, stroked: Text }
 
 // Says what's wrong with a bridge's picture, if anything.
 pub fn faults(svg: Str, bridge: Model, is_folded: Bool) -> List<Text> {
-  graph = seas.arranged(analysis.graph_of(bridge))
+  graph = seas.arranged(analysis.graph_of(bridge), is_folded)
   all_sections = sections.cut(graph)
   runs = if is_folded { fold.folded(all_sections) } else { fold.unfolded(all_sections) }
   drawing = reading.read_svg(svg)

@@ -21,7 +21,8 @@ const warning_height = 20
 const wavelength = 48
 
 pub fn draw(title: Str, graph: CausalGraph, is_folded: Bool) -> Text {
-  page(title, report.summary(graph), panels.of_graph(seas.arranged(graph), is_folded)).xml()
+  page(title, report.summary(graph), panels.of_graph(seas.arranged(graph, is_folded), is_folded))
+    .xml()
 }
 
 fn page(title: Str, summary: Str, panels: [Panel]) -> Html {

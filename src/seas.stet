@@ -13,9 +13,16 @@ type Piece { pontoon: Size? = none, seas: List<Size> = [] }
 // like pontoons wouldn't match.
 type Rank = hull | float | other | sea
 
-pub fn arranged(graph: CausalGraph) -> CausalGraph {
+// Where a sea goes.
+type Berth =
+  | offshore  // In a section of its own, after all of the others.
+  | inshore   // In its first pontoon's section, so that a fold repeats it.
+
+pub fn arranged(graph: CausalGraph, is_folded: Bool) -> CausalGraph {
   seas = shared_seas(graph)
-  if seas.is_empty() { graph } else { rehomed(graph, seas) }
+  if seas.is_empty() { return graph }
+  berth: Berth = if is_folded { :inshore } else { :offshore }
+  rehomed(graph, Map.of(seas, sea => (sea, berth)))
 }
 
 // The junctions of the joints that have a motion, and that components join directly to two or more
@@ -75,34 +82,49 @@ fn pieces_of(graph: CausalGraph, seas: Set<Size>) -> (List<Piece>, List<Size>) {
   (pieces, piece_of)
 }
 
-// Each sea stays with its first pontoon.
-fn rehomed(graph: CausalGraph, seas: [Size]) -> CausalGraph {
-  (pieces, piece_of) = pieces_of(graph, Set.of(seas))
-  var sea_sections = Map<Size, Size>()
-  for piece in pieces {
-    pontoon = piece.pontoon else continue
-    for sea in piece.seas {
-      sea_sections[sea] = min(sea_sections.get(sea) else pontoon, pontoon)
+// Puts each sea in its berth, and each piece with its first pontoon, or else with its first sea.
+fn rehomed(graph: CausalGraph, berths: Map<Size, Berth>) -> CausalGraph {
+  (pieces, piece_of) = pieces_of(graph, Set.of(berths.keys()))
+  pontoons = pontoons_of_seas(pieces)
+  first_offshore = section_count(graph)
+  var sea_sections = Map<Size, Size>(), next_offshore = first_offshore
+  for sea, berth in berths {
+    match berth {
+      :offshore => {
+        sea_sections[sea] = next_offshore
+        next_offshore += 1
+      }
+      :inshore => sea_sections[sea] = pontoons.get(sea)?.min() else panic("a sea has pontoons")
     }
   }
 
-  first_seas =
-    pieces.map(piece => piece.seas.map(sea => (section_of(sea, sea_sections), sea)).min())
+  first_seas = pieces.map(piece => piece.seas.filter_map(sea => sea_sections.get(sea)).min())
   places: List<(Size, Rank, Size)> = List.filled_by(graph.junctions.size, at => {
     junction = graph.junctions[at]
     if junction.holds_mass { return (junction.section, :hull, 0) }
     if sea_sections.get(at) is some(section) { return (section, :sea, 0) }
-    (sea_section, sea) = first_seas[piece_of[at]] else return (junction.section, :other, 0)
+    sea_section = first_seas[piece_of[at]] else return (junction.section, :other, 0)
     pontoon = pieces[piece_of[at]].pontoon else return (sea_section, :sea, 0)
-    (pontoon, :float, sea)
+    (pontoon, :float, sea_section)
   })
 
   order = List
     .filled_by(graph.junctions.size, at => Size(at))
     .sorted_by(at => (places[at].0, Int(places[at].1), places[at].2))
-  graph.rearranged(order, places.map(place => place.0))
+  graph.rearranged(order, places.map(place => place.0), first_offshore)
 }
 
-fn section_of(sea: Size, sea_sections: Map<Size, Size>) -> Size {
-  sea_sections.get(sea) else panic("a shared sea has a pontoon")
+// For each sea's junction, the sections of the pontoons that it carries.
+fn pontoons_of_seas(pieces: [Piece]) -> Map<Size, List<Size>> {
+  var pontoons = Map<Size, List<Size>>()
+  for piece in pieces {
+    pontoon = piece.pontoon else continue
+    for sea in piece.seas { pontoons.get_or_insert(sea, []).push(pontoon) }
+  }
+
+  pontoons
+}
+
+fn section_count(graph: CausalGraph) -> Size {
+  if graph.junctions.last() is some(last) { last.section + 1 } else { 0 }
 }

@@ -51,7 +51,20 @@ test "a float is drawn with its own pontoon" {
   expect strays(text, drawing_of(text, each(true, false))) == []
 }
 
-test "that's so on any seas, and the picture is still the graph" {
+test "unfolded, a sea is in the water, just before its first pontoon" {
+  drawing = drawing_of(samples.on_seas(2, 2, 2), is_folded: false)
+  tiles = drawing.symbols.filter(symbol => symbol.letter is "I" | "Sf")
+  expect tiles.sorted_by(tile => tile.center.x).map(tile => (tile.name, tile.center.y > 0.0)) == [
+    ("swell0", true),
+    ("p1", false),
+    ("p2", false),
+    ("swell1", true),
+    ("p3", false),
+    ("p4", false),
+  ]
+}
+
+test "floats are with their pontoons on any seas, and the picture is still the graph" {
   set_time_limit(120s)
   for seed in 0..150 {
     text = samples.seaway(seed)
@@ -77,8 +90,9 @@ fn described(graph: CausalGraph) -> List<Text> {
 }
 
 test "arranging a graph changes none of its junctions or links" {
+  is_folded = each(true, false)
   for seed in 0..300 {
     graph = graph_of(samples.seaway(seed))
-    expect described(arranged(graph)) == described(graph)
+    expect described(arranged(graph, is_folded)) == described(graph)
   }
 }

@@ -5,10 +5,12 @@ import ./causality { CausalGraph, CausalLink, Conflict }
 import ./model { Kind, Variety }
 
 // What's at the other end of a link. A distance counts sections, and `junction` is a position
-// within that section. A link between sections is described in full by the earlier one.
+// within that section. A link between sections is described in full by the earlier one. The
+// offshore seas are the last sections, and a link to one says which it is, and not how far away.
 pub type FarEnd =
   | component(kind: Kind, value: F64?)
   | junction(distance: Size, junction: Size)
+  | sea(section: Size, junction: Size)
   | earlier_section(distance: Size)
 
 // A link as it's seen from one of its junctions.
@@ -24,7 +26,7 @@ pub data JunctionNames { junction: Text, arms: List<Text> }
 pub data Section { shape: List<JunctionShape>, names: List<JunctionNames> }
 
 // Where a junction is: in which section, and at which position within it.
-type Place { section: Size, junction: Size }
+type Place { section: Size, junction: Size, is_offshore: Bool }
 
 // How many of these junctions are in a section.
 pub spec fn member_count(junctions: [Junction], section: Int) -> Int {
@@ -41,10 +43,14 @@ pub spec fn position(junctions: [Junction], at: Int) -> Int {
 spec fn points_to(far_end: FarEnd, junctions: [Junction], from: Int, to: Int) -> Bool {
   here = junctions.get(from) else return false
   there = junctions.get(to) else return false
+  is_to_sea = there.is_offshore and there.section > here.section
   match far_end {
     :component(_, _) => false
-    :junction(distance, junction) =>
-      there.section == here.section + distance and junction == position(junctions, to)
+    :junction(distance, junction) => not is_to_sea
+      and there.section == here.section + distance
+      and junction == position(junctions, to)
+    :sea(section, junction) =>
+      is_to_sea and there.section == section and junction == position(junctions, to)
     :earlier_section(distance) => distance > 0 and there.section == here.section - distance
   }
 }
@@ -175,7 +181,9 @@ pub fn cut(graph: CausalGraph) -> List<Section> {
 fn places_of(junctions: [Junction]) -> List<Place> {
   claim result.size == junctions.size
   claim every at, place in result {
-    place.section == junctions[at].section and place.junction == position(junctions, at)
+    place.section == junctions[at].section
+      and place.junction == position(junctions, at)
+      and place.is_offshore == junctions[at].is_offshore
   }
 
   var places = List<Place>(), sizes = List<Size>()
@@ -184,7 +192,12 @@ fn places_of(junctions: [Junction]) -> List<Place> {
     invariant every section, size in sizes { size == member_count(junctions[..at], section) }
 
     if member.section == sizes.size { sizes.push(0) }
-    places.push(Place { section: member.section, junction: sizes[member.section] })
+    places.push(Place {
+      section: member.section,
+      junction: sizes[member.section],
+      is_offshore: member.is_offshore,
+    })
+
     sizes[member.section] += 1
   }
 
@@ -244,6 +257,8 @@ fn named_arms(graph: CausalGraph) -> List<List<(Arm, Text)>> {
 fn Place.seen_from(self, viewer: Place) -> FarEnd {
   if @section < viewer.section {
     :earlier_section(viewer.section - @section)
+  } else if @is_offshore and @section > viewer.section {
+    :sea(@section, @junction)
   } else {
     :junction(@section - viewer.section, @junction)
   }
@@ -254,17 +269,22 @@ fn FarEnd.sort_key(self) -> (Int, Int, Int) {
     :component(kind, _) => (0, Int(kind), 0)
     :junction(distance, junction) => (1, distance, junction)
     :earlier_section(distance) => (2, distance, 0)
+    :sea(section, junction) => (3, section, junction)
   }
 }
 
-// The distance and the position of the junction that an arm leads to, if that comes after its own.
+// The section and the position of the junction that an arm leads to, if that comes after its own.
 // Of the two arms of a link between junctions, just one does.
-pub fn Arm.onward_from(self, junction: Size) -> (Size, Size)? {
-  :junction(distance, far) = @far_end else return none
-  if distance == 0 and far < junction { none } else { (distance, far) }
+pub fn Arm.onward_from(self, section: Size, junction: Size) -> (Size, Size)? {
+  match @far_end {
+    :junction(distance, far) if distance > 0 or far >= junction => (section + distance, far)
+    :sea(sea, far) => (sea, far)
+    :junction(_, _) | :component(_, _) | :earlier_section(_) => none
+  }
 }
 
-// How many sections away a section's longest link goes, in either direction.
+// How many sections away a section's longest link goes, in either direction, unless it's to a sea
+// that's offshore.
 pub fn Section.reach(self) -> Size {
   var reach: Size = 0
   for junction in @shape {
@@ -276,4 +296,11 @@ pub fn Section.reach(self) -> Size {
   }
 
   reach
+}
+
+// The offshore sea at the end of each of a section's links to one.
+pub fn Section.seas(self) -> List<Size> {
+  @shape.flat_map(junction => junction.arms.filter_map(arm => {
+    if arm.far_end is :sea(sea, _) { some(sea) } else { none }
+  }))
 }
