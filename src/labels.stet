@@ -16,6 +16,9 @@ pub fn caption(name: Str, kind: Kind, value: F64?) -> List<Text> {
   lines
 }
 
+// The label of a frame, or of a link that stands for one from each of a frame's copies.
+pub fn copies(count: Int) -> Text { "× {count.with_commas()}" }
+
 // The most pixels that these words take in style.html's font, whether or not it's bold.
 pub fn width(words: Str, font_size: Int) -> Int {
   narrow = (font_size * 62).ceil_div(100)

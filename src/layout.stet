@@ -31,6 +31,7 @@ pub data Layout {
   junctions: List<List<PlacedJunction>>,
   channel: Channel,
   first_lane_y: Int,
+  lane_gap: Int,
   panel_spans: List<(Int, Int)>,
   width: Int,
   top: Int,
@@ -44,7 +45,10 @@ const min_component_width = 68
 const caption_font_size = 11
 const caption_gap = 7
 const panel_gap = 16
-const lane_gap = 16
+const plain_lane_gap = 16
+const labeled_lane_gap = 34  // A label is much nearer to its own lane than to the one above.
+pub const label_font_size = 14
+const label_rise = 6
 const branch_approach = 30  // The vertical end of a link to a branch, at its shortest.
 
 // A junction on the backbone, and those that branch off it, by their positions in a section.
@@ -66,6 +70,7 @@ pub fn arrange(panels: [Panel]) -> Layout {
       junctions[sea] = place_sea(sections[sea], seats[sea], planned, edit width)
     }
 
+    width += label_room(panel)
     left = width
     for section in panel.sections {
       junctions[index] =
@@ -76,7 +81,13 @@ pub fn arrange(panels: [Panel]) -> Layout {
     panel_spans.push((left, width))
   }
 
-  (first_lane_y, channel_end) = channel_extent(junctions, planned.lane_count)
+  lane_gap = if panels.any(panel => panel.has_labeled_links()) {
+    labeled_lane_gap
+  } else {
+    plain_lane_gap
+  }
+
+  (first_lane_y, channel_end) = channel_extent(junctions, planned.lane_count, lane_gap)
   lower_branches(edit junctions, channel_end)
   var top = 0, bottom = if planned.lane_count > 0 { channel_end } else { 0 }
   for section in junctions {
@@ -91,7 +102,39 @@ pub fn arrange(panels: [Panel]) -> Layout {
     }
   }
 
-  Layout { junctions, channel: planned, first_lane_y, panel_spans, width, top, bottom }
+  Layout { junctions, channel: planned, first_lane_y, lane_gap, panel_spans, width, top, bottom }
+}
+
+// The width of the strip just before a frame in which its links to the seas are labeled. They all
+// cross it, and it has nothing else in it but other level links.
+fn label_room(panel: Panel) -> Int {
+  if not panel.has_labeled_links() { return 0 }
+  labels.width(labels.copies(panel.run.copies()), label_font_size) + panel_gap
+}
+
+// The place and the words of the label on each link that stands for one from every copy.
+pub fn Layout.link_labels(self, panels: [Panel]) -> List<(Spot, Text)> {
+  var found = List<(Spot, Text)>(), first = 0
+  for at, panel in panels {
+    if panel.has_labeled_links() {
+      x = @panel_spans[at].0 - (label_room(panel) + panel_gap) / 2
+      for offset, section in panel.sections {
+        for link in section.sea_links() {
+          from = @junctions[first + offset][link.from].seat
+          y = @lane_y(from, @junctions[link.sea][link.to].seat) else panic("it's a cable")
+          found.push((Spot { x, y: y - label_rise }, labels.copies(panel.run.copies())))
+        }
+      }
+    }
+
+    first += panel.sections.size
+  }
+
+  found
+}
+
+fn Layout.lane_y(self, one: Seat, other: Seat) -> Int? {
+  @channel.lane(one, other).map(lane => @first_lane_y + lane * @lane_gap)
 }
 
 fn Spot.moved(self, by: Spot) -> Spot { Spot { x: @x + by.x, y: @y + by.y } }
@@ -113,8 +156,7 @@ pub fn Layout.course(self, from: PlacedJunction, to: PlacedJunction) -> List<Spo
   if from.seat.is_beside(to.seat) { return [from.side_port(to), to.side_port(from)] }
   var course = from.way_out(to)
   arrival = to.way_out(from).reversed()
-  if @channel.lane(from.seat, to.seat) is some(lane) {
-    y = @first_lane_y + lane * lane_gap
+  if @lane_y(from.seat, to.seat) is some(y) {
     course += [Spot { x: course[course.size - 1].x, y }, Spot { x: arrival[0].x, y }]
   }
 
@@ -159,8 +201,8 @@ fn seas_before(panels: [Panel]) -> List<List<Size>> {
     first = seas.size
     seas.grow_by(panel.sections.size, [])
     for section in panel.sections {
-      for sea in section.seas() {
-        if seen.add(sea) { seas[first].push(sea) }
+      for link in section.sea_links() {
+        if seen.add(link.sea) { seas[first].push(link.sea) }
       }
     }
   }
@@ -245,7 +287,11 @@ pub fn PlacedJunction.shifted(self, right: Int) -> PlacedJunction {
 }
 
 // The y of the first lane, which is below the backbone's captions, and of the channel's lower edge.
-fn channel_extent(junctions: [List<PlacedJunction>], lane_count: Size) -> (Int, Int) {
+fn channel_extent(
+  junctions: [List<PlacedJunction>],
+  lane_count: Size,
+  lane_gap: Int,
+) -> (Int, Int) {
   var deepest = 0
   for section in junctions {
     for junction in section {

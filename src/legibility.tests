@@ -12,10 +12,11 @@ import ./sections
 const max_end_gap = 30.0  // This limit comes from the owner.
 const stroke_width = 3.0
 const line_width = 1.5
+const label_half_height = 5.0
 const clear_water = 5.0  // Things that are any closer seem to touch.
 
 // A link, by the names of its symbols. The one with the causal stroke is named twice.
-pub data Bond { tail: Text, head: Text, stroked: Text }
+pub data Bond { tail: Text, head: Text, stroked: Text, copies: Int? = none }
 
 // Says what's wrong with a bridge's picture, if anything.
 pub fn faults(svg: Str, bridge: Model, is_folded: Bool) -> List<Text> {
@@ -28,6 +29,7 @@ pub fn faults(svg: Str, bridge: Model, is_folded: Bool) -> List<Text> {
   for at, line in drawing.lines { found += line_faults(drawing, line, drawn[at]) }
   found += crowding(drawing, drawn)
   found += cramped_words(drawing)
+  found += unclear_labels(drawing)
   found += wrong_marks(drawing, drawn)
   found += misplaced_symbols(drawing, drawn, bridge)
   found += lettering.faults(drawing, drawn, bridge, graph)
@@ -43,7 +45,7 @@ pub fn faults(svg: Str, bridge: Model, is_folded: Bool) -> List<Text> {
 fn Bond.label(self) -> Text { "{@tail} to {@head}" }
 
 fn described(bonds: [Bond]) -> List<Text> {
-  bonds.map(bond => "{bond.label()}, stroked at {bond.stroked}").sorted()
+  bonds.map(bond => "{bond.label()}, stroked at {bond.stroked}, for {bond.copies else 1}").sorted()
 }
 
 fn bond_of(drawing: Drawing, line: Line) -> Bond {
@@ -52,7 +54,7 @@ fn bond_of(drawing: Drawing, line: Line) -> Bond {
   middle = (line.stroke.from + line.stroke.to).scale(0.5)
   is_at_head = (middle - line.head()).length() < 0.2
   expect is_at_head or (middle - line.tail()).length() < 0.2
-  Bond { tail, head, stroked: if is_at_head { head } else { tail } }
+  Bond { tail, head, stroked: if is_at_head { head } else { tail }, copies: line.copies }
 }
 
 fn line_faults(drawing: Drawing, line: Line, bond: Bond) -> List<Text> {
@@ -114,6 +116,30 @@ fn cramped_words(drawing: Drawing) -> List<Text> {
   }
 
   if drawing.heading_right > drawing.bottom_right.x { found.push("the heading is cut off") }
+  found
+}
+
+// A label is close above one link, and well clear of all else.
+fn unclear_labels(drawing: Drawing) -> List<Text> {
+  var found = List<Text>()
+  room = label_half_height + clear_water
+  for at, label in drawing.labels {
+    near = drawing.lines.map(line => line.gap(label)).filter(gap => gap < 22.0)
+    if near.size != 1 or not (room <= near[0] <= 12.0) { found.push("a label has no single link") }
+    if (drawing.captions + drawing.labels[..at]).any(words => words.gap(label) <= 2.0 * room)
+        or drawing.symbols.any(symbol => symbol.distance(label.nearest(symbol.center)) <= 30.0)
+        or drawing.frames.any(frame => {
+          frame.left - clear_water < label.to.x and label.from.x < frame.right + clear_water
+        }) {
+      found.push("a label is crowded")
+    }
+
+    if not drawing.shows(label.from, room) or not drawing.shows(label.to, room) {
+      found.push("a label is cut off")
+    }
+  }
+
+  if drawing.explains_labels == drawing.labels.is_empty() { found.push("the key is wrong") }
   found
 }
 
@@ -188,6 +214,7 @@ fn stand_ins(graph: CausalGraph, runs: [Run]) -> List<StandIn> {
 }
 
 // The links that a picture has to show: those within each run's first copy, and those between runs.
+// The first copy's link to an offshore sea stands for those of all the copies.
 fn bonds(graph: CausalGraph, runs: [Run]) -> List<Bond> {
   shown = stand_ins(graph, runs)
   graph.links.filter_map(causal => {
@@ -198,11 +225,15 @@ fn bonds(graph: CausalGraph, runs: [Run]) -> List<Bond> {
     }
 
     if near.run == far.run and not (near.is_shown and far.is_shown) { return none }
+    is_at_sea = causal.link.junctions().any(at => graph.junctions[at].is_offshore)
+    if is_at_sea and not (near.is_shown and far.is_shown) { return none }
+    count = runs[min(near.run, far.run)].copies()
+    copies: Int? = if is_at_sea and count > 1 { count } else { none }
     stroked = if causal.target_sets == :speed { far.name } else { near.name }
     if causal.link.target.supplies_power() {
-      some(Bond { tail: far.name, head: near.name, stroked })
+      some(Bond { tail: far.name, head: near.name, stroked, copies })
     } else {
-      some(Bond { tail: near.name, head: far.name, stroked })
+      some(Bond { tail: near.name, head: far.name, stroked, copies })
     }
   })
 }

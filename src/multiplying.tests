@@ -71,9 +71,15 @@ fn facts_of_picture(drawing: Drawing, bonds: [Bond], junctions: [Drawn]) -> List
     near = ends[0]
     leaves = bond.tail == near.symbol.name
     far_sets_speed = bond.stroked != near.symbol.name
+    if bond.copies is some(count) { expect count == near.copies.size and ends[1].frame is none }
     for number, at in near.copies {
       if ends.get(1) is some(far) {
-        target = far_copy(junctions, pontoons, near, number, far)
+        target = if bond.copies is none {
+          far_copy(junctions, pontoons, near, number, far)
+        } else {
+          far.copies[0]
+        }
+
         facts.push(link_fact(at, "junction {target}", leaves, far_sets_speed))
         continue
       }
@@ -91,8 +97,8 @@ fn facts_of_picture(drawing: Drawing, bonds: [Bond], junctions: [Drawn]) -> List
   facts
 }
 
-// Where a link from one copy of `near` leads. A link out of a frame is the last copy's, and from
-// any other copy it reaches the same place on the pontoon that's as many ahead.
+// Where an unlabeled link from one copy of `near` leads. One out of a frame is the last copy's, and
+// from any other copy it reaches the same place on the pontoon that's as many ahead.
 fn far_copy(junctions: [Drawn], pontoons: [Int], near: Drawn, number: Int, far: Drawn) -> Int {
   if far.frame == near.frame { return far.copies[number] }
   per_copy = junctions.count(junction => junction.frame == near.frame and junction.has_mass)

@@ -14,6 +14,11 @@ import ./sections {
 // `sections` is the one copy of the run that's drawn.
 pub data Panel { run: Run, sections: List<Section> }
 
+// Whether it has links to a sea that each stand for a link from every copy.
+pub fn Panel.has_labeled_links(self) -> Bool {
+  @run.copies() > 1 and @sections.any(section => not section.sea_links().is_empty())
+}
+
 // Whether `other` is the junction that stands in the place of `one` in the run's next copy.
 spec fn is_next_copy(junctions: [Junction], run: Run, one: Int, other: Int) -> Bool {
   earlier = junctions.get(one) else return false
@@ -48,12 +53,13 @@ spec fn total_tally(some_sections: [Section], variety: Variety) -> Int {
   some_sections.sum(section => tally(section.shape, variety))
 }
 
-// The two are the same, except perhaps for how many sections ahead a link leads.
+// The two are the same, except perhaps for the number of the section that a link leads to.
 spec fn keeps_arm(drawn: Arm, original: Arm) -> Bool {
   drawn.far_end_sets == original.far_end_sets
     and drawn.power_leaves == original.power_leaves
     and match (drawn.far_end, original.far_end) {
       (:junction(_, one), :junction(_, other)) => one == other
+      (:sea(_, one), :sea(_, other)) => one == other
       else => identical(drawn.far_end, original.far_end)
     }
 }
@@ -137,6 +143,10 @@ fn shown(sections: [Section], shown_position: [Size?], run: Run, at: Size) -> Se
   var shape = copy sections[at].shape
   for edit junction in shape {
     for edit arm in junction.arms {
+      if arm.far_end is :sea(sea, far_junction) {
+        arm.far_end = :sea(shown_position[sea] else panic("a sea isn't folded"), far_junction)
+      }
+
       :junction(distance, far_junction) = arm.far_end else continue
 
       // A link into the next copy stands for the one that leaves the last copy.

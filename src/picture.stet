@@ -15,6 +15,7 @@ const style: Html = embed "style.html"
 const margin = 36
 const legend_width = 800
 const legend_height = 104
+const legend_row_height = 40
 const title_font_size = 24
 const warning_font_size = 12
 const warning_height = 20
@@ -46,16 +47,18 @@ fn surroundings(
   width = 2 * margin + max(max(placed.width, legend_width), heading_width(title, warnings))
   backbone_y = 124 + warnings.size * warning_height + caption_room - placed.top
   seabed_y = backbone_y + placed.bottom + caption_room + 16
-  height = seabed_y + legend_height
+  link_labels = placed.link_labels(panels).map(((spot, words)) => symbols.link_label(spot, words))
+  has_labels = not link_labels.is_empty()
+  height = seabed_y + legend_height + if has_labels { legend_row_height } else { 0 }
   shift = "translate({(width - placed.width) / 2} {backbone_y})"
   opening: Html = """
     <svg xmlns='http://www.w3.org/2000/svg' width='{width}' height='{height}' viewBox='0 0 {width} {height}'>
     <title>{title}</title>
     {style}<rect class='sky' width='{width}' height='{height}'/>
     {scenery(width, backbone_y, seabed_y)}{heading(title, summary, warnings)}<g transform='{shift}'>
-    {fold_frames(panels, placed)}
+    {fold_frames(panels, placed)}{link_labels}
     """
-  (opening, "</g>\n<g class='legend'>\n{legend(seabed_y)}</g>\n</svg>\n")
+  (opening, "</g>\n<g class='legend'>\n{legend(seabed_y, has_labels)}</g>\n</svg>\n")
 }
 
 fn conflict_warnings(sections: [Section]) -> List<Text> {
@@ -115,7 +118,7 @@ fn fold_frames(panels: [Panel], placed: Layout) -> List<Html> {
       symbols.text(
         Spot { x: (left + right) / 2, y: top - 9 },
         "copies",
-        "× {panel.run.copies().with_commas()}",
+        labels.copies(panel.run.copies()),
       )
     )
   }
@@ -123,8 +126,12 @@ fn fold_frames(panels: [Panel], placed: Layout) -> List<Html> {
   frames
 }
 
-fn legend(top: Int) -> List<Html> {
-  cells = List.filled_by(6, at => Spot { x: margin + 15 + at / 2 * 170, y: top + 32 + at % 2 * 40 })
+fn legend(top: Int, has_labels: Bool) -> List<Html> {
+  cells = List.filled_by(6, at => Spot {
+    x: margin + 15 + at / 2 * 170,
+    y: top + 32 + at % 2 * legend_row_height,
+  })
+
   tail = Spot { ..cells[4], x: cells[4].x - 24 }
   head = Spot { ..cells[4], x: cells[4].x + 14 }
   var parts: List<Html> = [
@@ -138,8 +145,17 @@ fn legend(top: Int) -> List<Html> {
     parts.push(symbols.text(Spot { x: cells[at].x + 24, y: cells[at].y + 4 }, "meaning", meaning))
   }
 
+  if has_labels {
+    sample = Spot { ..cells[1], y: cells[1].y + legend_row_height + 4 }
+    parts.push(symbols.link_label(sample, "× N"))
+    parts.push(symbols.text(Spot { ..sample, x: sample.x + 24 }, "meaning", label_meaning))
+  }
+
   parts
 }
+
+const label_meaning =
+  "on a link: it stands for N links to the same sea, one from each copy in the frame"
 
 const legend_meanings: List<Text> = [
   "shares one speed",

@@ -17,18 +17,21 @@ pub data Symbol {
 
 pub data Segment { from: Vec2<F64>, to: Vec2<F64> }
 
-// `course` runs from the tail to the head, and leaves out the half arrow.
-pub data Line { course: List<Vec2<F64>>, stroke: Segment }
+// `course` runs from the tail to the head, and leaves out the half arrow. `copies` is the number
+// in its label, if it has one.
+pub data Line { course: List<Vec2<F64>>, stroke: Segment, copies: Int? = none }
 
 // The frame around a fold, and the number that's written above it.
 pub data Frame { left: F64, right: F64, copies: Int }
 
-// `captions` has a segment through the middle of each line of text. The corners are those of
-// the space between the heading and the legend.
+// `captions` and `labels` have a segment through the middle of each line of text. The corners are
+// those of the space between the heading and the legend.
 pub data Drawing {
   symbols: List<Symbol>,
   lines: List<Line>,
   captions: List<Segment>,
+  labels: List<Segment>,
+  explains_labels: Bool,
   top_left: Vec2<F64>,
   bottom_right: Vec2<F64>,
   legend: Map<Text, Text>,  // What each look means.
@@ -65,6 +68,17 @@ pub fn read_svg(svg: Str) -> Drawing {
     }
   }
 
+  var labels = List<Segment>()
+  for row in rows_of(body, "<text class='link-copies'") {
+    middle = vec2(number(row, "x"), number(row, "y") - 5.0)
+    half = vec2(typeface.width(words_of(row), 14.0, is_bold: true) / 2.0, 0.0)
+    label = Segment { from: middle - half, to: middle + half }
+    nearest = lines.find_min_by(line => line.gap(label)) else panic("the picture has no links")
+    expect lines[nearest].copies is none
+    lines[nearest].copies = count_in(row)
+    labels.push(label)
+  }
+
   heading_y = number(between(body, "class='summary'", ">"), "y")
   seabed_y = float(between(between(body, "class='water'", ">"), " V", " "))
   top_left = vec2(0.0, heading_y) - origin
@@ -73,6 +87,8 @@ pub fn read_svg(svg: Str) -> Drawing {
     symbols,
     lines,
     captions,
+    labels,
+    explains_labels: key.contains(">× N<") and key.contains("one from each copy"),
     top_left,
     bottom_right,
     legend: read_legend(key),
@@ -107,9 +123,12 @@ fn read_frames(svg: Str) -> List<Frame> {
     left = number(row, "x")
     right = left + number(row, "width")
     [count] = counts.filter(each => left < number(each, "x") < right) else panic("no single count")
-    copies = between(count, ">× ", "<").replace(",", "").to_int() else panic("a count is no number")
-    Frame { left, right, copies }
+    Frame { left, right, copies: count_in(count) }
   })
+}
+
+fn count_in(row: Str) -> Int {
+  between(row, ">× ", "<").replace(",", "").to_int() else panic("a count is no number")
 }
 
 // Each symbol means what the nearest words say.
@@ -199,6 +218,10 @@ pub fn Line.head(self) -> Vec2<F64> { @course[@course.size - 1] }
 
 pub fn Line.segments(self) -> List<Segment> {
   List.filled_by(@course.size - 1, at => Segment { from: @course[at], to: @course[at + 1] })
+}
+
+pub fn Line.gap(self, other: Segment) -> F64 {
+  @segments().map(segment => segment.gap(other)).min_by(gap => gap) else panic("a link is a point")
 }
 
 pub fn Segment.nearest(self, to: Vec2<F64>) -> Vec2<F64> {

@@ -3,6 +3,8 @@
 // pontoon.
 import graph { UnionFind }
 import ./causality { CausalGraph }
+import ./fold
+import ./sections
 
 // What's left of a graph once the junctions of its masses and its seas are taken out falls into
 // pieces, such as a float or a mooring. Each has the first pontoon's section that it's linked to,
@@ -21,8 +23,19 @@ type Berth =
 pub fn arranged(graph: CausalGraph, is_folded: Bool) -> CausalGraph {
   seas = shared_seas(graph)
   if seas.is_empty() { return graph }
-  berth: Berth = if is_folded { :inshore } else { :offshore }
-  rehomed(graph, Map.of(seas, sea => (sea, berth)))
+  offshore = Map.of(seas, sea => (sea, Berth.offshore))
+  if not is_folded { return rehomed(graph, offshore) }
+  shared = Plan(graph, offshore)
+  repeated = Plan(graph, Map.of(seas, sea => (sea, Berth.inshore)))
+  rehomed(graph, if repeated.drawn < shared.drawn { repeated.berths } else { shared.berths })
+}
+
+// A berth for each sea's junction, and how many sections of the backbone that leaves to draw.
+type Plan { berths: Map<Size, Berth>, drawn: Int }
+
+fn Plan.new(graph: CausalGraph, take berths: Map<Size, Berth>) -> Plan {
+  runs = fold.folded(sections.cut(rehomed(graph, berths))[..section_count(graph)])
+  Plan { berths, drawn: runs.sum(run => run.period) }
 }
 
 // The junctions of the joints that have a motion, and that components join directly to two or more

@@ -96,3 +96,64 @@ test "arranging a graph changes none of its junctions or links" {
     expect described(arranged(graph, is_folded)) == described(graph)
   }
 }
+
+// The pontoons from left to right, each with the count of its frame, and then the links' labels.
+fn outline(text: Str) -> Text {
+  drawing = drawing_of(text)
+  hulls: List<Text> = drawing.symbols.filter(symbol => symbol.letter == "I").map(hull => {
+    frame = drawing.frame_around(hull) else return hull.name
+    "{hull.name}×{drawing.frames[frame].copies}"
+  })
+
+  "{hulls.join(" ")} {drawing.lines.filter_map(line => line.copies)}"
+}
+
+test "like pontoons on one sea fold, and so does the first if it's like the rest" {
+  expect outline(samples.on_one_sea(100)) == "p1 p2×98 p100 [98]"
+  expect outline(samples.on_seas(1, 1001, 1)) == "p1×1001 [1001]"
+}
+
+test "pontoons on different seas don't fold together" {
+  expect outline(samples.on_seas(2, 6, 6)) == "p1×6 p7×6 [6, 6]"
+}
+
+test "a pattern of pontoons that take turns on two seas folds as one" {
+  text = """
+    joint sea_a
+    joint sea_b
+    motion u sea_a
+    motion v sea_b
+    repeat 1 to 5
+    mass a\{i}
+    mass b\{i}
+    spring k\{i} a\{i} sea_a
+    spring q\{i} b\{i} sea_b
+    end
+    """
+  expect outline(text) == "a1×5 b1×5 [5, 5]"
+}
+
+test "a float of another kind, value or direction of cause stays out of a fold" {
+  odd = each("damper float5_0 p5 sea0 1", "spring float5_0 p5 sea0 2")
+  expect outline(samples.on_seas(1, 9, 1).replace("spring float5_0 p5 sea0 1", odd))
+    == "p1×4 p5 p6×4 [4, 4]"
+
+  // b and c are built alike, but b is driven through a strut, and c sets its own speed.
+  rest = "joint sea\nmotion u sea\nmass a\nmass b\nmass c\nmass d\nspring k b c\nspring q c d\n"
+    + "damper e b sea\ndamper f c sea\n"
+  expect outline(rest + "damper s a b") == "a b×2 d [2]"
+  expect outline(rest + "strut s a b") == "a b c d []"
+}
+
+test "moorings that lead to the sea fold with their pontoons" {
+  moorings = "repeat 1 to 9\njoint j\{i}\nspring k\{i} p\{i} j\{i}\ndamper d\{i} j\{i} sea0\nend"
+
+  // p1's mooring is measured from the pontoon, and the others from the sea.
+  expect outline(samples.on_seas(1, 9, 1) + moorings) == "p1 p2×8 [8, 8]"
+}
+
+test "seas that repeat are folded with their pontoons" {
+  expect outline(samples.on_seas(6, 2, 2)) == "p1×6 p2×6 []"
+  expect outline(samples.on_seas(6, 2, 2) + samples.deck(12)) == "p1 p2×5 p3×5 p12 []"
+  expect outline(samples.on_seas(8, 2, 1)) == "p1 p2×7 p9 []"
+}

@@ -298,9 +298,16 @@ pub fn Section.reach(self) -> Size {
   reach
 }
 
-// The offshore sea at the end of each of a section's links to one.
-pub fn Section.seas(self) -> List<Size> {
-  @shape.flat_map(junction => junction.arms.filter_map(arm => {
-    if arm.far_end is :sea(sea, _) { some(sea) } else { none }
-  }))
+// A link from a section's junction to one in an offshore sea's section.
+pub data SeaLink { from: Size, sea: Size, to: Size }
+
+pub fn Section.sea_links(self) -> List<SeaLink> {
+  var links = List<SeaLink>()
+  for from, junction in @shape {
+    for arm in junction.arms {
+      if arm.far_end is :sea(sea, to) { links.push(SeaLink { from, sea, to }) }
+    }
+  }
+
+  links
 }

@@ -79,3 +79,11 @@ pub fn pontoon(at: Spot, radius: Int) -> Html {
 pub fn text(at: Spot, class: Str, words: Str) -> Html {
   "<text class='{class}' x='{at.x}' y='{at.y}'>{words}</text>\n"
 }
+
+// This has its look in its tag, so that pictures with no such label don't carry a style for it.
+pub fn link_label(at: Spot, words: Str) -> Html {
+  """
+    <text class='link-copies' x='{at.x}' y='{at.y}' style='text-anchor: middle; font-size: {layout.label_font_size}px; font-weight: bold; fill: #4b4fa6'>{words}</text>
+
+    """
+}

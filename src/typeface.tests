@@ -19,6 +19,7 @@ const bold: List<Int> = [
 
 table beyond_ascii(character: Char) -> Int {
   '·'                => 278
+  '×'                => 584
   '–'                => 556
   'æ'                => 889
   '…' or 'Æ' or '橋' => 1000

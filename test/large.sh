@@ -34,7 +34,7 @@ printf 'mass j0\nrepeat 1 to 20000\njoint j{i}\nspring k{i} j{i-1} j{i}\nend\n' 
 "$PROGRAM" series.bridge --text > series.txt
 [ "$(grep -c 'shares one force' series.txt)" = 1 ]
 
-# Every pontoon has a cable to one sea, and they all need lanes of their own.
+# Unfolded, every pontoon has a cable to one sea, and they all need lanes of their own.
 cat > sea.bridge <<'MODEL'
 joint sea
 motion swell sea
@@ -43,5 +43,7 @@ repeat 1 to 20000
   spring float{i} p{i} sea
 end
 MODEL
-"$PROGRAM" sea.bridge > sea.svg
+"$PROGRAM" sea.bridge --unfolded > sea.svg
 [ "$(grep -c "class='link'" sea.svg)" = 80002 ]  # One of them is in the legend.
+"$PROGRAM" sea.bridge > sea.svg
+[ "$(grep -c '>× 20,000<' sea.svg)" = 2 ]
