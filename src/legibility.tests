@@ -1,12 +1,12 @@
 // What a picture owes its reader, checked on the SVG alone and against the bridge's graph.
 import ./analysis
+import ./berths
 import ./causality { CausalGraph }
 import ./fold { Run }
 import ./lettering
 import ./model { Model }
 import ./multiplying
 import ./reading { Drawing, Line, Symbol }
-import ./seas
 import ./sections
 
 const max_end_gap = 30.0  // This limit comes from the owner.
@@ -20,7 +20,7 @@ pub data Bond { tail: Text, head: Text, stroked: Text, copies: Int? = none }
 
 // Says what's wrong with a bridge's picture, if anything.
 pub fn faults(svg: Str, bridge: Model, is_folded: Bool) -> List<Text> {
-  graph = seas.arranged(analysis.graph_of(bridge), is_folded)
+  graph = berths.arranged(analysis.graph_of(bridge), is_folded)
   all_sections = sections.cut(graph)
   runs = if is_folded { fold.folded(all_sections) } else { fold.unfolded(all_sections) }
   drawing = reading.read_svg(svg)

@@ -1,5 +1,6 @@
 // Makes the whole SVG file: a heading, the graph on its bridge and water, and a legend.
 import markup
+import ./berths
 import ./causality { CausalGraph }
 import ./diagram
 import ./labels
@@ -7,7 +8,6 @@ import ./layout { Layout, Spot, caption_room }
 import ./panels { Panel }
 import ./report
 import ./rim
-import ./seas
 import ./sections { Section }
 import ./symbols
 
@@ -22,7 +22,7 @@ const warning_height = 20
 const wavelength = 48
 
 pub fn draw(title: Str, graph: CausalGraph, is_folded: Bool) -> Text {
-  page(title, report.summary(graph), panels.of_graph(seas.arranged(graph, is_folded), is_folded))
+  page(title, report.summary(graph), panels.of_graph(berths.arranged(graph, is_folded), is_folded))
     .xml()
 }
 

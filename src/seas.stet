@@ -3,8 +3,6 @@
 // pontoon.
 import graph { UnionFind }
 import ./causality { CausalGraph }
-import ./fold
-import ./sections
 
 // What's left of a graph once the junctions of its masses and its seas are taken out falls into
 // pieces, such as a float or a mooring. Each has the first pontoon's section that it's linked to,
@@ -16,31 +14,13 @@ type Piece { pontoon: Size? = none, seas: List<Size> = [] }
 type Rank = hull | float | other | sea
 
 // Where a sea goes.
-type Berth =
+pub type Berth =
   | offshore  // In a section of its own, after all of the others.
   | inshore   // In its first pontoon's section, so that a fold repeats it.
 
-pub fn arranged(graph: CausalGraph, is_folded: Bool) -> CausalGraph {
-  seas = shared_seas(graph)
-  if seas.is_empty() { return graph }
-  offshore = Map.of(seas, sea => (sea, Berth.offshore))
-  if not is_folded { return rehomed(graph, offshore) }
-  shared = Plan(graph, offshore)
-  repeated = Plan(graph, Map.of(seas, sea => (sea, Berth.inshore)))
-  rehomed(graph, if repeated.drawn < shared.drawn { repeated.berths } else { shared.berths })
-}
-
-// A berth for each sea's junction, and how many sections of the backbone that leaves to draw.
-type Plan { berths: Map<Size, Berth>, drawn: Int }
-
-fn Plan.new(graph: CausalGraph, take berths: Map<Size, Berth>) -> Plan {
-  runs = fold.folded(sections.cut(rehomed(graph, berths))[..section_count(graph)])
-  Plan { berths, drawn: runs.sum(run => run.period) }
-}
-
 // The junctions of the joints that have a motion, and that components join directly to two or more
 // masses. Such a junction has too many links to be simplified away.
-fn shared_seas(graph: CausalGraph) -> List<Size> {
+pub fn shared_seas(graph: CausalGraph) -> List<Size> {
   var masses = Set<Size>(), moved = Map<Size, Size>(), pairs = Set<(Size, Size)>()
   for causal in graph.links {
     :component(component) = causal.link.target else continue
@@ -96,7 +76,7 @@ fn pieces_of(graph: CausalGraph, seas: Set<Size>) -> (List<Piece>, List<Size>) {
 }
 
 // Puts each sea in its berth, and each piece with its first pontoon, or else with its first sea.
-fn rehomed(graph: CausalGraph, berths: Map<Size, Berth>) -> CausalGraph {
+pub fn rehomed(graph: CausalGraph, berths: Map<Size, Berth>) -> CausalGraph {
   (pieces, piece_of) = pieces_of(graph, Set.of(berths.keys()))
   pontoons = pontoons_of_seas(pieces)
   first_offshore = section_count(graph)
@@ -127,7 +107,11 @@ fn rehomed(graph: CausalGraph, berths: Map<Size, Berth>) -> CausalGraph {
   graph.rearranged(order, places.map(place => place.0), first_offshore)
 }
 
-// For each sea's junction, the sections of the pontoons that it carries.
+// For each of these seas, the sections of the pontoons that it carries.
+pub fn pontoons_on(graph: CausalGraph, seas: [Size]) -> Map<Size, List<Size>> {
+  pontoons_of_seas(pieces_of(graph, Set.of(seas)).0)
+}
+
 fn pontoons_of_seas(pieces: [Piece]) -> Map<Size, List<Size>> {
   var pontoons = Map<Size, List<Size>>()
   for piece in pieces {
@@ -138,6 +122,6 @@ fn pontoons_of_seas(pieces: [Piece]) -> Map<Size, List<Size>> {
   pontoons
 }
 
-fn section_count(graph: CausalGraph) -> Size {
+pub fn section_count(graph: CausalGraph) -> Size {
   if graph.junctions.last() is some(last) { last.section + 1 } else { 0 }
 }

@@ -1,4 +1,5 @@
 import ./analysis
+import ./berths
 import ./legibility
 import ./parser
 import ./picture
@@ -93,7 +94,7 @@ test "arranging a graph changes none of its junctions or links" {
   is_folded = each(true, false)
   for seed in 0..300 {
     graph = graph_of(samples.seaway(seed))
-    expect described(arranged(graph, is_folded)) == described(graph)
+    expect described(berths.arranged(graph, is_folded)) == described(graph)
   }
 }
 
@@ -156,4 +157,17 @@ test "seas that repeat are folded with their pontoons" {
   expect outline(samples.on_seas(6, 2, 2)) == "p1×6 p2×6 []"
   expect outline(samples.on_seas(6, 2, 2) + samples.deck(12)) == "p1 p2×5 p3×5 p12 []"
   expect outline(samples.on_seas(8, 2, 1)) == "p1 p2×7 p9 []"
+}
+
+test "a fold can repeat some seas and share another" {
+  tide = "joint sea\nmotion tide sea\nrepeat 1 to 12\ndamper d\{i} p\{i} sea\nend\n"
+  expect outline(samples.on_seas(6, 2, 2) + tide) == "p1×6 p2×6 [6, 6]"
+  expect outline(samples.on_seas(2, 6, 6) + tide) == "p1×6 p7×6 [6, 6, 6, 6]"
+}
+
+test "seas of one size can be repeated along one stretch, and shared along another" {
+  rest = "repeat 1 to 2\njoint sea_\{i}\nmotion u\{i} sea_\{i}\nend\n"
+    + "repeat 1 to 3\nmass a\{i} 5\nspring k\{i} a\{i} sea_1\nend\n"
+    + "repeat 1 to 3\nmass b\{i} 5\nspring q\{i} b\{i} sea_2\nend\n"
+  expect outline(samples.on_seas(5, 3, 3) + rest) == "p1×5 p2×5 p3×5 a1×3 b1×3 [3, 3]"
 }
