@@ -30,7 +30,11 @@ pub fn arranged(graph: CausalGraph, is_folded: Bool) -> CausalGraph {
     best.borrow_folds(Plan(graph, berths), graph, carried)
   }
 
-  seas.rehomed(graph, best.berths)
+  // A fold can be lost by moving floats to their pontoons, if an odd one moves into its first copy.
+  // The floats stay put only where that would make the whole picture longer.
+  as_built = Plan(graph, Map.of(shared, sea => (sea, Berth.as_built)))
+  if best.drawn_count() > as_built.drawn_count() { best.borrow_folds(as_built, graph, carried) }
+  if best.drawn_count() > as_built.drawn_count() { graph } else { seas.rehomed(graph, best.berths) }
 }
 
 fn Plan.new(graph: CausalGraph, take berths: Map<Size, Berth>) -> Plan {

@@ -17,6 +17,7 @@ type Rank = hull | float | other | sea
 pub type Berth =
   | offshore  // In a section of its own, after all of the others.
   | inshore   // In its first pontoon's section, so that a fold repeats it.
+  | as_built  // There too, along with all of its floats, like any other joint.
 
 // The junctions of the joints that have a motion, and that components join directly to two or more
 // masses. Such a junction has too many links to be simplified away.
@@ -77,7 +78,10 @@ fn pieces_of(graph: CausalGraph, seas: Set<Size>) -> (List<Piece>, List<Size>) {
 
 // Puts each sea in its berth, and each piece with its first pontoon, or else with its first sea.
 pub fn rehomed(graph: CausalGraph, berths: Map<Size, Berth>) -> CausalGraph {
-  (pieces, piece_of) = pieces_of(graph, Set.of(berths.keys()))
+  (pieces, piece_of) = pieces_of(
+    graph,
+    Set.of(berths.filter_map((sea, berth) => if berth == :as_built { none } else { some(sea) })),
+  )
   pontoons = pontoons_of_seas(pieces)
   first_offshore = section_count(graph)
   var sea_sections = Map<Size, Size>(), next_offshore = first_offshore
@@ -88,6 +92,7 @@ pub fn rehomed(graph: CausalGraph, berths: Map<Size, Berth>) -> CausalGraph {
         next_offshore += 1
       }
       :inshore => sea_sections[sea] = pontoons.get(sea)?.min() else panic("a sea has pontoons")
+      :as_built => {}
     }
   }
 

@@ -1,10 +1,12 @@
 import ./analysis
 import ./berths
+import ./fold
 import ./legibility
 import ./parser
 import ./picture
 import ./reading { Drawing }
 import ./samples
+import ./sections
 
 fn graph_of(text: Str) -> CausalGraph { analysis.graph_of(parser.parse(text)) }
 
@@ -75,7 +77,12 @@ test "floats are with their pontoons on any seas, and the picture is still the g
 
 test "a folded picture of any seas multiplies out to its graph" {
   set_time_limit(120s)
-  for seed in 0..300 { _ = drawing_of(samples.seaway(seed)) }
+  var labeled_count = 0
+  for seed in 0..300 {
+    if not drawing_of(samples.seaway(seed)).labels.is_empty() { labeled_count += 1 }
+  }
+
+  expect labeled_count > 100
 }
 
 // Every link, as the names and kinds of its ends, its direction of cause and any conflict.
@@ -170,4 +177,40 @@ test "seas of one size can be repeated along one stretch, and shared along anoth
     + "repeat 1 to 3\nmass a\{i} 5\nspring k\{i} a\{i} sea_1\nend\n"
     + "repeat 1 to 3\nmass b\{i} 5\nspring q\{i} b\{i} sea_2\nend\n"
   expect outline(samples.on_seas(5, 3, 3) + rest) == "p1×5 p2×5 p3×5 a1×3 b1×3 [3, 3]"
+}
+
+fn drawn_pontoons(graph: CausalGraph) -> Int {
+  found = sections.cut(graph)
+  fold.folded(found).sum(run => found[run.start..run.start + run.period].count(section => {
+    section.shape[0].arms.any(arm => arm.far_end is :component(:mass, _))
+  }))
+}
+
+fn expect_no_longer(text: Str) {
+  graph = graph_of(text)
+  expect drawn_pontoons(berths.arranged(graph, true)) <= drawn_pontoons(graph)
+}
+
+test "no bridge is drawn with more pontoons than if its seas were plain joints" {
+  set_time_limit(120s)
+  for seed in 0..1000 { expect_no_longer(samples.seaway(seed)) }
+}
+
+test "nor is a row of seas that has one odd float, wherever that is" {
+  (size, step) = each((2, 1), (2, 2), (3, 2), (3, 3))
+  row = samples.on_seas(4, size, step) + each("", samples.deck(3 * step + size))
+  for line in row.lines().filter(line => line.starts_with("spring float")) {
+    text = row.replace(line, "{line}0")
+    expect_no_longer(text)
+    _ = drawing_of(text)
+  }
+}
+
+test "floats leave their pontoons only on the seas whose fold needs that" {
+  row = samples.on_seas(6, 2, 2).replace("p2 sea0 1", "p2 sea0 7") + samples.deck(12)
+  expect outline(row) == "p1 p2×5 p3×5 p12 []"
+  expect strays(row, drawing_of(row)) == ["float4_1"]
+
+  more = "joint sea\nmotion u sea\nmass pa\nmass pb\nspring k pa sea\nspring q pb sea\n"
+  expect outline(row + more) == "p1 p2×5 p3×5 p12 pa×2 [2]"
 }
