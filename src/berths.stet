@@ -17,7 +17,7 @@ type Carried = Map<Size, List<Size>>
 pub fn arranged(graph: CausalGraph, is_folded: Bool) -> CausalGraph {
   shared = seas.shared_seas(graph)
   if shared.is_empty() { return graph }
-  offshore = Map.of(shared, sea => (sea, Berth.offshore))
+  offshore = all_in(:offshore, shared)
   if not is_folded { return seas.rehomed(graph, offshore) }
 
   carried = seas.pontoons_on(graph, shared)
@@ -27,22 +27,30 @@ pub fn arranged(graph: CausalGraph, is_folded: Bool) -> CausalGraph {
       shared,
       sea => (sea, if span(carried, sea) <= limit { Berth.inshore } else { :offshore }),
     )
-    best.borrow_folds(Plan(graph, berths), graph, carried)
+    best.improve(Plan(graph, berths), graph, carried)
   }
 
   // A fold can be lost by moving floats to their pontoons, if an odd one moves into its first copy.
-  // The floats stay put only where that would make the whole picture longer.
-  as_built = Plan(graph, Map.of(shared, sea => (sea, Berth.as_built)))
-  if best.drawn_count() > as_built.drawn_count() { best.borrow_folds(as_built, graph, carried) }
-  if best.drawn_count() > as_built.drawn_count() { graph } else { seas.rehomed(graph, best.berths) }
+  // So as a last resort, if the whole picture would be longer for that, those floats stay put.
+  as_built = Plan(graph, all_in(:as_built, shared))
+  if best.is_longer(as_built) {
+    best.improve(Plan(graph, all_in(:inshore, shared)), graph, carried)
+  }
+
+  if best.is_longer(as_built) { best.improve(as_built, graph, carried) }
+  seas.rehomed(graph, best.berths)
 }
+
+fn all_in(berth: Berth, shared: [Size]) -> Map<Size, Berth> { Map.of(shared, sea => (sea, berth)) }
 
 fn Plan.new(graph: CausalGraph, take berths: Map<Size, Berth>) -> Plan {
   backbone = sections.cut(seas.rehomed(graph, berths))[..seas.section_count(graph)]
   Plan { berths, runs: fold.folded(backbone) }
 }
 
-fn Plan.drawn_count(self) -> Int { @runs.sum(run => run.period) }
+fn Plan.is_longer(self, other: Plan) -> Bool {
+  @runs.sum(run => run.period) > other.runs.sum(run => run.period)
+}
 
 // How many sections it is from a sea's first pontoon to its last.
 fn span(carried: Carried, sea: Size) -> Int {
@@ -66,10 +74,20 @@ fn span_limits(carried: Carried) -> List<Int> {
   limits
 }
 
+// Takes the other plan's better folds, and then the whole of it if it's still shorter.
+fn Plan.improve(edit self, other: Plan, graph: CausalGraph, carried: Carried) {
+  berths = @with_folds_of(other, carried)
+  if berths != @berths and berths != other.berths {
+    mixed = Plan(graph, berths)
+    if @is_longer(mixed) { self = mixed }
+  }
+
+  if @is_longer(other) { self = other }
+}
+
 // Where one of the other plan's folds draws fewer pontoons than this plan does along that stretch,
-// gives its seas the berths that they have there. If the bridge is no shorter for it, nothing
-// changes.
-fn Plan.borrow_folds(edit self, other: Plan, graph: CausalGraph, carried: Carried) {
+// its seas get the berths that they have there.
+fn Plan.with_folds_of(self, other: Plan, carried: Carried) -> Map<Size, Berth> {
   is_drawn = @runs.flat_map(run => List.filled_by(run.end - run.start, at => at < run.period))
   is_borrowed = other.runs.flat_map(run => {
     List.filled(run.end - run.start, run.period < is_drawn[run.start..run.end].count(each => each))
@@ -80,7 +98,5 @@ fn Plan.borrow_folds(edit self, other: Plan, graph: CausalGraph, carried: Carrie
     if (carried.get(sea) else []).any(pontoon => is_borrowed[pontoon]) { berths[sea] = berth }
   }
 
-  if berths == @berths { return }
-  mixed = Plan(graph, berths)
-  if mixed.drawn_count() < @drawn_count() { self = mixed }
+  berths
 }

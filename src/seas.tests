@@ -1,3 +1,4 @@
+import random
 import ./analysis
 import ./berths
 import ./fold
@@ -213,4 +214,19 @@ test "floats leave their pontoons only on the seas whose fold needs that" {
 
   more = "joint sea\nmotion u sea\nmass pa\nmass pb\nspring k pa sea\nspring q pb sea\n"
   expect outline(row + more) == "p1 p2×5 p3×5 p12 pa×2 [2]"
+}
+
+test "and never if every sea could go with its first pontoon, and make the picture no longer" {
+  set_time_limit(120s)
+  for seed in 0..200 {
+    var rng = random.new(u64(seed)), text = samples.on_seas(12, 2, 1) + samples.deck(13)
+    for number in 0..2 {
+      text.add("damper odd{number} sea{rng.below(12)} p{rng.between(1, 13)}\n")
+    }
+
+    graph = graph_of(text)
+    inshore = rehomed(graph, Map.of(shared_seas(graph), sea => (sea, Berth.inshore)))
+    if drawn_pontoons(inshore) > drawn_pontoons(graph) { continue }
+    expect strays(text, reading.read_svg(picture.draw("Title", graph, true))) == []
+  }
 }
