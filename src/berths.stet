@@ -5,6 +5,7 @@
 // results.
 import ./causality { CausalGraph }
 import ./fold { Run }
+import ./model { Variety }
 import ./seas { Berth }
 import ./sections
 
@@ -15,6 +16,11 @@ type Plan { berths: Map<Size, Berth>, runs: List<Run> }
 type Carried = Map<Size, List<Size>>
 
 pub fn arranged(graph: CausalGraph, is_folded: Bool) -> CausalGraph {
+  // No component is lost, repeated or changed.
+  claim every variety: Variety {
+    sections.graph_tally(result.links, variety) == sections.graph_tally(graph.links, variety)
+  }
+
   shared = seas.shared_seas(graph)
   if shared.is_empty() { return graph }
   offshore = all_in(:offshore, shared)

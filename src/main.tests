@@ -1,6 +1,7 @@
 // These tests run the real main on a simulated machine.
 import server/scenarios { CommandResult, check_all_or_nothing, read_file, run_command, write_file }
 import ./legibility
+import ./reading
 import ./samples
 
 const pair = "title Pair\nmass a\nmass b\nstrut s a b\n"
@@ -122,6 +123,101 @@ test "a tower's stays keep clear of the components that they pass" with scenario
 test "links reach a sea that two motions contest" with scenarios {
   summary = "10 independent energy stores, 0 dependent, 1 conflict (so the counts are provisional)"
   with_tool(() => expect_legible(samples.on_one_sea(3) + "motion tide sea\n", summary))
+}
+
+// The counts on the frames and on the links of the picture that was just saved, and its pontoons.
+fn saved_folds() -> (List<Int>, List<Int>, List<Text>) {
+  saved = reading.read_svg(read_file("out.svg") else panic("the picture wasn't saved"))
+  (
+    saved.frames.map(frame => frame.copies),
+    saved.lines.filter_map(line => line.copies),
+    saved.symbols.filter(symbol => symbol.letter == "I").map(symbol => symbol.name),
+  )
+}
+
+test "a hundred pontoons on one sea are drawn as three" with scenarios {
+  with_tool(() => {
+    expect_legible(samples.on_one_sea(100), stores(301))
+    expect saved_folds() == ([98], [98], ["p1", "p2", "p100"])
+  })
+}
+
+const two_seas = """
+  joint inner
+  motion chop inner
+  joint outer
+  motion swell outer
+  repeat 1 to 12
+  mass p\{i}
+  end
+  repeat 1 to 6
+  spring float\{i} p\{i} inner
+  damper drag\{i} p\{i} inner
+  end
+  repeat 7 to 12
+  spring float\{i} p\{i} outer
+  damper drag\{i} p\{i} outer
+  end
+
+  """
+
+test "pontoons on an inner and an outer sea fold apart" with scenarios {
+  with_tool(() => {
+    expect_legible(two_seas + samples.deck(12), stores(37))
+    expect saved_folds() == ([5, 5], [5, 5], ["p1", "p2", "p7", "p12"])
+  })
+}
+
+const one_stiff_float = """
+  joint sea
+  motion swell sea
+  repeat 1 to 12
+  mass p\{i} 1.2e6
+  end
+  repeat 1 to 5
+  spring float\{i} p\{i} sea 6e6
+  end
+  spring float6 p6 sea 9e6
+  repeat 7 to 12
+  spring float\{i} p\{i} sea 6e6
+  end
+
+  """
+
+test "a pontoon with a stiffer float stands between two folds" with scenarios {
+  with_tool(() => {
+    expect_legible(one_stiff_float + samples.deck(12), stores(37))
+    expect saved_folds() == ([4, 5], [4, 5], ["p1", "p2", "p6", "p7", "p12"])
+  })
+}
+
+test "a contested sea is drawn once, however many pontoons are folded on it" with scenarios {
+  model = samples.on_one_sea(12).replace("swell sea\n", "swell sea\nmotion tide sea\n")
+  summary = "37 independent energy stores, 0 dependent, 1 conflict (so the counts are provisional)"
+  with_tool(() => {
+    expect_legible(model, summary)
+    expect saved_folds() == ([10], [10], ["p1", "p2", "p12"])
+    expect read_file("out.svg")?.count("class='junction conflict'") == 1
+  })
+}
+
+const sea_for_each_pair = """
+  repeat 1 to 6
+  joint sea\{i}
+  motion swell\{i} sea\{i}
+  mass port\{i}
+  mass star\{i}
+  spring left\{i} port\{i} sea\{i}
+  spring right\{i} star\{i} sea\{i}
+  spring beam\{i} port\{i} star\{i}
+  end
+  """
+
+test "pairs that each have a sea fold along with it" with scenarios {
+  with_tool(() => {
+    expect_legible(sea_for_each_pair, stores(30))
+    expect saved_folds() == ([6], [], ["port1", "star1"])
+  })
 }
 
 const sea_pair = """

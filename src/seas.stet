@@ -3,6 +3,8 @@
 // pontoon.
 import graph { UnionFind }
 import ./causality { CausalGraph }
+import ./model { Variety }
+import ./sections { graph_tally }
 
 // What's left of a graph once the junctions of its masses and its seas are taken out falls into
 // pieces, such as a float or a mooring. Each has the first pontoon's section that it's linked to,
@@ -78,6 +80,10 @@ fn pieces_of(graph: CausalGraph, seas: Set<Size>) -> (List<Piece>, List<Size>) {
 
 // Puts each sea in its berth, and each piece with its first pontoon, or else with its first sea.
 pub fn rehomed(graph: CausalGraph, berths: Map<Size, Berth>) -> CausalGraph {
+  claim every variety: Variety {
+    graph_tally(result.links, variety) == graph_tally(graph.links, variety)
+  }
+
   (pieces, piece_of) = pieces_of(
     graph,
     Set.of(berths.filter_map((sea, berth) => if berth == :as_built { none } else { some(sea) })),

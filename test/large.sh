@@ -47,3 +47,22 @@ MODEL
 [ "$(grep -c "class='link'" sea.svg)" = 80002 ]  # One of them is in the legend.
 "$PROGRAM" sea.bridge > sea.svg
 [ "$(grep -c '>× 20,000<' sea.svg)" = 2 ]
+
+# The largest model that's allowed, with a sea for each pair and a tide under them all.
+cat > pairs.bridge <<'MODEL'
+joint tide
+motion flood tide
+repeat 1 to 124999
+  joint sea{i}
+  motion swell{i} sea{i}
+  mass port{i}
+  mass star{i}
+  spring left{i} port{i} sea{i}
+  spring right{i} star{i} sea{i}
+  spring beam{i} port{i} star{i}
+  damper drag{i} port{i} tide
+end
+MODEL
+"$PROGRAM" pairs.bridge > pairs.svg
+[ "$(grep -c "class='pontoon'" pairs.svg)" = 2 ]
+[ "$(grep -c '>× 124,999<' pairs.svg)" = 2 ]
