@@ -16,6 +16,7 @@
 10. With each frame and labeled link multiplied out, the picture is my whole bridge's graph, with each pontoon on the right sea.
 
 ## Other rules
+- If a model has several mistakes in its text or its repeats, the earliest is reported, and the rest of it isn't read.
 - Everything moves along one axis, such as up and down.
 - A line ends with LF, CR LF or CR. A `#` begins a comment anywhere, even in a title. Names are unique, and made of letters, digits and `_`. Repeats count up from 0 or more, and don't nest. A `title` counts toward the limit on lines.
 - A mass's, spring's or damper's value has to be above 0. Values never change the counts, but they have to match exactly for sections to fold. A caption rounds a value of 1,000 or more to three places of its unit, as in `2.346 MN/m`.
@@ -27,11 +28,11 @@
 - Springs in a closed loop each count as an independent store, so the count can be more than twice the number of masses.
 - A dependent store isn't a conflict. It's marked in another way, and left out of the count. Masses, springs and dampers alone never conflict.
 - When sources clash, the conflict is marked at one of their junctions, a strut's if there is one. The counts of stores are then called provisional.
-- A section is a mass, the joints that it reaches before any earlier mass does, and their connections to the ground and to later sections. In a picture, nothing is reached by way of a shared sea, so what's between a sea and a pontoon is in that pontoon's section. The listing keeps all of that with the sea.
+- A section is a mass, the joints that it reaches before any earlier mass does, and their connections to the ground and to later sections. In a picture, nothing is reached by way of a shared sea, so what's between a sea and a pontoon is in that pontoon's section. A joint that several pontoons reach goes with the first.
 - A shared sea is drawn in the water, just before its first pontoon and outside any frame. But if that would draw more pontoons, as when each pair has a sea of its own, the sea is a part of its first pontoon's section, and is repeated with it.
-- No bridge is drawn with more pontoons than it would be if its shared seas were plain joints.
 - The folds are chosen to draw the fewest sections. Each takes all of the copies that follow it, and folds don't nest.
 - A pattern of several sections can fold as one. A copy's links may reach no further than its own length, unless they lead to a shared sea. So pontoons that all hang from one joint with no `motion` don't fold.
+- A joint between a pontoon and a shared sea is measured from the sea, except perhaps at the sea's first pontoon. That pontoon's half arrows then differ, so it stays out of the fold.
 - If a copy has several connections to shared seas, each has a labeled link of its own.
 - The counts cover the whole bridge, including the copies that a fold hides. `--text` never folds.
 - With `--out`, the counts are also printed on standard error.

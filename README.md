@@ -50,23 +50,33 @@ In every picture, folded or not:
 - Captions don't run together, and no words are cut off, in Helvetica or Arial.
 - The causal strokes at a junction don't touch, however many links it has. A busy junction is drawn larger to make room, and its size means nothing else.
 
+A dashed frame stands for as many copies as its count says. A plain link into a frame goes to its first copy. One out of it comes from its last, and each earlier copy has a like link to the same place in the next.
+
+A **shared sea** is a joint with a `motion`, which components join directly to two or more masses.
+- The components between a pontoon and a shared sea are drawn with that pontoon.
+- Like pontoons on the same sea fold. That sea is drawn once, outside their frame, and the link to it has a label such as `× 98`. That link stands for one from each copy.
+- A sea that's inside a frame is repeated with it, as when each pair of pontoons has its own.
+- There's one exception. If a row of like seas has an odd float, drawing each float with its pontoon can break up a fold. Where that would make the picture longer, the floats of that fold's seas are drawn beside each sea's first pontoon. With `--unfolded`, they never are.
+
 ## What's proved, and what's tested
 
 Proved, for every call that returns, from the model as it was read:
 - **Conflicts.** A junction is recorded as a conflict if, and only if, the number of links that set its shared quantity isn't exactly one, and the record says whether none does or several do. A wave always sets the force, and a motion or a strut the speed, so no conflict is hidden by turning a source around. That the directions cause no needless conflict is only tested.
 - **Components in the graph.** Building, simplifying and assigning directions lose, repeat and change no component. That each is on the right junction, and that simplifying does all that it can, are only tested.
-- **Folds.** Every section is in exactly one stretch of the picture, and with `--unfolded` no stretch has a second copy. In the graph itself, each copy in a stretch matches the one before it, junction for junction: in what's shared, in any conflict, and in each link's direction of cause, half arrow and far end. A far end is a component's kind and value, or a junction and how many sections ahead it is. For a link from an earlier section, it's just how far back that section is. Finding the folds that exist, and joining a fold's links to its neighbors in the picture, are only tested.
-- **Components in the picture.** The copies that are drawn, multiplied by their counts, have as many components of each kind and value as the model. The SVG has a symbol for each junction and each component of those copies. The proof stops at what each symbol is made from: a junction's kind and conflict, and a component's kind and direction. How a symbol looks, that no two are in one place, the captions, the printed counts and turning the SVG into the file's text are only tested.
+- **Shared seas.** Reordering the graph for the picture keeps each junction's kind, and each link's ends, half arrow and direction of cause. The folds below are those of the reordered graph. Which joints are shared seas, and which pontoon a float is put with, are only tested.
+- **Folds.** Every section is in exactly one stretch of the picture, and with `--unfolded` no stretch has a second copy. In the graph itself, each copy in a stretch matches the one before it, junction for junction: in what's shared, in any conflict, and in each link's direction of cause, half arrow and far end. A far end is a component's kind and value, a junction and how many sections ahead it is, or the very same junction of a sea that's drawn by itself. For a link from an earlier section, it's just how far back that section is. Finding the folds that exist, and joining a fold's links to its neighbors and its seas in the picture, are only tested.
+- **Components in the picture.** The copies that are drawn, multiplied by their counts, have as many components of each kind and value as the model. The SVG has a symbol for each junction and each component of those copies. The proof stops at what each symbol is made from: a junction's kind and conflict, and a component's kind and direction. How a symbol looks, that no two are in one place, the captions, the printed counts, the links' labels and turning the SVG into the file's text are only tested.
 - **Stores.** The count of independent stores is that of the masses that set their speed and the springs that set their force, and the rest of them are the dependent ones. That this is the order of the bridge's equations is only tested.
 - **Size.** No model of more than 1,000,000 lines, with its repeats written out, gets past the reader. That a smaller one is never refused for its size, that the right line is named, and that the refusal comes before memory fills are only tested.
 - **Ports.** The places for links along the top or the bottom of a junction are outside it, within 30 pixels of its edge and at least 20 pixels apart, however many there are. That links are drawn to those places is only tested.
 
 Only tested:
 - The graph behaves as the bridge does, before and after simplifying: every component has the same force and speed, signs included. There's a conflict just when the bridge's equations have no single solution. Otherwise the count of stores is their order, and the stores that are marked independent can start at any values. All of this is compared with a separate solution of Newton's laws, on thousands of random bridges of up to six points and hundreds of up to 40.
-- The picture is the graph, and keeps the rules under "Reading the picture". The tests read the SVG of over a thousand random bridges, and of junctions with up to 60 links, and take each link to join the symbols nearest its ends. They compare each component's letter, value and mark with the bridge, and each junction's mark with its strokes. Then they multiply the folds out by their printed counts, and compare that with the whole graph, and with the heading's counts and warnings. The bridges include repeated patterns in which one copy differs in just one thing.
+- The picture is the graph, and keeps the rules under "Reading the picture". The tests read the SVG of over a thousand random bridges, and of junctions with up to 60 links, and take each link to join the symbols nearest its ends. They compare each component's letter, value and mark with the bridge, and each junction's mark with its strokes. Then they multiply the frames and the labeled links out by their printed counts, and compare that with the whole graph, and with the heading's counts and warnings. The bridges include repeated patterns in which one copy differs in just one thing, and seas that are shared, repeated, overlapping or joined to each other.
 - No other choice of folds draws fewer pontoons, given that a fold takes all of the copies that follow it. That's compared with a slow search, on thousands of rows of unconnected masses.
+- No bridge is drawn with more pontoons than if its shared seas were plain joints. Where the seas go is chosen from a few trials, so a bridge with seas of several sizes may not get the very fewest.
 - `--out` never overwrites the model's file, whether that's named or redirected to standard input.
 - The listing is the graph, on hundreds of random bridges.
-- That the command hands the finished graph to the folding, and the folded copies to the drawing, unchanged.
+- That the command hands the finished graph to the reordering, that to the folding, and the folded copies to the drawing, unchanged.
 - Reading models, and the rest of the picture.
-- The program finishes without a panic. Indexes and sums are checked at run time. A bridge of 100,000 like pontoons takes about two seconds and 400 MB. If a few kinds of pontoon come in no order, the search for folds grows with the square of their number, and takes about two seconds for 20,000.
+- The program finishes without a panic. Indexes and sums are checked at run time. A bridge of 100,000 like pontoons takes about two seconds and 400 MB. If a few kinds of pontoon come in no order, the search for folds grows with the square of their number, and takes about two seconds for 20,000. A million lines on one sea take about five seconds and 1.2 GB. Seas of many sizes need several searches: 25,000 pontoons on seas of 158 sizes take eight seconds, and twice as many take four times as long.
