@@ -170,9 +170,7 @@ fn written_out(blocks: [Block]) -> List<Statement> {
   claim if succeeds { result.size == blocks.sum(block => written_size(block)) }
 
   var statements = List<Statement>()
-  for at, block in blocks {
-    invariant statements.size == blocks[..at].sum(done => written_size(done))
-
+  for block in blocks {
     match block {
       :line(statement) => statements.push(statement)
       :repeat(first, copies, body) => {
