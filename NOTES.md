@@ -16,7 +16,7 @@
 10. With each frame and labeled link multiplied out, the picture is my whole bridge's graph, with each pontoon on the right sea.
 
 ## Other rules
-- If a model has several mistakes in its text or its repeats, the earliest is reported, and the rest of it isn't read.
+- A model is read only as far as its first bad character, bad `repeat` or line over the limit. Those are reported ahead of any other mistake.
 - Everything moves along one axis, such as up and down.
 - A line ends with LF, CR LF or CR. A `#` begins a comment anywhere, even in a title. Names are unique, and made of letters, digits and `_`. Repeats count up from 0 or more, and don't nest. A `title` counts toward the limit on lines.
 - A mass's, spring's or damper's value has to be above 0. Values never change the counts, but they have to match exactly for sections to fold. A caption rounds a value of 1,000 or more to three places of its unit, as in `2.346 MN/m`.

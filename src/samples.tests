@@ -186,7 +186,11 @@ pub fn seaway(seed: Size) -> Text {
       )
       for at in start..=min(start + size - 1, last) by stride {
         text.add(
-          floats[float].replace("ID", "{at}_{sea}").replace("SEA", sea).replace("HULL", "p{at}")
+          floats[float]
+            .replace("ID", "{at}_{sea}")
+            .replace("SEA", sea)
+            .replace("HULL", "p{at}")
+            .replace("NEXT", if at < count { "p{at + 1}" } else { "ground" })
         )
       }
 
@@ -210,6 +214,7 @@ const floats: List<Text> = [
   "strut fID HULL SEA\n",
   "spring fID HULL SEA\njoint jID\nspring kID HULL jID\ndamper dID jID SEA\n",
   "damper fID HULL SEA\njoint jID\nspring kID HULL jID\ndamper dID jID ground\n",
+  "spring fID HULL SEA\njoint hID_\nstrut aID HULL hID_\nspring bID hID_ NEXT\ndamper dID hID_ SEA\n",
 ]
 
 const sea_extras: List<Text> = [
