@@ -67,7 +67,7 @@ Proved, for every call that returns, from the model as it was read:
 - **Folds.** Every section is in exactly one stretch of the picture, and with `--unfolded` no stretch has a second copy. In the graph itself, each copy in a stretch matches the one before it, junction for junction: in what's shared, in any conflict, and in each link's direction of cause, half arrow and far end. A far end is a component's kind and value, a junction and how many sections ahead it is, or the very same junction of a sea that's drawn by itself. For a link from an earlier section, it's just how far back that section is. Finding the folds that exist, and joining a fold's links to its neighbors and its seas in the picture, are only tested.
 - **Components in the picture.** The copies that are drawn, multiplied by their counts, have as many components of each kind and value as the model. The SVG has a symbol for each junction and each component of those copies. The proof stops at what each symbol is made from: a junction's kind and conflict, and a component's kind and direction. How a symbol looks, that no two are in one place, the captions, the printed counts, the links' labels and turning the SVG into the file's text are only tested.
 - **Stores.** The count of independent stores is that of the masses that set their speed and the springs that set their force, and the rest of them are the dependent ones. That this is the order of the bridge's equations is only tested.
-- **Size.** No model of more than 1,000,000 lines, with its repeats written out, gets past the reader. That a smaller one is never refused for its size, that the right line is named, and that the refusal comes before memory fills are only tested.
+- **Size.** Reading a model never gives more than 1,000,000 lines, with its repeats written out. That a larger one is refused at the right line and before memory fills, and that a smaller one is never refused for its size, are only tested.
 - **Ports.** The places for links along the top or the bottom of a junction are outside it, within 30 pixels of its edge and at least 20 pixels apart, however many there are. That links are drawn to those places is only tested.
 
 Only tested:
