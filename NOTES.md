@@ -1,7 +1,7 @@
 # Notes
 
 ## Open questions
-1. Which gives way when drawing floats with their pontoons would take more pontoons than before shared seas folded? Take a deck on four seas of three pontoons each, where only `float3` is stiffer. It was drawn with 6 pontoons, and needs 7 if every float is with its own. The count wins: the seas of the folds that would be lost are drawn as plain joints, with all of their floats beside their first pontoon. `--unfolded` always draws each float with its pontoon.
+None.
 
 ## Rules that must always hold
 1. At each junction, exactly one link sets the shared speed or force, or the junction is marked as a conflict.
@@ -14,6 +14,9 @@
 8. As drawn, exactly one link sets each junction's shared quantity, or the junction is marked as a conflict.
 9. A model that's over the limit on lines is refused before it can fill memory, and one within it is never refused for its size.
 10. With each frame and labeled link multiplied out, the picture is my whole bridge's graph, with each pontoon on the right sea.
+11. The figures from `--response` are my bridge's own. At every period, the forces at each point balance, and the waves and motions supply just the power that the dampers lose.
+12. I never get figures for a bridge with a conflict or a missing value.
+13. Without `--response`, values are optional.
 
 ## Other rules
 - A model is read only as far as its first bad character, bad `repeat` or line over the limit. Those are reported ahead of any other mistake.
@@ -35,5 +38,10 @@
 - A joint between a pontoon and a shared sea is measured from the sea, except perhaps at the sea's first pontoon. That pontoon's half arrows then differ, so it stays out of the fold.
 - If a copy has several connections to shared seas, each has a labeled link of its own.
 - The counts cover the whole bridge, including the copies that a fold hides. `--text` never folds.
-- With `--out`, the counts are also printed on standard error.
+- With `--out`, the counts are also printed on standard error, even with `--response`.
 - `--out` is refused if it is the model's own file, by any name or as `- < FILE`. A model that comes through a pipe can't be traced to its file.
+- A period or a step has a digit on each side of its point, if it has one, so `.5` and `5.` are refused. So is `8.0000`, which has four places. A sweep of just one period is still printed as a sweep.
+- With `--response`, any other mistake in the model is reported ahead of a missing value. The first conflict is the first that `--text` lists.
+- A period's largest travel, force and speed are taken over all of the components, even in a sweep. A sweep's `lost_W` adds up the dampers before any is rounded or taken for 0.
+- A figure that's exactly halfway is rounded to an even last digit, so 12345 is `1.234e4`.
+- An undamped resonance that no wave or motion excites isn't refused. It takes no part in the motion.
