@@ -2,7 +2,7 @@
 import random
 import ./analysis
 import ./bond_graph { BondGraph }
-import ./model { Model }
+import ./model { Component, Model }
 import ./parser
 import ./sections { Section }
 
@@ -258,4 +258,22 @@ pub fn deck(count: Int) -> Text {
     spring east p{count} ground
 
     """
+}
+
+// A tangle or a sprawl that has all of its values and no conflict, and a period to try it at. The
+// values are within a factor of 100, so that plain F64s can check the answer.
+pub fn in_waves(seed: Size) -> (Model, F64) {
+  var rng = random.new(u64(seed))
+  loop {
+    shape = if rng.chance(0.9) { tangle(rng.below(1 << 40)) } else { sprawl(rng.below(1 << 40)) }
+    if analysis.graph_of(shape).conflict_count() > 0 { continue }
+    if not shape.components.any(component => component.kind.supplies_power) { continue }
+    components = shape.components.map(component => {
+      sign = if component.kind.supplies_power and rng.chance(0.5) { -1.0 } else { 1.0 }
+      value = sign * F64(rng.between(100, 10_000)) / 1000.0
+      if component.kind == :strut { component } else { Component { ..component, value } }
+    })
+
+    return (Model { ..shape, components }, F64(rng.between(1000, 20_000)) / 1000.0)
+  }
 }
