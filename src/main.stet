@@ -1,12 +1,15 @@
-// The command: reads a model, and prints or saves its bond graph.
+// The command: reads a model, and prints or saves its bond graph or its motion in waves.
 import cli
 import io
 import system
 import ./analysis
 import ./causality { CausalGraph }
+import ./model { Model }
 import ./parser
+import ./periods { Periods }
 import ./picture
 import ./report
+import ./response
 import ./statements { Mistake, Statement }
 
 // Draws a model of a floating bridge as a bond graph, in SVG.
@@ -15,13 +18,17 @@ data Options {
   out: cli.File?,         // save to this file, and don't print
   unfolded: Bool,         // draw every section, even those that repeat
   text: Bool,             // list the junctions in words, and don't draw
+  response: Periods?,     // print the steady motion as CSV, at a period in seconds
+} where response is none or not text, "--response can't be used with --text"
+
+Options is cli.Cli {
+  model as "MODEL", out as "-o --out", response as "--response PERIOD"
 }
 
-Options is cli.Cli { model as "MODEL", out as "-o --out" }
-
-fn render(title: Str, graph: CausalGraph, options: Options) -> Text {
-  if options.text { return report.listing(title, graph) }
-  picture.draw(title, graph, not options.unfolded)
+fn render(bridge: Model, graph: CausalGraph, options: Options) -> Text {
+  if options.response is some(asked) { return response.csv(bridge, graph, asked) }
+  if options.text { return report.listing(bridge.title, graph) }
+  picture.draw(bridge.title, graph, not options.unfolded)
 }
 
 fn read_statements(model: cli.FileOrDash) -> List<Statement> {
@@ -33,9 +40,10 @@ fn read_statements(model: cli.FileOrDash) -> List<Statement> {
 }
 
 fn run(options: Options) {
-  bridge = parser.from_statements(read_statements(options.model))
+  needs_values = options.response is not none
+  bridge = parser.from_statements(read_statements(options.model), needs_values)
   graph = analysis.graph_of(bridge)
-  output = render(bridge.title, graph, options)
+  output = render(bridge, graph, options)
   io.save_or_print(options.out?.path(), add => add(output))
   if options.out is not none { io.print_error(report.summary(graph)) }
 }

@@ -284,3 +284,179 @@ test "each way to fail" with scenarios {
     expect read_file("pair") == pair
   })
 }
+
+fn expect_response(asked: Str, model: Str, csv: Str) {
+  with_tool(() => {
+    expect run_command("- --response {asked}", input: model) == CommandResult { stdout: csv }
+  })
+}
+
+const buoy = """
+  mass p 1.2e6
+  spring float p ground 6e6
+  damper drag p ground 3e5
+  wave swell p 8e5
+
+  """
+
+const buoy_response = """
+  name,kind,travel_m,force_N,power_W
+  p,mass,1.519e-1,1.125e5,0
+  float,spring,1.519e-1,9.117e5,0
+  drag,damper,1.519e-1,3.580e4,2.136e3
+  swell,wave,1.519e-1,8.000e5,2.136e3
+
+  """
+
+test "one pontoon's response" with scenarios { expect_response("8", buoy, buoy_response) }
+
+test "the response of bolted and moored pontoons on a swell" with scenarios {
+  model = """
+    title Two bolted pontoons and a moored one, on a swell
+    anchor quay
+    joint sea
+    motion swell sea 0.4
+    repeat 1 to 3
+      mass p\{i} 1.2e6
+      spring float\{i} p\{i} sea 6e6
+      damper drag\{i} p\{i} sea 3e5
+    end
+    spring ramp quay p1 9e7
+    strut bolt p1 p2
+    spring deck p2 p3 4e7
+    joint shackle
+    spring line p3 shackle 2e6
+    damper absorber shackle ground 5e5
+    wave gust p3 -2e5
+
+    """
+  csv = """
+    name,kind,travel_m,force_N,power_W
+    swell,motion,2.865e-1,4.066e6,5.964e4
+    p1,mass,4.960e-2,1.160e5,0
+    float1,spring,2.369e-1,1.421e6,0
+    drag1,damper,2.369e-1,9.923e4,1.641e4
+    p2,mass,4.960e-2,1.160e5,0
+    float2,spring,2.369e-1,1.421e6,0
+    drag2,damper,2.369e-1,9.923e4,1.641e4
+    p3,mass,8.437e-2,1.974e5,0
+    float3,spring,2.022e-1,1.213e6,0
+    drag3,damper,2.022e-1,8.470e4,1.196e4
+    ramp,spring,4.960e-2,4.464e6,0
+    bolt,strut,0,2.926e6,0
+    deck,spring,3.492e-2,1.397e6,0
+    line,spring,2.781e-2,5.561e4,0
+    absorber,damper,7.966e-2,5.561e4,3.093e3
+    gust,wave,8.437e-2,2.000e5,-1.177e4
+
+    """
+  expect_response("4.5", model, csv)
+}
+
+test "the response when only a part is in tune" with scenarios {
+  model = """
+    mass bob 1e5
+    mass p 1.2e6
+    spring tuner bob p 986960.4401089358
+    spring float p ground 6e6
+    wave swell p 8e5
+
+    """
+  csv = """
+    name,kind,travel_m,force_N,power_W
+    bob,mass,8.106e-1,8.000e5,0
+    p,mass,0,0,0
+    tuner,spring,8.106e-1,8.000e5,0
+    float,spring,0,0,0
+    swell,wave,0,8.000e5,0
+
+    """
+  expect_response("2", model, csv)
+}
+
+test "a force that's just a billionth of the largest is printed, and a smaller one isn't"
+    with scenarios {
+  model = "joint j\nstrut s j ground\nwave a j 7e5\nwave b j -7e-4\nwave c j 6.9e-4"
+  rows = "s,strut,0,7.000e5,0\na,wave,0,7.000e5,0\nb,wave,0,7.000e-4,0\nc,wave,0,0,0\n"
+  expect_response("1", model, "name,kind,travel_m,force_N,power_W\n" + rows)
+}
+
+test "saves a response, and --unfolded changes nothing in it" with scenarios {
+  with_tool(() => {
+    expect run_command("- --response 8 --unfolded -o saved", input: buoy)
+      == CommandResult { stderr: "{stores(2)}\n" }
+    expect read_file("saved") == buoy_response
+    expect run_command("saved --response 8 -o saved")
+      == failure(2, "--out would overwrite the model")
+  })
+}
+
+fn expect_no_response(asked: Str, model: Str, message: Str) {
+  with_tool(() => {
+    expect run_command("- --response {asked}", input: model) == failure(1, message)
+    expect run_command("- --response {asked} -o saved", input: model) == failure(1, message)
+    expect read_file("saved") is none
+  })
+}
+
+test "a response needs every value" with scenarios {
+  model = """
+    repeat 1 to 3
+      mass p\{i} 1.2e6
+      spring float\{i} p\{i} ground 6e6
+    end
+    strut bolt p1 p2
+    spring hinge p2 p3
+    wave swell p1
+
+    """
+  expect_no_response("8", model, "line 6: hinge has no value, and --response needs one")
+}
+
+const clashing = """
+  mass p 1.2e6
+  spring float p ground 6e6
+  strut ramp ground p
+  motion tide p 0.1
+
+  """
+
+test "a response needs a bridge with no conflict" with scenarios {
+  (model, message) = each(
+    (clashing, "conflict at 1-junction p: several links set the speed"),
+    ("joint j\nwave w j 1", "conflict at 1-junction j: no link sets the speed"),
+  )
+  expect_no_response("8", model, message)
+}
+
+const resonant = """
+  mass p 1e5
+  spring float p ground 986960.4401089358
+  wave swell p 8e5
+
+  """
+
+const resonance = "resonance at 2.000 s: rounding or overflow leaves the figures untrustworthy"
+
+test "a missing value is reported first, then a conflict, and then a resonance" with scenarios {
+  conflict = "joint j\nmotion u j 1\nmotion v j 1\n"
+  (more, message) = each(
+    ("", resonance),
+    (conflict, "conflict at 1-junction j: several links set the speed"),
+    (
+      conflict + "repeat 3 to 4\n\nmass q\{i}\nend",
+      "line 9: q3 has no value, and --response needs one",
+    ),
+  )
+  expect_no_response("2", resonant + more, message)
+}
+
+test "a bad period, or --text, is refused before the model is looked at" with scenarios {
+  options =
+    each("--response", "--response 0", "--response -8", "--response 1e1", "--response 8 --text")
+  with_tool(() => {
+    outcome = run_command("pair -o saved {options}")
+    expect outcome.exit_code == 2 and outcome.stdout == "" and outcome.stderr.contains("--response")
+    expect read_file("saved") is none
+  })
+}

@@ -12,12 +12,13 @@ type Parser {
   points: List<Point> = [],
   point_line_numbers: List<Int> = [],
   components: List<Component> = [],
+  component_line_numbers: List<Int> = [],
   names: Map<Text, Named>,
 }
 
 pub fn parse(text: Str) -> Model { from_statements(statements.read(text)) }
 
-pub fn from_statements(lines: [Statement]) -> Model {
+pub fn from_statements(lines: [Statement], needs_values: Bool = false) -> Model {
   var parser = Parser { names: Map.of_pairs([("ground", :anchor)]) }
   for statement in lines { parser.read(statement) }
   if parser.components.is_empty() {
@@ -33,7 +34,18 @@ pub fn from_statements(lines: [Statement]) -> Model {
     }
   }
 
+  if needs_values and bridge.components.find_where(each => lacks_value(each)) is some(at) {
+    fail Mistake {
+      line_number: parser.component_line_numbers[at],
+      message: "{bridge.components[at].name} has no value, and --response needs one",
+    }
+  }
+
   bridge
+}
+
+fn lacks_value(component: Component) -> Bool {
+  component.kind != :strut and component.value is none
 }
 
 // Finds a joint with no path to the ground, so that there's nothing to measure its speed against.
@@ -91,6 +103,7 @@ fn Parser.read_component(edit self, statement: Statement, kind: Kind) {
 
   name = words[0]
   value: F64? = if has_value { read_value(statement, kind, words[value_at]) } else { none }
+  @component_line_numbers.push(statement.line_number)
   if kind == :mass {
     point = @add_point(statement, Point { name, has_mass: true })
     @components.push(Component { name, kind, point, value })
