@@ -452,11 +452,55 @@ test "a missing value is reported first, then a conflict, and then a resonance" 
 }
 
 test "a bad period, or --text, is refused before the model is looked at" with scenarios {
-  options =
-    each("--response", "--response 0", "--response -8", "--response 1e1", "--response 8 --text")
+  options = each(
+    "--response",
+    "--response 0",
+    "--response -8",
+    "--response 1e1",
+    "--response 3:2:1",
+    "--response 8 --text",
+  )
   with_tool(() => {
     outcome = run_command("pair -o saved {options}")
     expect outcome.exit_code == 2 and outcome.stdout == "" and outcome.stderr.contains("--response")
     expect read_file("saved") is none
   })
+}
+
+const fjord: [u8] = embed "../examples/fjord.bridge"
+
+test "a sweep of the fjord crossing" with scenarios {
+  csv = """
+    period_s,mass,travel_m,part,force_N,lost_W
+    2.000,p6,3.295e-1,deck2,3.101e6,9.126e5
+    2.100,p6,4.798e-1,deck1,4.532e6,1.813e6
+    2.200,p6,7.678e-1,deck1,7.595e6,4.340e6
+    2.300,p6,1.187e0,west_ramp,1.246e7,9.700e6
+    2.400,p6,1.033e0,west_ramp,1.167e7,6.869e6
+    2.500,p6,7.012e-1,west_ramp,8.406e6,2.959e6
+    2.600,p6,5.171e-1,west_ramp,6.509e6,1.507e6
+
+    """
+  expect_response("2:2.6:0.1", fjord.utf8_lossy(), csv)
+}
+
+test "a sweep names the earliest of those that print alike, or nobody" with scenarios {
+  (model, row) = each(
+    (
+      "mass a 1\nmass b 1\nmass c 1\nmotion u a 0.9\nmotion v b 1\nmotion w c 1.00001",
+      "b,1.592e-1,,,0",
+    ),
+    (
+      "joint j\nwave w j 2.00001\nspring k j ground 1\njoint i\nwave v i 2.0001\nstrut s i ground",
+      ",,k,2.000e0,0",
+    ),
+    ("mass a 1\nmass b 1\nwave w b 1e-12\njoint j\nmotion u j 1", "a,0,,,0"),
+    ("joint j\nmotion u j 2\ndamper d j ground 3\ndamper e j ground 4", ",,e,8.000e0,1.400e1"),
+  )
+  expect_response("1:1:1", model, "period_s,mass,travel_m,part,force_N,lost_W\n1.000,{row}\n")
+}
+
+test "a sweep through resonances prints nothing, and names the first" with scenarios {
+  slower = each("", "mass q 1e5\nspring l q ground 631654.6816697189\nwave v q 1")
+  expect_no_response("1.5:2.5:0.5", resonant + slower, resonance)
 }

@@ -1,8 +1,8 @@
 // Writes a bridge's steady motion in waves as CSV. Names need no quotes, since they're plain words.
 import ./causality { CausalGraph }
-import ./figures { Measured, printed }
-import ./model { Model }
-import ./periods { Period, Periods }
+import ./figures { Figures, Measured, printed }
+import ./model { Kind, Model }
+import ./periods { Period, Periods, Sweep }
 import ./report
 import ./statements { Mistake }
 import ./steady { Equations }
@@ -13,6 +13,7 @@ pub fn csv(bridge: Model, graph: CausalGraph, asked: Periods) -> Text {
   equations = Equations(bridge)
   match asked {
     :one(period) => component_rows(bridge, trusted(bridge, equations, period))
+    :sweep(sweep) => period_rows(bridge, equations, sweep)
   }
 }
 
@@ -44,4 +45,39 @@ fn component_rows(bridge: Model, measured: Measured) -> Text {
   }
 
   text
+}
+
+fn period_rows(bridge: Model, equations: Equations, sweep: Sweep) -> Text {
+  masses = positions_of(bridge, [:mass])
+  parts = positions_of(bridge, [:spring, :damper, :strut])
+  var text = "period_s,mass,travel_m,part,force_N,lost_W\n"
+  for period in sweep.periods() {
+    measured = trusted(bridge, equations, period)
+    mass = leader_cells(bridge, measured, masses, each => each.travel)
+    part = leader_cells(bridge, measured, parts, each => each.force)
+    text.add("{period},{mass},{part},{printed(measured.lost, measured.floors.power)}\n")
+  }
+
+  text
+}
+
+fn positions_of(bridge: Model, kinds: [Kind]) -> List<Int> {
+  List
+    .filled_by(bridge.components.size, at => at)
+    .filter(at => kinds.has(bridge.components[at].kind))
+}
+
+// The name and the figure of the earliest candidate whose figure prints as the largest does.
+fn leader_cells(
+  bridge: Model,
+  measured: Measured,
+  candidates: [Int],
+  figure: fn(Figures) -> F64,
+) -> Text {
+  floor = figure(measured.floors)
+  most = steady.largest(candidates, at => figure(measured.components[at]))
+  cell = printed(most, floor)
+  leader = candidates.first_where(at => printed(figure(measured.components[at]), floor) == cell)
+    else return ","
+  "{bridge.components[leader].name},{cell}"
 }
