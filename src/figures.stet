@@ -16,9 +16,8 @@ pub data Measured { components: List<Figures>, lost: F64, floors: Figures }
 const billion = 1e9
 
 // At a resonance, the figures depend on digits that the model's values don't have. So the period is
-// changed by about as much as rounding to 16 digits would, and the fifth digits have to stay.
+// changed by about as much as rounding to 16 digits would, and the figures have to stay.
 const nudge = 1e-16
-const max_change = 1e-5
 
 // Returns none if rounding or overflow leaves the figures untrustworthy.
 pub fn measure(bridge: Model, equations: Equations, period: Period) -> Measured? {
@@ -95,8 +94,11 @@ fn keeps_power(bridge: Model, measured: Measured) -> Bool {
   (supplied - measured.lost).abs() <= measured.lost / billion + measured.floors.power
 }
 
+// The first test finds a resonance among the large figures, and the second a faint one. That's the
+// looser, since on a long deck some figures are small just because they lie near a still point.
 fn stays(figure: Complex, nudged: Complex, floor: F64) -> Bool {
-  figure.minus(nudged).magnitude() <= max_change * figure.magnitude() + floor
+  change = figure.minus(nudged).magnitude()
+  change <= 1e-5 * (billion * floor) and change <= 0.1 * figure.magnitude() + floor
 }
 
 // Four significant figures, with no sign or zero added to the exponent.
