@@ -26,6 +26,8 @@ Options is cli.Cli {
 }
 
 fn render(bridge: Model, graph: CausalGraph, options: Options) -> Text {
+  proved require options.response is none or model.has_values(bridge)
+
   if options.response is some(asked) { return response.csv(bridge, graph, asked) }
   if options.text { return report.listing(bridge.title, graph) }
   picture.draw(bridge.title, graph, not options.unfolded)
@@ -40,6 +42,15 @@ fn read_statements(model: cli.FileOrDash) -> List<Statement> {
 }
 
 fn run(options: Options) {
+  // It's the bridge's own graph that's searched for conflicts, and a refusal leaves no output.
+  claim before response.csv(solved, searched, _) {
+    any analysis.graph_of(graphed) returned own {
+      identical(graphed, solved) and identical(own, searched)
+    }
+  }
+
+  claim before io.save_or_print(_, _) { options.response is none or response.csv returned _ }
+
   needs_values = options.response is not none
   bridge = parser.from_statements(read_statements(options.model), needs_values)
   graph = analysis.graph_of(bridge)

@@ -36,6 +36,10 @@ pub spec fn is_of(component: Component, variety: Variety) -> Bool {
 
 pub data Model { title: Text, points: List<Point>, components: List<Component> }
 
+pub spec fn has_values(bridge: Model) -> Bool {
+  every component in bridge.components { component.kind == :strut or component.value is not none }
+}
+
 // A component's ends as the nodes of a network, in which the ground is 0 and the points follow it.
 pub fn Component.nodes(self) -> (Size, Size) {
   (@point + 1, if @other is some(other) { other + 1 } else { 0 })

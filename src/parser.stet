@@ -19,6 +19,8 @@ type Parser {
 pub fn parse(text: Str) -> Model { from_statements(statements.read(text)) }
 
 pub fn from_statements(lines: [Statement], needs_values: Bool = false) -> Model {
+  claim if succeeds and needs_values { model.has_values(result) }
+
   var parser = Parser { names: Map.of_pairs([("ground", :anchor)]) }
   for statement in lines { parser.read(statement) }
   if parser.components.is_empty() {

@@ -7,8 +7,13 @@ import ./report
 import ./statements { Mistake }
 import ./steady { Equations }
 
-// The bridge has to have all of its values, and the graph has to be its own.
+// The graph has to be the bridge's own.
 pub fn csv(bridge: Model, graph: CausalGraph, asked: Periods) -> Text {
+  proved require model.has_values(bridge)
+  claim if succeeds {
+    every conflict in graph.conflicts { conflict is none }
+  }
+
   require_no_conflict(graph)
   equations = Equations(bridge)
   match asked {
