@@ -1,7 +1,7 @@
 # Notes
 
 ## Open questions
-None.
+1. Should an undamped resonance be refused if no wave or motion excites it, as when an undriven pontoon is in tune, or even waves meet a rocking mode? For now it gets its answer, in which that resonance takes no part, since rounding doesn't touch those figures. But a start in that mode would never die away.
 
 ## Rules that must always hold
 1. At each junction, exactly one link sets the shared speed or force, or the junction is marked as a conflict.
@@ -44,4 +44,3 @@ None.
 - With `--response`, any other mistake in the model is reported ahead of a missing value. The first conflict is the first that `--text` lists.
 - A period's largest travel, force and speed are taken over all of the components, even in a sweep. A sweep's `lost_W` adds up the dampers before any is rounded or taken for 0.
 - A figure that's exactly halfway is rounded to an even last digit, so 12345 is `1.234e4`.
-- An undamped resonance that no wave or motion excites isn't refused. It takes no part in the motion.

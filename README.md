@@ -1,6 +1,6 @@
 # Floating Bridge Energy Graph
 
-Turns a model of masses, springs and dampers into a bond graph. It simplifies the junctions, works out which end of each link sets the force, and draws an SVG along the bridge's backbone. The picture marks conflicts, counts the independent energy stores, and shows repeated pontoons once.
+Turns a model of masses, springs and dampers into a bond graph. It simplifies the junctions, works out which end of each link sets the force, and draws an SVG along the bridge's backbone. The picture marks conflicts, counts the independent energy stores, and shows repeated pontoons once. With `--response`, it tells you how far the bridge moves in waves.
 
 ![Twelve pontoons, with the middle ten folded into one](examples/fjord.svg)
 
@@ -10,15 +10,16 @@ Turns a model of masses, springs and dampers into a bond graph. It simplifies th
     tmp/main examples/fjord.bridge -o tmp/fjord.svg
     tmp/main examples/jammed.bridge --unfolded > tmp/jammed.svg   # draws every section
     tmp/main examples/jammed.bridge --text                        # lists the junctions in words
+    tmp/main examples/fjord.bridge --response 8                   # its motion in 8-second waves
 
-A model named `-` is read from standard input. The exit code is 0 even if there are conflicts, 1 for a mistake in the model, and 2 for a bad option, a file that can't be read or written, or an `--out` that would overwrite the model.
+A model named `-` is read from standard input. The exit code is 0 even if a picture or a listing has conflicts, 1 for a mistake in the model or a response that's refused, and 2 for a bad option, a file that can't be read or written, or an `--out` that would overwrite the model.
 
 ## Writing a model
 
     title Five pontoons
     repeat 1 to 5
       mass   p{i} 1.2e6              # kg
-      spring float{i} p{i} ground    # values are optional
+      spring float{i} p{i} ground    # values are optional, except with --response
       wave   wave{i} p{i}
     end
     repeat 1 to 4
@@ -58,6 +59,46 @@ A **shared sea** is a joint with a `motion`, which components join directly to t
 - A sea that's inside a frame is repeated with it, as when each pair of pontoons has its own.
 - There's one exception. If a row of like seas has an odd float, drawing each float with its pontoon can break up a fold. Where that would make the picture longer, the floats of that fold's seas are drawn beside each sea's first pontoon. With `--unfolded`, they never are.
 
+## Motion in waves
+
+`--response` prints CSV in place of the picture, with the bridge's steady motion once any start has died away. Every wave and motion swings as a cosine of one period, and all peak together. Its value is its peak force or speed, and a negative one swings the opposite way.
+
+`--response 8` has a row for each component, in the model's order, under the heading `name,kind,travel_m,force_N,power_W`.
+- **Travel** is the peak distance from the middle position. For a spring, a damper or a strut, it's that of one end relative to the other.
+- **Force** is the peak force in the component. For a mass it's the net force, and for a motion it's what's needed to impose it.
+- **Power** is the mean that a damper loses, or that a wave or a motion supplies, which can be negative. For the rest, it's 0.
+
+`--response FIRST:LAST:STEP` sweeps through up to 10,000 periods:
+
+    $ tmp/main examples/fjord.bridge --response 2:2.6:0.1
+    period_s,mass,travel_m,part,force_N,lost_W
+    2.000,p6,3.295e-1,deck2,3.101e6,9.126e5
+    2.100,p6,4.798e-1,deck1,4.532e6,1.813e6
+    2.200,p6,7.678e-1,deck1,7.595e6,4.340e6
+    2.300,p6,1.187e0,west_ramp,1.246e7,9.700e6
+    2.400,p6,1.033e0,west_ramp,1.167e7,6.869e6
+    2.500,p6,7.012e-1,west_ramp,8.406e6,2.959e6
+    2.600,p6,5.171e-1,west_ramp,6.509e6,1.507e6
+
+Each row has the mass that travels furthest, the spring, damper or strut with the largest force, and all the dampers' power. Among figures that print alike, the earliest component wins. With no such component, both cells are empty.
+
+Periods and steps are plain decimals from 0.001 to 100000, with at most three places. Figures have four significant digits. A travel or a force under a billionth of that period's largest is printed as `0`, and so is a power under a billionth of the largest force times the largest speed. Those billionths are the *floors*. `--out` saves the CSV, `--unfolded` changes nothing in it, and `--text` can't be used with it.
+
+### When it's refused
+
+Nothing is printed or saved if a component other than a strut has no value, or if the bridge has a conflict. After those, the first period whose figures can't be trusted is refused as a `resonance`.
+
+Values are read to about 16 digits, and the arithmetic has about 31. Two forces or positions that agree to 26 digits count as equal. A period has to pass three tests:
+1. **It isn't on a resonance.** The bridge is solved again, with the frequency raised by one part in 10¹⁶. No travel or force may change, in size or phase, by over 10⁻⁵ of the largest, or by over a tenth of itself plus its floor. So an undamped spring is refused within about 2 parts in 10¹¹ of resonance.
+2. **It balances.** The forces at each point add up to within 10⁻¹³ of the largest force. The power supplied matches the power lost, to within a billionth of it plus the floor. This can fail if a loaded spring or damper stretches by under 10⁻¹⁹ of its ends' travel. Write that one as a strut.
+3. **It's in range.** No figure overflows, which happens near 10³⁰⁸. No value, and no floor, is under about 10⁻³⁰⁸ unless it's truly 0.
+
+### Which bridges are slow
+
+One period takes two or three seconds and 400 MB for a deck of 100,000 pontoons, whether on the ground, on one sea or stayed from one tower. Each further period takes under a second. A thousand periods for 100 pontoons take under a second in all.
+
+Bridges that are joined crosswise in many places are slow, since the time can grow with the cube of their size. One period for a raft of 100 by 100 pontoons takes under two seconds, and for 200 by 200 it takes 14. With two springs for each pontoon strung at random along the deck, 1,000 pontoons take one second and 3,000 take 30.
+
 ## What's proved, and what's tested
 
 Proved, for every call that returns, from the model as it was read:
@@ -69,8 +110,13 @@ Proved, for every call that returns, from the model as it was read:
 - **Stores.** The count of independent stores is that of the masses that set their speed and the springs that set their force, and the rest of them are the dependent ones. That this is the order of the bridge's equations is only tested.
 - **Size.** Reading a model never gives more than 1,000,000 lines, with its repeats written out. That a larger one is refused at the right line and before memory fills, and that a smaller one is never refused for its size, are only tested.
 - **Ports.** The places for links along the top or the bottom of a junction are outside it, within 30 pixels of its edge and at least 20 pixels apart, however many there are. That links are drawn to those places is only tested.
+- **Refusing a response.** `--response` writes no output unless every component but the struts has a value, the bridge's own graph has no conflict, and the whole CSV has been made. Which refusal comes first, what it names, and that a sound bridge gets its answer, are only tested.
+- **Sweeps.** A sweep's list of periods is FIRST, FIRST + STEP and so on, exactly, up to and including LAST, and has at most 10,000. Reading those three numbers, and printing a row for each period, are only tested.
+
+Checked on every call, and not proved: that the forces at each point balance, and that the waves and motions supply the power that the dampers lose, as "When it's refused" says.
 
 Only tested:
+- The figures of `--response` are the bridge's own. Travels, forces and powers are compared with a separate solution of Newton's laws, on hundreds of random bridges. Resonances, parts that are in tune, very stiff springs, overflow, the floors and a sweep's choice of component are tried on examples.
 - The graph behaves as the bridge does, before and after simplifying: every component has the same force and speed, signs included. There's a conflict just when the bridge's equations have no single solution. Otherwise the count of stores is their order, and the stores that are marked independent can start at any values. All of this is compared with a separate solution of Newton's laws, on thousands of random bridges of up to six points and hundreds of up to 40.
 - The picture is the graph, and keeps the rules under "Reading the picture". The tests read the SVG of over a thousand random bridges, and of junctions with up to 60 links, and take each link to join the symbols nearest its ends. They compare each component's letter, value and mark with the bridge, and each junction's mark with its strokes. Then they multiply the frames and the labeled links out by their printed counts, and compare that with the whole graph, and with the heading's counts and warnings. The bridges include repeated patterns in which one copy differs in just one thing, and seas that are shared, repeated, overlapping or joined to each other.
 - No other choice of folds draws fewer pontoons, given that a fold takes all of the copies that follow it. That's compared with a slow search, on thousands of rows of unconnected masses.
