@@ -64,7 +64,7 @@ A **shared sea** is a joint with a `motion`, which components join directly to t
 `--response` prints CSV in place of the picture, with the bridge's steady motion once any start has died away. Every wave and motion swings as a cosine of one period, and all peak together. Its value is its peak force or speed, and a negative one swings the opposite way.
 
 `--response 8` has a row for each component, in the model's order, under the heading `name,kind,travel_m,force_N,power_W`.
-- **Travel** is the peak distance from the middle position. For a spring, a damper or a strut, it's that of one end relative to the other.
+- **Travel** is the peak distance from the middle position. For a spring, a damper or a strut, it's that of one end relative to the other. For the rest, it's that of their point.
 - **Force** is the peak force in the component. For a mass it's the net force, and for a motion it's what's needed to impose it.
 - **Power** is the mean that a damper loses, or that a wave or a motion supplies, which can be negative. For the rest, it's 0.
 

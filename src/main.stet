@@ -15,10 +15,10 @@ import ./statements { Mistake, Statement }
 // Draws a model of a floating bridge as a bond graph, in SVG.
 data Options {
   model: cli.FileOrDash,  // the model's file, or - for standard input
-  out: cli.File?,  // save to this file, and don't print
-  unfolded: Bool,  // draw every section, even those that repeat
-  text: Bool,  // list the junctions in words, and don't draw
-  response: Periods?,  // print the steady motion as CSV, at a period in seconds or FIRST:LAST:STEP
+  out: cli.File?,         // save to this file, and don't print
+  unfolded: Bool,         // draw every section, even those that repeat
+  text: Bool,             // list the junctions in words, and don't draw
+  response: Periods?,     // print the motion in waves as CSV, at PERIOD or FIRST:LAST:STEP
 } where response is none or not text, "--response can't be used with --text"
 
 Options is cli.Cli {

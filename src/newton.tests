@@ -1,6 +1,5 @@
 // A reference for the tests, which finds a bridge's steady motion from one dense set of equations,
 // in plain F64s. Each point's displacement and each component's force is a cos(wt) + b sin(wt).
-import arrays
 import math
 import ./model { Model }
 
@@ -65,11 +64,12 @@ pub fn peaks(bridge: Model, period: F64) -> List<Peaks> {
   found = solution(rows)
   List.filled_by(bridge.components.size, index => {
     component = bridge.components[index]
-    [a, b] = arrays.map([0, 1], part => {
+    moved = List.filled_by(2, part => {
       found[2 * component.point + part]
         - if component.other is some(other) { found[2 * other + part] } else { 0.0 }
     })
 
+    (a, b) = (moved[0], moved[1])
     force = found[2 * (bridge.points.size + index)..]
     has_power = component.kind is :damper | :wave | :motion
     power = if has_power { w * (force[0] * b - force[1] * a) / 2.0 } else { 0.0 }
