@@ -1,7 +1,7 @@
 # Notes
 
 ## Open questions
-1. Should an undamped resonance be refused if no wave or motion excites it, as when an undriven pontoon is in tune, or even waves meet a rocking mode? For now it gets its answer, in which that resonance takes no part, since rounding doesn't touch those figures. But a start in that mode would never die away.
+1. Should `--response` answer when only dampers of 0 hold a joint, as when both of two dampers in series are turned off? Nothing then decides how that joint moves, so those dampers have no travel to print. For now it's a conflict, as rules 5 and 12 require: the picture and `--text` mark it, and `--response` refuses it.
 
 ## Rules that must always hold
 1. At each junction, exactly one link sets the shared speed or force, or the junction is marked as a conflict.
@@ -17,20 +17,24 @@
 11. The figures from `--response` are my bridge's own. At every period, the forces at each point balance, and the waves and motions supply just the power that the dampers lose.
 12. I never get figures for a bridge with a conflict or a missing value.
 13. Without `--response`, values are optional.
+14. A damper of 0 carries no force and loses no power.
+15. A model with no damper of 0 gets the same picture, listing and figures as before those were allowed.
 
 ## Other rules
 - A model is read only as far as its first bad character, bad `repeat` or line over the limit. Those are reported ahead of any other mistake.
 - Everything moves along one axis, such as up and down.
 - A line ends with LF, CR LF or CR. A `#` begins a comment anywhere, even in a title. Names are unique, and made of letters, digits and `_`. Repeats count up from 0 or more, and don't nest. A `title` counts toward the limit on lines.
-- A mass's, spring's or damper's value has to be above 0. Values never change the counts, but they have to match exactly for sections to fold. A caption rounds a value of 1,000 or more to three places of its unit, as in `2.346 MN/m`.
-- A model is refused if it has no components, if a component joins a point to itself or acts only on anchors, or if a joint has no path to a mass, an anchor or a source.
+- A damper's value that isn't 0, but is too small to tell from it, such as `1e-999`, is refused.
+- A damper of 0 always sets the force, as a wave does. So a spring in series with one is a dependent store. No other value changes the directions or the counts, and a damper with no value is taken to be above 0.
+- Values have to match exactly for sections to fold. Dampers of 0 match however they're written, but don't match one with no value. A caption rounds a value of 1,000 or more to three places of its unit, as in `2.346 MN/m`.
+- A model is refused if it has no components, if a component joins a point to itself or acts only on anchors, or if a joint has no path to a mass, an anchor or a source. A damper of 0 counts as a path there, and in finding sections and shared seas.
 - A component between two points is measured from the one that's earlier along the backbone, so its half arrows run from there. But if just one of the two is a joint with a wave or a motion, it's measured from that one.
 - Anchors aren't drawn, since no power passes through them.
 - Simplifying keeps a mass's own junction, and a junction whose two links both bring power in or both take it out.
 - A mass's speed is set by a motion or a strut if one fixes it. Of masses that struts join, the first is the independent one.
 - Springs in a closed loop each count as an independent store, so the count can be more than twice the number of masses.
-- A dependent store isn't a conflict. It's marked in another way, and left out of the count. Masses, springs and dampers alone never conflict.
-- When sources clash, the conflict is marked at one of their junctions, a strut's if there is one. The counts of stores are then called provisional.
+- A dependent store isn't a conflict. It's marked in another way, and left out of the count. Masses, springs and dampers alone never conflict, unless only dampers of 0 hold a joint or a group of joints.
+- When sources clash, the conflict is marked at one of their junctions, a strut's if there is one. For a joint that only dampers of 0 hold, it's marked at one of theirs, or at a wave's if one pushes that joint. The counts of stores are then called provisional.
 - A section is a mass, the joints that it reaches before any earlier mass does, and their connections to the ground and to later sections. In a picture, nothing is reached by way of a shared sea, so what's between a sea and a pontoon is in that pontoon's section. A joint that several pontoons reach goes with the first.
 - A shared sea is drawn in the water, just before its first pontoon and outside any frame. But if that would draw more pontoons, as when each pair has a sea of its own, the sea is a part of its first pontoon's section, and is repeated with it.
 - The folds are chosen to draw the fewest sections. Each takes all of the copies that follow it, and folds don't nest.

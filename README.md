@@ -93,6 +93,8 @@ Values are read to about 16 digits, and the arithmetic has about 31. Two forces 
 2. **It balances.** The forces at each point add up to within 10⁻¹³ of the largest force. The power supplied matches the power lost, to within a billionth of it plus the floor. This can fail if a loaded spring or damper stretches by under 10⁻¹⁹ of its ends' travel. Write that one as a strut.
 3. **It's in range.** No figure overflows, which happens near 10³⁰⁸. No value, and no floor, is under about 10⁻³⁰⁸ unless it's truly 0.
 
+An undamped resonance that no wave or motion excites isn't refused, as when an undriven pontoon is in tune, or even waves meet a rocking mode. It gets its answer, in which that mode takes no part. But a start in that mode would never die away.
+
 ### Which bridges are slow
 
 One period takes two or three seconds and 400 MB for a deck of 100,000 pontoons, whether on the ground, on one sea or stayed from one tower. Each further period takes under a second. A thousand periods for 100 pontoons take under a second in all.
