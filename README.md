@@ -39,6 +39,8 @@ A model named `-` is read from standard input. The exit code is 0 even if a pict
 | `repeat FIRST to LAST` … `end` | copies of the lines between, with `{i}`, `{i+N}` and `{i-N}` filled in | |
 | `title WORDS` | the picture's heading | |
 
+A mass's or a spring's value has to be above 0. A damper's can also be 0, but not below it. A wave's or a motion's can be any number.
+
 Declare a point before you use it. Masses are drawn from left to right in the order that you declare them. Pontoons with several unlike moorings fold only if those are written in the same order.
 
 A model may have at most 1,000,000 lines once its repeats are written out. Blank lines, comments, `repeat` and `end` don't count. A larger one is a mistake, and the message names the line that takes it over the limit, or the `repeat` that it's in.

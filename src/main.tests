@@ -504,3 +504,49 @@ test "a sweep through resonances prints nothing, and names the first" with scena
   slower = each("", "mass q 1e5\nspring l q ground 631654.6816697189\nwave v q 1")
   expect_no_response("1.5:2.5:0.5", resonant + slower, resonance)
 }
+
+const undamped_buoy = """
+  mass p 1.2e6
+  spring float p ground 6e6
+  damper drag p ground 0
+  wave swell p 8e5
+
+  """
+
+test "lists a damper of 0" with scenarios {
+  listing = """
+    Floating bridge
+    2 independent energy stores, 0 dependent, 0 conflicts
+
+    1 p shares one speed
+      I p       sets the speed  independent store
+      C float   sets the force  independent store
+      R drag    sets the force
+      Se swell  sets the force
+
+    """
+  with_tool(() => {
+    expect run_command("- --text", input: undamped_buoy) == CommandResult { stdout: listing }
+  })
+}
+
+test "draws a damper of 0 as an R, with its name and its value" with scenarios {
+  model = undamped_buoy.replace("ground 0", "ground {each("0", "0.0", "0e5", "-0")}")
+  with_tool(() => {
+    expect_legible(model, stores(2))
+    saved = reading.read_svg(read_file("out.svg") else panic("the picture wasn't saved"))
+    expect saved.symbols.filter(symbol => symbol.letter == "R").map(symbol => symbol.caption)
+      == [["drag", "0 N·s/m"]]
+  })
+}
+
+test "a negative damper and a spring of 0 are mistakes" with scenarios {
+  (lines, message) = each(
+    ("spring float p ground 6e6\ndamper drag p ground -3e5", "a damper's value can't be below 0"),
+    ("damper drag p ground 0\nspring float p ground 0", "a spring's value has to be above 0"),
+  )
+  with_tool(() => {
+    expect run_command("- --text", input: "mass p 1.2e6\n{lines}\n")
+      == failure(1, "line 3: {message}")
+  })
+}

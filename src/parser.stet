@@ -121,13 +121,23 @@ fn Parser.read_component(edit self, statement: Statement, kind: Kind) {
 }
 
 // A spring of no stiffness would be counted as a store that isn't there, so only a source's value
-// may be zero or negative.
+// or a damper's may be zero.
 fn read_value(statement: Statement, kind: Kind, word: Str) -> F64 {
   value = word.to_float() else fail statement.mistake("{word} isn't a number")
+  if kind == :damper { return damper_value(statement, word, value) }
   if value <= 0.0 and not kind.supplies_power {
     fail statement.mistake("a {kind.name}'s value has to be above 0")
   }
 
+  value
+}
+
+// This goes by what's written, since -0 isn't below 0, and 1e-999 only rounds to it.
+fn damper_value(statement: Statement, word: Str, value: F64) -> F64 {
+  (digits, _) = word.lower_ascii().cut('e')
+  if not digits.chars.any(c => c is '1'..='9') { return 0.0 }
+  if word.starts_with("-") { fail statement.mistake("a damper's value can't be below 0") }
+  if value == 0.0 { fail statement.mistake("{word} is too small to tell from 0") }
   value
 }
 

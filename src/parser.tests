@@ -75,6 +75,25 @@ test "refuses a bad value" {
   expect refusal("mass a {each("0", "-1", "1e-999")}") == (1, "a mass's value has to be above 0")
 }
 
+test "a damper's value may be 0, however that's written" {
+  word = each("0", "0.0", "0e5", "-0", "+0", "-0.00E-12", ".0", "00", "0e999")
+  value = parse("mass a\ndamper d a ground {word}").components[1].value else panic("it has one")
+  expect value.bits() == 0
+}
+
+test "a damper's value can't be below 0, and isn't rounded to it" {
+  damper = "mass a\ndamper d a ground"
+  expect refusal("{damper} {each("-3e5", "-0.01", "-1e-999")}")
+    == (2, "a damper's value can't be below 0")
+  expect refusal("{damper} 1e-999") == (2, "1e-999 is too small to tell from 0")
+  expect parse("{damper} 0.5e-300").components[1].value == 5e-301
+}
+
+test "a spring's value still can't be 0" {
+  expect refusal("mass a\nspring k a ground {each("0", "-0", "-1")}")
+    == (2, "a spring's value has to be above 0")
+}
+
 test "refuses a model that isn't physical" {
   expect refusal("# nothing") == (none, "the model has no components")
   expect refusal("mass a\nspring k a a") == (2, "k joins a to itself")
