@@ -30,7 +30,7 @@ pub type CausalGraph {
     (@conflicts[at] == :unset) == (@links.count(link => gives(link, at, junction.shares)) == 0)
   }
 
-  // A conflict is never hidden by turning a source around.
+  // A conflict is never hidden by turning a source, or a damper of 0, around.
   claim every causal in @links { directions.suits_source(causal.link, causal.target_sets) }
 
 spec fn is_within(link: Link, junction_count: Int) -> Bool {

@@ -41,6 +41,20 @@ test "sources that clash are a conflict" {
   expect findings("joint j\nwave w j") == ("", "", "1:j unset")
 }
 
+test "a spring in series with a damper of 0 is a dependent store" {
+  mooring = "mass m\njoint j\nspring k m j\ndamper d j ground"
+  expect findings("{mooring} 0") == ("m", "k", "")
+  expect findings("{mooring} {each("", "1e-300")}") == ("k m", "", "")
+  expect findings("{mooring} 0\ndamper e j ground 1") == ("k m", "", "")
+}
+
+test "a joint that only dampers of 0 hold is a conflict" {
+  loose = "mass m\njoint j\ndamper d m j 0\n"
+  expect findings(loose + each("", "damper e j ground 0")) == ("m", "", "0:m–j contested")
+  expect findings(loose + "wave w j 1") == ("m", "", "0:m–j contested")
+  expect findings(loose + "damper e j ground") == ("m", "", "")
+}
+
 // Returns how many of the bridges have a conflict, and how many others have a dependent store.
 fn compare_with_newton(bridges: [Model]) -> (Int, Int) {
   var with_conflicts = 0, with_dependent_stores = 0
@@ -82,6 +96,12 @@ test "and on bridges that repeat" {
   expect with_conflicts > 20 and with_dependent_stores > 50
 }
 
+test "and on bridges with dampers of 0" {
+  (with_conflicts, with_dependent_stores) =
+    compare_with_newton(List.filled_by(1000, seed => samples.slack(seed)))
+  expect with_conflicts > 200 and with_dependent_stores > 200
+}
+
 test "a conflict is marked at a source, and at a motion only if another is on the same point" {
   for seed in 0..1000 {
     bridge = if seed % 2 == 0 { samples.tangle(seed) } else { samples.sprawl(seed) }
@@ -96,6 +116,26 @@ test "a conflict is marked at a source, and at a motion only if another is on th
       })
     }
   }
+}
+
+test "dampers of 0 cause a conflict only at their own junctions" {
+  var found = 0
+  for seed in 0..1000 {
+    graph = graph_of(samples.slack(seed))
+    for at, conflict in graph.conflicts {
+      if conflict is none { continue }
+      on_it = graph.links.filter_map(causal => match causal.link.target {
+        :component(component) if causal.link.junction == at => some(component)
+        else => none
+      })
+
+      if on_it.any(each => each.kind is :strut | :wave | :motion) { continue }
+      expect on_it.any(each => each.kind == :damper and each.value == 0.0)
+      found += 1
+    }
+  }
+
+  expect found > 50
 }
 
 // The nodes that struts and motions hold to this one.

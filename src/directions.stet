@@ -3,12 +3,14 @@ import graph { UnionFind }
 import ./bond_graph { BondGraph, Link, Quantity }
 import ./model { Component, Kind }
 
-// A wave sets the force, and a motion or a strut sets the speed.
+// A wave sets the force, and a motion or a strut sets the speed. A damper of 0 is like a wave of 0,
+// since its force says nothing of its speed.
 pub spec fn suits_source(link: Link, target_sets: Quantity) -> Bool {
   :component(component) = link.target else return true
   match component.kind {
     :wave => target_sets == :force
     :motion | :strut => target_sets == :speed
+    :damper if component.value == 0.0 => target_sets == :force
     :mass | :spring | :damper => true
   }
 }
@@ -32,6 +34,7 @@ pub fn choose(bonds: BondGraph) -> List<Quantity> {
 
 fn forced_by_source(link: Link) -> Quantity? {
   :component(component) = link.target else return none
+  if component.is_turned_off() { return :force }
   match component.kind.element {
     :force_source => :force
     :speed_source => :speed
@@ -41,13 +44,15 @@ fn forced_by_source(link: Link) -> Quantity? {
 
 // The order in which components get the chance to set a speed: those that must, the stores that
 // are independent if they do, those that don't mind, and then the same in reverse for a force.
-table turn(kind: Kind) -> Int {
-  :motion => 0
-  :strut  => 1
-  :mass   => 2
-  :damper => 3
-  :spring => 4
-  :wave   => 5
+// Dampers of 0 come last, so that the rest get the directions that they'd have without them.
+table turn(kind: Kind, is_turned_off: Bool) -> Int {
+  :motion | _     => 0
+  :strut  | _     => 1
+  :mass   | _     => 2
+  :damper | false => 3
+  :spring | _     => 4
+  :wave   | _     => 5
+  :damper | true  => 6
 }
 
 // A component sets the speed between its ends, unless earlier ones have already fixed that speed.
@@ -59,7 +64,7 @@ fn component_directions(links: [Link]) -> List<Quantity?> {
     if link.target is :component(component) { components.push((at, component)) }
   }
 
-  components.sort_by_int(((_, component)) => turn(component.kind))
+  components.sort_by_int(((_, component)) => turn(component.kind, component.is_turned_off()))
   var target_sets = List<Quantity?>.filled(links.size, none), fixed = UnionFind.new()
   for (at, component) in components {
     (one, other) = component.nodes()

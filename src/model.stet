@@ -40,6 +40,9 @@ pub spec fn has_values(bridge: Model) -> Bool {
   every component in bridge.components { component.kind == :strut or component.value is not none }
 }
 
+// A damper of 0 has no force in it, however its ends move. One with no value isn't turned off.
+pub fn Component.is_turned_off(self) -> Bool { @kind == :damper and @value == 0.0 }
+
 // A component's ends as the nodes of a network, in which the ground is 0 and the points follow it.
 pub fn Component.nodes(self) -> (Size, Size) {
   (@point + 1, if @other is some(other) { other + 1 } else { 0 })

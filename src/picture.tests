@@ -24,6 +24,10 @@ test "that's still so where junctions are busy" {
   for seed in 0..100 { expect_legible(parser.parse(samples.busy(seed))) }
 }
 
+test "that's still so with dampers of 0" {
+  for seed in 0..200 { expect_legible(samples.slack(seed)) }
+}
+
 test "a junction has room for any number of links, on the backbone or off it" {
   hub = each("mass m\nmass hub\n", "mass m\njoint hub\ndamper d m hub\n")
   spoke = each(

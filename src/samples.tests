@@ -277,3 +277,29 @@ pub fn in_waves(seed: Size) -> (Model, F64) {
     return (Model { ..shape, components }, F64(rng.between(1000, 20_000)) / 1000.0)
   }
 }
+
+// The same bridge, with about two thirds of its dampers turned down to 0.
+pub fn with_dampers_off(bridge: Model, seed: Size) -> Model {
+  var rng = random.new(u64(seed) + 1)
+  components = bridge.components.map(component => {
+    is_chosen = component.kind == :damper and rng.chance(0.7)
+    if is_chosen { Component { ..component, value: 0.0 } } else { component }
+  })
+
+  Model { ..bridge, components }
+}
+
+// A tangle or a sprawl that has at least one damper of 0.
+pub fn slack(seed: Size) -> Model {
+  var rng = random.new(u64(seed))
+  loop {
+    shape = if rng.chance(0.9) { tangle(rng.below(1 << 40)) } else { sprawl(rng.below(1 << 40)) }
+    bridge = with_dampers_off(shape, rng.below(1 << 40))
+    if without_dampers_of_0(bridge) != bridge { return bridge }
+  }
+}
+
+pub fn without_dampers_of_0(bridge: Model) -> Model {
+  components = bridge.components.filter(each => each.kind != :damper or each.value != 0.0)
+  Model { ..bridge, components }
+}
