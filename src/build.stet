@@ -136,7 +136,10 @@ fn connections_of_points(bridge: Model, order: [Size]) -> List<List<Connection>>
 
     (first, second) = entry.key
     point = order[first]
-    components = entry.value.sorted_by(component => (Int(component.kind), component.value else 0.0))
+    components = entry.value.sorted_by(component => {
+      (Int(component.kind), component.value else 0.0, component.is_turned_off())
+    })
+
     connections[point].push(Connection { point, other: order.get(second), components })
   }
 

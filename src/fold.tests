@@ -47,6 +47,18 @@ test "the order of a section's lines and of a spring's ends doesn't matter" {
   expect folds(chain(4) + extras) == "p1 p2×2 p4"
 }
 
+test "dampers of 0 fold however they're written, but not with those that have no value" {
+  masses = "repeat 1 to 4\nmass p\{i}\nend\n"
+  dampers = "damper a p1 ground 0\ndamper b p2 ground -0\ndamper c p3 ground 0e5\n"
+  expect folds(masses + dampers + "damper d p4 ground 0.0") == "p1×4"
+  expect folds(masses + dampers + "damper d p4 ground") == "p1×3 p4"
+}
+
+test "a damper of 0 and one with no value can come in either order" {
+  first = "mass p1\ndamper a p1 ground 0\ndamper b p1 ground\n"
+  expect folds(first + "mass p2\ndamper c p2 ground\ndamper d p2 ground 0") == "p1×2"
+}
+
 test "a pattern of several pontoons folds as one" {
   expect folds("repeat 1 to 3\nmass a\{i} 1\nmass b\{i} 1\nmass c\{i} 2\nend") == "a1+b1+c1×3"
 }
