@@ -76,7 +76,8 @@ fn is_in_range(bridge: Model, measured: Measured) -> Bool {
   var has_travel = false, has_force = false
   for at, Figures { travel, force, power } in measured.components {
     if not (travel.is_finite() and force.is_finite() and power.is_finite()) { return false }
-    resists = bridge.components[at].kind is :mass | :spring | :damper
+    component = bridge.components[at]
+    resists = component.kind is :mass | :spring | :damper and not component.is_turned_off()
     if travel > 0.0 { has_travel = true }
     if force > 0.0 or (resists and travel > 0.0) { has_force = true }
   }

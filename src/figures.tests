@@ -26,9 +26,7 @@ test printed {
 
 test "each power is as Newton's laws have it, and the sources supply what's lost" {
   (bridge, seconds) = samples.in_waves(each(500..800))
-  period =
-    periods.Seconds.from_float(seconds, :half_even) else panic("a sample's period is in range")
-  found = measure(bridge, Equations(bridge), period) else panic("it has an answer")
+  found = measured_sample(bridge, seconds)
   var supplied = 0.0
   for at, expected in newton.peaks(bridge, seconds) {
     expect found.components[at].power.is_near(expected.power, 1e-6)
@@ -36,6 +34,30 @@ test "each power is as Newton's laws have it, and the sources supply what's lost
   }
 
   expect supplied.is_near(found.lost, 1e-9)
+}
+
+fn measured_sample(bridge: Model, seconds: F64) -> Measured {
+  period =
+    periods.Seconds.from_float(seconds, :half_even) else panic("a sample's period is in range")
+  measure(bridge, Equations(bridge), period) else panic("it has an answer")
+}
+
+test "a damper of 0 has its travel, and leaves the rest just as they are without it" {
+  (bridge, seconds) = samples.slack_in_waves(each(0..300))
+  found = measured_sample(bridge, seconds)
+  var rest = List<Figures>()
+  for at, expected in newton.peaks(bridge, seconds) {
+    figures = found.components[at]
+    expect figures.travel.is_near(expected.travel, 1e-7)
+    if bridge.components[at].kind == :damper and bridge.components[at].value == 0.0 {
+      expect figures.force == 0.0 and figures.power == 0.0
+    } else {
+      rest.push(figures)
+    }
+  }
+
+  without = measured_sample(samples.without_dampers_of_0(bridge), seconds)
+  expect rest == without.components and found.lost == without.lost
 }
 
 // A spring of this stiffness puts 1e5 kg in tune with two-second waves.

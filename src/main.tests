@@ -550,3 +550,108 @@ test "a negative damper and a spring of 0 are mistakes" with scenarios {
       == failure(1, "line 3: {message}")
   })
 }
+
+test "a damper of 0 has its row, with its travel and no force or power" with scenarios {
+  csv = """
+    name,kind,travel_m,force_N,power_W
+    p,mass,1.521e-1,1.126e5,0
+    float,spring,1.521e-1,9.126e5,0
+    drag,damper,1.521e-1,0,0
+    swell,wave,1.521e-1,8.000e5,0
+
+    """
+  expect_response("8", undamped_buoy, csv)
+}
+
+test "dampers of 0 beside one that's still on" with scenarios {
+  model = """
+    joint sea
+    motion swell sea 0.4
+    mass p 1.2e6
+    mass q 9e5
+    spring floatp p sea 6e6
+    damper dragp p sea 3e5
+    spring floatq q sea 6e6
+    damper dragq q sea -0
+    spring deck p q 4e7
+    damper loss p q 0.0
+
+    """
+  csv = """
+    name,kind,travel_m,force_N,power_W
+    swell,motion,2.865e-1,1.780e6,6.557e3
+    p,mass,4.361e-1,1.020e6,0
+    q,mass,4.331e-1,7.599e5,0
+    floatp,spring,1.497e-1,8.985e5,0
+    dragp,damper,1.497e-1,6.273e4,6.557e3
+    floatq,spring,1.467e-1,8.803e5,0
+    dragq,damper,1.467e-1,0,0
+    deck,spring,3.091e-3,1.236e5,0
+    loss,damper,3.091e-3,0,0
+
+    """
+  expect_response("4.5", model, csv)
+}
+
+test "a sweep of the fjord crossing, with its dampers at 0" with scenarios {
+  csv = """
+    period_s,mass,travel_m,part,force_N,lost_W
+    2.000,p6,3.457e-1,deck2,3.250e6,0
+    2.200,p6,1.015e0,deck1,1.002e7,0
+    2.400,p6,1.820e0,west_ramp,2.047e7,0
+    2.600,p6,5.605e-1,west_ramp,7.034e6,0
+
+    """
+  expect_response("2:2.6:0.2", fjord.utf8_lossy().replace("3e5", "0").replace("1e5", "0e5"), csv)
+}
+
+test "a damper of 0 doesn't damp a resonance" with scenarios {
+  expect_no_response("2", resonant + "damper drag p ground 0\n", resonance)
+}
+
+test "an undamped resonance that nothing excites gets its answer" with scenarios {
+  model = """
+    mass p 1.2e6
+    spring float p ground 6e6
+    wave swell p 8e5
+    mass buoy 1e5
+    spring tether buoy ground 986960.4401089358
+    damper drag buoy ground 0
+
+    """
+  csv = """
+    name,kind,travel_m,force_N,power_W
+    p,mass,1.369e-1,1.621e6,0
+    float,spring,1.369e-1,8.214e5,0
+    swell,wave,1.369e-1,8.000e5,0
+    buoy,mass,0,0,0
+    tether,spring,0,0,0
+    drag,damper,0,0,0
+
+    """
+  expect_response("2", model, csv)
+}
+
+test "a damper of 0 may move in a bridge that has no force at all" with scenarios {
+  model = "joint sea\nmotion u sea 1\njoint j\nspring k sea j 5\ndamper d j ground 0"
+  rows = "u,motion,1.592e-1,0,0\nk,spring,0,0,0\nd,damper,1.592e-1,0,0\n"
+  expect_response("1", model, "name,kind,travel_m,force_N,power_W\n" + rows)
+}
+
+test "a sweep can name a damper of 0" with scenarios {
+  model = "mass p 1\nmotion u p 1\ndamper d p ground 0"
+  csv = "period_s,mass,travel_m,part,force_N,lost_W\n1.000,p,1.592e-1,d,0,0\n"
+  expect_response("1:1:1", model, csv)
+}
+
+test "there's no response for a damper with no value, or a joint that only dampers of 0 hold"
+    with scenarios {
+  (more, message) = each(
+    ("damper d p ground", "line 5: d has no value, and --response needs one"),
+    (
+      "joint j\ndamper d p j 0\ndamper e j ground 0",
+      "conflict at 0-junction p–j: several links set the force",
+    ),
+  )
+  expect_no_response("8", undamped_buoy + more, message)
+}

@@ -289,6 +289,18 @@ pub fn with_dampers_off(bridge: Model, seed: Size) -> Model {
   Model { ..bridge, components }
 }
 
+// A bridge in waves that has at least one damper of 0, and still has no conflict.
+pub fn slack_in_waves(seed: Size) -> (Model, F64) {
+  var rng = random.new(u64(seed))
+  loop {
+    (damped, period) = in_waves(rng.below(1 << 40))
+    bridge = with_dampers_off(damped, rng.below(1 << 40))
+    if bridge != damped and analysis.graph_of(bridge).conflict_count() == 0 {
+      return (bridge, period)
+    }
+  }
+}
+
 // A tangle or a sprawl that has at least one damper of 0.
 pub fn slack(seed: Size) -> Model {
   var rng = random.new(u64(seed))

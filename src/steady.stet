@@ -6,7 +6,7 @@ import ./network { Network, Plan }
 import ./wide { Wide }
 
 // A component, with the nodes at its ends. A strut's value is the speed between them, which is 0.
-type Part { kind: Kind, one: Size, other: Size, value: Wide }
+type Part { kind: Kind, one: Size, other: Size, value: Wide, is_turned_off: Bool }
 
 // All that's the same at every frequency.
 pub type Equations { parts: List<Part>, bodies: Bodies, plan: Plan }
@@ -21,20 +21,28 @@ pub fn Equations.new(bridge: Model) -> Equations {
     (one, other) = component.nodes()
     value = if component.kind == :strut { some(0.0) } else { component.value }
     written = Wide.as_written(value else panic("only a strut has no value"))
-    Part { kind: component.kind, one, other, value: written }
+    Part {
+      kind: component.kind,
+      one,
+      other,
+      value: written,
+      is_turned_off: component.is_turned_off(),
+    }
   })
 
   found = bodies.of(bridge)
   pairs = parts.filter_map(part => match (found.footings[part.one], found.footings[part.other]) {
-    (:free(one), :free(other)) if one != other => some((one, other))
+    (:free(one), :free(other)) if one != other and not part.is_turned_off => some((one, other))
     else => none
   })
 
   Equations { parts, plan: Plan(found.free_count, pairs), bodies: found }
 }
 
-// The force that it takes to stretch a mass, a spring or a damper by one meter.
+// The force that it takes to stretch a mass, a spring or a damper by one meter. A damper of 0 has
+// none, so it's left out of the network, and the rest are solved just as they'd be without it.
 fn Part.stiffness(self, frequency: Wide) -> Complex? {
+  if @is_turned_off { return none }
   match @kind {
     :mass => Complex.of_real(@value.times(frequency).times(frequency).negated())
     :spring => Complex.of_real(@value)

@@ -47,3 +47,9 @@ in_tune='spring float{i} p{i} ground 107496404.50091568\nwave w{i} p{i} 8e5'
 # The floats are a millionth off resonance, and nothing damps them, so the deck has still points.
 deck 100000 'spring float{i} p{i} ground 11843513.437781949\nwave w{i} p{i} 8e5' \
   | expect_row 2 400002 'p50000,mass,2.076e5,2.458e12,0'
+
+# Dampers of 0 cost next to nothing, even where they'd make a raft of the deck.
+{ deck 100000 "$afloat"
+  for span in 300 317; do
+    printf 'repeat 1 to 99000\ndamper off%s_{i} p{i} p{i+%s} 0\nend\n' "$span" "$span"
+  done; } | expect_row 8 698002 'p50000,mass,1.519e-1,1.125e5,0'
