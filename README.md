@@ -106,7 +106,7 @@ Bridges that are joined crosswise in many places are slow, since the time can gr
 ## What's proved, and what's tested
 
 Proved, for every call that returns, from the model as it was read:
-- **Conflicts.** A junction is recorded as a conflict if, and only if, the number of links that set its shared quantity isn't exactly one, and the record says whether none does or several do. A wave always sets the force, and a motion or a strut the speed, so no conflict is hidden by turning a source around. That the directions cause no needless conflict is only tested.
+- **Conflicts.** A junction is recorded as a conflict if, and only if, the number of links that set its shared quantity isn't exactly one, and the record says whether none does or several do. A wave or a damper of 0 always sets the force, and a motion or a strut the speed, so no conflict is hidden by turning one of them around. That the directions cause no needless conflict is only tested.
 - **Components in the graph.** Building, simplifying and assigning directions lose, repeat and change no component. That each is on the right junction, and that simplifying does all that it can, are only tested.
 - **Shared seas.** Reordering the graph for the picture keeps each junction's kind, and each link's ends, half arrow and direction of cause. The folds below are those of the reordered graph. Which joints are shared seas, and which pontoon a float is put with, are only tested.
 - **Folds.** Every section is in exactly one stretch of the picture, and with `--unfolded` no stretch has a second copy. In the graph itself, each copy in a stretch matches the one before it, junction for junction: in what's shared, in any conflict, and in each link's direction of cause, half arrow and far end. A far end is a component's kind and value, a junction and how many sections ahead it is, or the very same junction of a sea that's drawn by itself. For a link from an earlier section, it's just how far back that section is. Finding the folds that exist, and joining a fold's links to its neighbors and its seas in the picture, are only tested.
@@ -115,6 +115,7 @@ Proved, for every call that returns, from the model as it was read:
 - **Size.** Reading a model never gives more than 1,000,000 lines, with its repeats written out. That a larger one is refused at the right line and before memory fills, and that a smaller one is never refused for its size, are only tested.
 - **Ports.** The places for links along the top or the bottom of a junction are outside it, within 30 pixels of its edge and at least 20 pixels apart, however many there are. That links are drawn to those places is only tested.
 - **Refusing a response.** `--response` writes no output unless every component but the struts has a value, the bridge's own graph has no conflict, and the whole CSV has been made. Which refusal comes first, what it names, and that a sound bridge gets its answer, are only tested.
+- **Dampers of 0.** In the motion that's solved for, the force in a damper of 0 is exactly 0, at any period. Reading a value as 0, turning that force into the printed force and power, the damper's travel, and that it has no effect on the other components, are only tested.
 - **Sweeps.** A sweep's list of periods is FIRST, FIRST + STEP and so on, exactly, up to and including LAST, and has at most 10,000. Reading those three numbers, and printing a row for each period, are only tested.
 
 Checked on every call, and not proved: that the forces at each point balance, and that the waves and motions supply the power that the dampers lose, as "When it's refused" says.

@@ -13,9 +13,13 @@ pub data Bodies { free_count: Size, footings: List<Footing>, ties: List<Tie> }
 
 // The bridge mustn't have a conflict, so that its struts and motions make no loop.
 pub fn of(bridge: Model) -> Bodies {
+  claim are_rigid(bridge, result.ties)
+
   node_count = bridge.points.size + 1
   var ties_at = List.filled(node_count, List<Tie>())
   for at, component in bridge.components {
+    invariant every own in ties_at { are_rigid(bridge, own) }
+
     if component.kind.element != :speed_source { continue }
     (one, other) = component.nodes()
     ties_at[one].push(Tie { component: at, held: other, holder: one })
@@ -25,6 +29,8 @@ pub fn of(bridge: Model) -> Bodies {
   var footings = List<Footing>.filled(node_count, :still), is_found = List.filled(node_count, false)
   var ties = List<Tie>(), free_count: Size = 0
   for start in 0..node_count {
+    invariant are_rigid(bridge, ties)
+
     if is_found[start] { continue }
     is_found[start] = true
     if start > 0 {
@@ -34,6 +40,8 @@ pub fn of(bridge: Model) -> Bodies {
 
     var pending = copy ties_at[start]
     while pending.pop() is some(tie) {
+      invariant are_rigid(bridge, ties) and are_rigid(bridge, pending)
+
       if is_found[tie.held] { panic("a loop of struts and motions is a conflict") }
       is_found[tie.held] = true
       is_motion = bridge.components[tie.component].kind == :motion
@@ -44,4 +52,11 @@ pub fn of(bridge: Model) -> Bodies {
   }
 
   Bodies { free_count, footings, ties }
+}
+
+// Each tie is a strut or a motion.
+spec fn are_rigid(bridge: Model, ties: [Tie]) -> Bool {
+  every tie in ties {
+    bridge.components.get(tie.component) is some(component) and component.kind is :strut | :motion
+  }
 }

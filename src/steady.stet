@@ -10,6 +10,13 @@ type Part { kind: Kind, one: Size, other: Size, value: Wide, is_turned_off: Bool
 
 // All that's the same at every frequency.
 pub type Equations { parts: List<Part>, bodies: Bodies, plan: Plan }
+  claim every tie in @bodies.ties { tie.component < @parts.size and not @is_off(tie.component) }
+  claim every part in @parts { not part.is_turned_off or part.kind == :damper }
+
+// Whether the component at this position in the model is a damper of 0.
+pub spec fn Equations.is_off(self, at: Int) -> Bool {
+  @parts.get(at) is some(part) and part.is_turned_off
+}
 
 // How far a component's first end is ahead of its other one, and the force with which it holds that
 // end back. So a wave's force here is the opposite of its value.
@@ -17,6 +24,10 @@ pub data Swing { stretch: Complex, force: Complex }
 
 // The bridge has to have all of its values, and no conflict.
 pub fn Equations.new(bridge: Model) -> Equations {
+  claim every at, component in bridge.components {
+    result.is_off(at) == (component.kind == :damper and component.value == 0.0)
+  }
+
   parts = bridge.components.map(component => {
     (one, other) = component.nodes()
     value = if component.kind == :strut { some(0.0) } else { component.value }
@@ -76,6 +87,9 @@ const max_rounds = 4
 // overflow keeps the forces from balancing. The free bodies start at rest, and each round moves
 // them by what the forces that are left over call for.
 pub fn Equations.solve(self, frequency: Wide) -> List<Swing>? {
+  // A damper of 0 carries no force.
+  claim if result is some(swings) { @are_off_dampers_slack(swings) }
+
   reduced = network.reduce(@network(frequency))
   var moved = List.filled(@bodies.free_count, complex.zero)
   var left_over = @trial(frequency, moved).left_over
@@ -87,6 +101,10 @@ pub fn Equations.solve(self, frequency: Wide) -> List<Swing>? {
   }
 
   none
+}
+
+pub spec fn Equations.are_off_dampers_slack(self, swings: [Swing]) -> Bool {
+  every at, swing in swings { not @is_off(at) or identical(swing.force, complex.zero) }
 }
 
 // The components' swings, and the force that they leave over on each free body.
@@ -104,6 +122,8 @@ pub fn largest<T>(items: [T], size: fn(T) -> F64) -> F64 {
 }
 
 fn Equations.trial(self, frequency: Wide, moved: [Complex]) -> Trial {
+  claim @are_off_dampers_slack(result.swings)
+
   positions = @bodies.footings.map(footing => match footing {
     :free(body) => moved[body]
     :driven(motion) => Complex.of_imaginary(@parts[motion].value.over(frequency).negated())
