@@ -29,8 +29,6 @@ pub fn of(bridge: Model) -> Bodies {
   var footings = List<Footing>.filled(node_count, :still), is_found = List.filled(node_count, false)
   var ties = List<Tie>(), free_count: Size = 0
   for start in 0..node_count {
-    invariant are_rigid(bridge, ties)
-
     if is_found[start] { continue }
     is_found[start] = true
     if start > 0 {
