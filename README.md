@@ -45,6 +45,14 @@ Declare a point before you use it. Masses are drawn from left to right in the or
 
 A model may have at most 1,000,000 lines once its repeats are written out. Blank lines, comments, `repeat` and `end` don't count. A larger one is a mistake, and the message names the line that takes it over the limit, or the `repeat` that it's in.
 
+### Turning a damper off
+
+A damper of 0 has no force in it, however its ends move. `0`, `0.0`, `0e5` and `-0` all mean the same, but a damper with no value isn't a damper of 0. It's still drawn and listed, and `--response` gives it a row, with the travel between its ends and `0` for its force and its power. So the runs with it and without it line up.
+
+It holds nothing back, which can change the counts:
+- A spring in series with it can't be stretched, so that's a dependent store.
+- If only dampers of 0 hold a joint, nothing decides how the joint moves. That's marked as a conflict, and `--response` refuses it. To turn off two dampers in series, set just one of them to 0.
+
 ## Reading the picture
 
 In every picture, folded or not:
@@ -122,6 +130,7 @@ Checked on every call, and not proved: that the forces at each point balance, an
 
 Only tested:
 - The figures of `--response` are the bridge's own. Travels, forces and powers are compared with a separate solution of Newton's laws, on hundreds of random bridges. Resonances, parts that are in tune, very stiff springs, overflow, the floors and a sweep's choice of component are tried on examples.
+- With dampers of 0, the other components' travels, forces and powers are worked out exactly as if those lines were deleted, on hundreds of random bridges. The conflicts, the count of stores and the pictures are checked on such bridges too.
 - The graph behaves as the bridge does, before and after simplifying: every component has the same force and speed, signs included. There's a conflict just when the bridge's equations have no single solution. Otherwise the count of stores is their order, and the stores that are marked independent can start at any values. All of this is compared with a separate solution of Newton's laws, on thousands of random bridges of up to six points and hundreds of up to 40.
 - The picture is the graph, and keeps the rules under "Reading the picture". The tests read the SVG of over a thousand random bridges, and of junctions with up to 60 links, and take each link to join the symbols nearest its ends. They compare each component's letter, value and mark with the bridge, and each junction's mark with its strokes. Then they multiply the frames and the labeled links out by their printed counts, and compare that with the whole graph, and with the heading's counts and warnings. The bridges include repeated patterns in which one copy differs in just one thing, and seas that are shared, repeated, overlapping or joined to each other.
 - No other choice of folds draws fewer pontoons, given that a fold takes all of the copies that follow it. That's compared with a slow search, on thousands of rows of unconnected masses.
