@@ -113,20 +113,22 @@ Bridges that are joined crosswise in many places are slow, since the time can gr
 
 ## What's proved, and what's tested
 
-Proved, for every call that returns, from the model as it was read:
-- **Conflicts.** A junction is recorded as a conflict if, and only if, the number of links that set its shared quantity isn't exactly one, and the record says whether none does or several do. A wave or a damper of 0 always sets the force, and a motion or a strut the speed, so no conflict is hidden by turning one of them around. That the directions cause no needless conflict is only tested.
-- **Components in the graph.** Building, simplifying and assigning directions lose, repeat and change no component. That each is on the right junction, and that simplifying does all that it can, are only tested.
-- **Shared seas.** Reordering the graph for the picture keeps each junction's kind, and each link's ends, half arrow and direction of cause. The folds below are those of the reordered graph. Which joints are shared seas, and which pontoon a float is put with, are only tested.
-- **Folds.** Every section is in exactly one stretch of the picture, and with `--unfolded` no stretch has a second copy. In the graph itself, each copy in a stretch matches the one before it, junction for junction: in what's shared, in any conflict, and in each link's direction of cause, half arrow and far end. A far end is a component's kind and value, a junction and how many sections ahead it is, or the very same junction of a sea that's drawn by itself. For a link from an earlier section, it's just how far back that section is. Finding the folds that exist, and joining a fold's links to its neighbors and its seas in the picture, are only tested.
-- **Components in the picture.** The copies that are drawn, multiplied by their counts, have as many components of each kind and value as the model. The SVG has a symbol for each junction and each component of those copies. The proof stops at what each symbol is made from: a junction's kind and conflict, and a component's kind and direction. How a symbol looks, that no two are in one place, the captions, the printed counts, the links' labels and turning the SVG into the file's text are only tested.
-- **Stores.** The count of independent stores is that of the masses that set their speed and the springs that set their force, and the rest of them are the dependent ones. That this is the order of the bridge's equations is only tested.
-- **Size.** Reading a model never gives more than 1,000,000 lines, with its repeats written out. That a larger one is refused at the right line and before memory fills, and that a smaller one is never refused for its size, are only tested.
-- **Ports.** The places for links along the top or the bottom of a junction are outside it, within 30 pixels of its edge and at least 20 pixels apart, however many there are. That links are drawn to those places is only tested.
-- **Refusing a response.** `--response` writes no output unless every component but the struts has a value, the bridge's own graph has no conflict, and the whole CSV has been made. Which refusal comes first, what it names, and that a sound bridge gets its answer, are only tested.
-- **Dampers of 0.** In the motion that's solved for, the force in a damper of 0 is exactly 0, at any period. Reading a value as 0, turning that force into the printed force and power, the damper's travel, and that it has no effect on the other components, are only tested.
-- **Sweeps.** A sweep's list of periods is FIRST, FIRST + STEP and so on, exactly, up to and including LAST, and has at most 10,000. Reading those three numbers, and printing a row for each period, are only tested.
+The proofs start from the model as it was read, and hold whenever the program finishes. They stop short of what you see: the printed words and numbers, how a symbol looks, and where symbols and links go on the page are only tested.
 
-Checked on every call, and not proved: that the forces at each point balance, and that the waves and motions supply the power that the dampers lose, as "When it's refused" says.
+Proved:
+- **Conflicts.** A junction is a conflict just when no link sets its shared quantity, or several do, and the conflict says which. A wave or a damper of 0 always sets the force, and a motion or a strut always sets the speed, so no conflict is hidden by turning one of them around. That the graph has a conflict just when your bridge does is only tested.
+- **Components in the graph.** The finished graph has each of your components once, unchanged. That each is on the right junction, and that the graph is as simple as it can be, are only tested.
+- **Shared seas.** Moving seas and floats to their places in the picture changes no junction's kind, and no link's ends, half arrow or direction of cause. Finding the shared seas, and choosing each float's pontoon, are only tested.
+- **Folds.** Every section (a pontoon with its joints and links) is in exactly one fold, or stands alone. With `--unfolded`, all stand alone. The copies in a fold match in their junctions, conflicts, kinds and values of component, half arrows and directions of cause. Their links lead to the same place in a section that's equally far ahead, or to the very same shared sea. A link from an earlier section is matched just by how far back that section is. Finding the folds, and joining a frame to its neighbors and its seas, are only tested.
+- **Components in the picture.** With each frame multiplied by its count, the picture has as many components of each kind and value as the model. Each junction and component in the sections that are drawn has a symbol.
+- **Stores.** The independent stores are the masses that set their speed and the springs that set their force. The other masses and springs are counted as dependent. That this count is the order of the bridge's equations is only tested.
+- **Size.** No model of over 1,000,000 lines is accepted, with its repeats written out. That it's refused at the right line and before memory fills, and that a smaller one is never refused for its size, are only tested.
+- **Room for links.** However many links meet the top or the bottom of a junction, the places for their ends are outside it, within 30 pixels of its edge and at least 20 pixels apart.
+- **Refusing a response.** `--response` gives no figures if a component other than a strut has no value, if the graph has a conflict, or if any of the periods is refused. Which refusal comes first, and that a sound bridge gets its answer, are only tested.
+- **Dampers of 0.** The force that's worked out for a damper of 0 is exactly 0, at any period. Its power, its travel, and that it has no effect on the other components, are only tested.
+- **Sweeps.** A sweep's periods are exactly FIRST, FIRST + STEP and so on, for as long as they don't pass LAST. There are at most 10,000. Reading those three numbers, and giving each period its row, are only tested.
+
+Checked on every call, and not proved: that the forces balance on each part of the bridge that's free to move, and that the waves and motions supply the power that the dampers lose, as "When it's refused" says. Points that struts join count as one part. The force in a strut or a motion is taken to be whatever balances its point, so that force is only tested.
 
 Only tested:
 - The figures of `--response` are the bridge's own. Travels, forces and powers are compared with a separate solution of Newton's laws, on hundreds of random bridges. Resonances, parts that are in tune, very stiff springs, overflow, the floors and a sweep's choice of component are tried on examples.
