@@ -29,6 +29,7 @@ Draw this with no options. It's a deck of like pontoons on one sea, whose second
 2. **Two dampers of 0 in series get no response,** though the ticket gives every damper of 0 a row. So `damper a p j 0` with `damper b j ground 0` costs the figures for the whole bridge. It's the open question in NOTES.md.
 3. **Every untrustworthy period is called a resonance.** With masses `p` and `q` of 1, `spring a p ground 1`, `spring b p q 1e25` and `wave w q 1`, `--response 8` says "resonance at 8.000 s". There's none there, and the message doesn't name the stiff spring, which README.md says to write as a strut.
 4. **Three kinds of pontoon in no order** take 86 s to draw when there are 100,000. README.md gives the square law, with a time for 20,000.
+5. **A faint resonance can print wrong digits,** since a small figure need only be steady to a tenth. Take `mass p 1.2e6`, `spring f p ground 6e6` and `wave s p 8e5`, with `mass b 1e5`, `spring t b ground 986960.44010893005` and `wave w b 1e-15`. `--response 2` prints b's travel as `1.706e-7`, and it's 1.721e-7. It took a value of 17 digits and a tiny wave to show this.
 
 ### What was tried
 - About 11,000 random bridges of up to seven points, with dampers of 0, struts, motions and values over 16 orders of magnitude, against a separate solution. Every conflict, count of stores and printed figure agreed. One was refused, for a spring that's too stiff, as README.md says.
