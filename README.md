@@ -124,7 +124,7 @@ Proved:
 - **Stores.** The independent stores are the masses that set their speed and the springs that set their force. The other masses and springs are counted as dependent. That this count is the order of the bridge's equations is only tested.
 - **Size.** No model of over 1,000,000 lines is accepted, with its repeats written out. That it's refused at the right line and before memory fills, and that a smaller one is never refused for its size, are only tested.
 - **Room for links.** However many links meet the top or the bottom of a junction, the places for their ends are outside it, within 30 pixels of its edge and at least 20 pixels apart.
-- **Refusing a response.** `--response` gives no figures if a component other than a strut has no value, if the graph has a conflict, or if any of the periods is refused. Which refusal comes first, and that a sound bridge gets its answer, are only tested.
+- **Refusing a response.** `--response` gives no figures if a component other than a strut has no value, or if the graph has a conflict. Nothing is printed or saved before a refusal. Which periods are refused, which refusal comes first, and that a sound bridge gets its answer, are only tested.
 - **Dampers of 0.** The force that's worked out for a damper of 0 is exactly 0, at any period. Its power, its travel, and that it has no effect on the other components, are only tested.
 - **Sweeps.** A sweep's periods are exactly FIRST, FIRST + STEP and so on, for as long as they don't pass LAST. There are at most 10,000. Reading those three numbers, and giving each period its row, are only tested.
 
