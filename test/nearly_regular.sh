@@ -49,3 +49,38 @@ expect_folds 201 "998$(seq 99 | sed 's/.*/ 999/' | tr -d '\n')"
 { pontoons 1 50000 1.2e6 ground; pontoons 50001 100000 '{i+1000000}' ground; deck 100000; } \
   | expect_quick 'a graded half'
 expect_folds 50002 '49,999'
+
+# Prints a deck of 50,000 pontoons for the seed $1. It has up to three stretches, each of which is
+# graded or has up to three kinds of pontoon in turn. A few odd components are added anywhere, and a
+# few more at even spacings, which may be short or long.
+drawn_bridge() {
+  awk -v state="$1" '
+    function below(limit) { state = (state * 48271 + 11) % 2147483647; return state % limit }
+    function odd(at, kind) {
+      if (kind == 0) print "spring odd" ++odds, "p" at, "ground"
+      if (kind == 1) print "wave odd" ++odds, "p" at
+      if (kind == 2) print "damper odd" ++odds, "p" at, "p" (at + 5) % count
+    }
+    BEGIN {
+      count = 50000
+      water = below(2) ? "sea" : "ground"
+      if (water == "sea") print "joint sea\nmotion swell sea"
+      for (at = 0; at < count; at++) {
+        if (at == stretch_end) {
+          kinds = below(5) ? 1 + below(3) : count
+          stretch_end += 17000 + below(33000)
+        }
+        print "mass p" at, 1 + at % kinds
+        print "spring float" at, "p" at, water
+        if (at > 0) print "spring deck" at, "p" at - 1, "p" at
+      }
+      for (left = 1 + below(4); left > 0; left--) odd(below(count), below(3))
+      for (left = below(3); left > 0; left--) {
+        spacing = 2 + below(below(2) ? 200 : 10000)
+        kind = below(3)
+        for (at = below(count); at < count; at += spacing) odd(at, kind)
+      }
+    }'
+}
+
+for seed in $(seq 10); do drawn_bridge "$seed" | expect_quick "the bridge for seed $seed"; done
