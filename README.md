@@ -141,4 +141,5 @@ Only tested:
 - The listing is the graph, on hundreds of random bridges.
 - That the command hands the finished graph to the reordering, that to the folding, and the folded copies to the drawing, unchanged.
 - Reading models, and the rest of the picture.
-- The program finishes without a panic. Indexes and sums are checked at run time. A bridge of 100,000 like pontoons takes about two seconds and 400 MB. If a few kinds of pontoon come in no order, the search for folds grows with the square of their number, and takes about two seconds for 20,000. A million lines on one sea take about five seconds and 1.2 GB. Seas of many sizes need several searches: 25,000 pontoons on seas of 158 sizes take eight seconds, and twice as many take four times as long.
+- The program finishes without a panic. Indexes and sums are checked at run time.
+- How long a picture takes. A bridge of 100,000 pontoons takes about two seconds and 400 MB, however many are odd and wherever those are, and twice as many take about twice as long. That's tried on random decks of 50,000. A million lines on one sea take about five seconds and 1.2 GB. Only very long braces along a regular deck make the time grow with the square: 100,000 pontoons that are each braced to the 20,000th after it take three seconds, and 333,000 braced to the 66,000th take 20.

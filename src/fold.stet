@@ -1,6 +1,8 @@
 // Finds the stretches of a bridge that repeat, so that each can be drawn once.
 import graph { Search, Step }
+import ./lows { Lows }
 import ./sections { Section }
+import ./stretches { Stretch }
 
 // The sections `start..end`, which are one or more copies of the first `period` of them.
 pub data Run { start: Size, end: Size, period: Size } where 1 <= period <= end - start
@@ -25,42 +27,16 @@ pub spec fn covers(runs: [Run], end: Int) -> Bool {
     and every at in 1..runs.size { runs[at].start == runs[at - 1].end }
 }
 
-// Chooses the runs that leave the fewest sections to draw. That's a shortest path from one end of
-// the bridge to the other, on which each run is a step that costs its period.
+// A stretch that can be folded. It ends at `end`, and repeats a pattern of `pattern` sections. A
+// copy has to be a whole number of those, and at least `shortest` sections.
+type Foldable { end: Size, pattern: Size, shortest: Size }
+
+// Chooses the runs that leave the fewest sections to draw.
 pub fn folded(sections: [Section]) -> List<Run> {
   claim every run in result { repeats(sections, run) }
   claim covers(result, sections.size)
 
-  reaches = sections.map(section => section.reach())
-  last_alike = last_alike_of(sections)
-  var search = Search.new(sections.size + 1)
-  var best_ending_at = List<Run?>.filled(sections.size + 1, none)
-  search.start([Step { to: 0, cost: 0 }])
-  while search.next() is some((start, drawn)) and start < sections.size {
-    invariant every end, best in best_ending_at {
-      if best is some(run) { run.end == end and repeats(sections, run) }
-    }
-
-    for run in runs_from(sections, reaches, start, last_alike[start]) {
-      _ = search.relax(Step { to: run.end, cost: u32(run.period) })
-
-      // The later of two equal paths wins, so that spare sections come after a fold.
-      if search.paths.cost(run.end) == drawn + run.period { best_ending_at[run.end] = run }
-    }
-  }
-
-  var runs = List<Run>(), end: Size = sections.size
-  while end > 0 {
-    invariant end == (runs.last()?.start else sections.size)
-    invariant runs.size == 0 or runs[0].end == sections.size
-    invariant every at in 1..runs.size { runs[at].end == runs[at - 1].start }
-
-    run = best_ending_at[end] else panic("each step of the path is a run")
-    runs.push(run)
-    end = run.start
-  }
-
-  runs.reversed()
+  runs_of(sections, short_periods(foldables_of(sections)))
 }
 
 pub fn unfolded(sections: [Section]) -> List<Run> {
@@ -70,34 +46,93 @@ pub fn unfolded(sections: [Section]) -> List<Run> {
   List.filled_by(sections.size, start => Run { start, end: start + 1, period: 1 })
 }
 
-// For each section, the position of the last one that has its shape.
-fn last_alike_of(sections: [Section]) -> List<Size> {
+// For each section, the stretches in which a fold can begin there, shortest pattern first.
+fn foldables_of(sections: [Section]) -> List<List<Foldable>> {
   // A shape holds floats, so it can't be a key, but its text can.
-  var last = Map<Text, Size>(), found = List<Size>()
-  for at, section in reverse sections { found.push(last.get_or_insert("{section.shape}", at)) }
-  found.reversed()
+  var numbers = Map<Text, Size>(), row = List<Size>()
+  for section in sections { row.push(numbers.get_or_insert("{section.shape}", row.size)) }
+
+  var found = stretches.of(row).sorted_by(stretch => stretch.start)
+  var foldables = List.filled(sections.size, List<Foldable>()), negated_reaches = Lows()
+  for start, section in reverse sections {
+    negated_reaches.push(-section.reach())
+    while found.last()?.start == start and found.pop() is some(Stretch { end, period, .. }) {
+      // A link that jumps over a whole copy couldn't be shown once the copies are drawn as one.
+      shortest = max(-negated_reaches.least_of_last(period), 1).round_up(period)
+      for at in start..=end - 2 * shortest {
+        foldables[at].push(Foldable { end, pattern: period, shortest })
+      }
+    }
+  }
+
+  for edit here in foldables { here.sort_by(foldable => foldable.pattern) }
+  foldables
+}
+
+// The fold that begins at `start`, and takes all of the copies that follow it.
+fn Foldable.run(self, start: Size, period: Size) -> Run {
+  Run { start, end: @end - (@end - start) % period, period }
+}
+
+// Returns the period of the fold that begins at each section, if one does. That's a shortest path
+// from one end of the bridge to the other, on which each run is a step that costs its period.
+fn short_periods(foldables: [List<Foldable>]) -> List<Size?> {
+  var search = Search.new(foldables.size + 1)
+  var best_ending_at = List<Run?>.filled(foldables.size + 1, none)
+  search.start([Step { to: 0, cost: 0 }])
+  while search.next() is some((start, drawn)) and start < foldables.size {
+    for run in short_runs(start, foldables[start]) {
+      _ = search.relax(Step { to: run.end, cost: u32(run.period) })
+
+      // The later of two equal paths wins, so that spare sections come after a fold.
+      if search.paths.cost(run.end) == drawn + run.period { best_ending_at[run.end] = run }
+    }
+  }
+
+  var periods = List<Size?>.filled(foldables.size, none), end: Size = foldables.size
+  while end > 0 {
+    run = best_ending_at[end] else panic("each step of the path is a run")
+    if run.copies() > 1 { periods[run.start] = run.period }
+    end = run.start
+  }
+
+  periods
 }
 
 // The section at `start` by itself, and then each fold that can begin there, shortest first.
-// A second copy can't begin after `last_alike`.
-fn runs_from(sections: [Section], reaches: [Size], start: Size, last_alike: Size) -> List<Run> {
-  require start < sections.size
-  claim every run in result { repeats(sections, run) }
-
+fn short_runs(start: Size, foldables: [Foldable]) -> List<Run> {
   var runs: List<Run> = [Run { start, end: start + 1, period: 1 }]
-  var reach: Size = 0, most_hidden: Size = 0
-  for period in 1..=min(last_alike - start, (sections.size - start) / 2) {
-    // A link that jumps over a whole copy couldn't be shown once the copies are drawn as one.
-    reach = max(reach, reaches[start + period - 1])
-    if reach > period { continue }
-
-    // A period this short would only divide up the stretch that's already been found.
-    if period <= most_hidden { continue }
-    run = longest_run(sections, start, period)
-    if run.copies() > 1 {
-      runs.push(run)
-      most_hidden = run.hidden_count()
+  for foldable in foldables {
+    var period = foldable.shortest
+    while start + 2 * period <= foldable.end {
+      // A period this short would only divide up the stretch that's already been found.
+      if period <= runs[runs.size - 1].hidden_count() { break }
+      runs.push(foldable.run(start, period))
+      period += foldable.pattern
     }
+  }
+
+  runs
+}
+
+// Folds the sections with these periods. The copies are matched afresh, so whatever a search
+// proposes, only like sections fold.
+fn runs_of(sections: [Section], periods: [Size?]) -> List<Run> {
+  claim every run in result { repeats(sections, run) }
+  claim covers(result, sections.size)
+
+  var runs = List<Run>(), start: Size = 0
+  while start < sections.size {
+    invariant covers(runs, start) and start <= sections.size
+
+    run = if periods[start] is some(period) {
+      longest_run(sections, start, period)
+    } else {
+      Run { start, end: start + 1, period: 1 }
+    }
+
+    runs.push(run)
+    start = run.end
   }
 
   runs
