@@ -285,6 +285,36 @@ test "each way to fail" with scenarios {
   })
 }
 
+const bridge_ending = "--out can't end in .bridge"
+
+test "a piped model isn't replaced by its picture" with scenarios {
+  model = "mass p 1.2e6\nspring float p ground 6e6\nwave swell p 8e5\n"
+  listing = """
+    Floating bridge
+    2 independent energy stores, 0 dependent, 0 conflicts
+
+    1 p shares one speed
+      I p       sets the speed  independent store
+      C float   sets the force  independent store
+      Se swell  sets the force
+
+    """
+  with_tool(() => {
+    write_file("m.bridge", model)
+    expect run_command("- -o m.bridge", input: model) == failure(2, bridge_ending)
+    expect run_command("m.bridge --text") == CommandResult { stdout: listing }
+  })
+}
+
+test "nor is another model" with scenarios {
+  with_tool(() => {
+    write_file("a.bridge", pair)
+    write_file("b.bridge", buoy)
+    expect run_command("a.bridge -o b.bridge") == failure(2, bridge_ending)
+    expect read_file("b.bridge") == buoy
+  })
+}
+
 fn expect_response(asked: Str, model: Str, csv: Str) {
   with_tool(() => {
     expect run_command("- --response {asked}", input: model) == CommandResult { stdout: csv }
