@@ -25,6 +25,13 @@ Options is cli.Cli {
   model as "MODEL", out as "-o --out", response as "--response PERIOD"
 }
 
+// Nothing is ever saved under a model's kind of name, and there's no other way to change a file.
+claim before io.save_or_print(out, _) {
+  if out is some(path) { not path.display().ends_with(".bridge") }
+}
+
+claim never uses files except [files.read, io.save_or_print]
+
 fn render(bridge: Model, graph: CausalGraph, options: Options) -> Text {
   proved require options.response is none or model.has_values(bridge)
 

@@ -1,5 +1,6 @@
 #!/bin/sh
 # However the model reaches the built program, $PROGRAM, and however --out names it, it's kept.
+# So is any file whose name ends in .bridge.
 set -eu
 
 printf 'mass a\n' > model
@@ -33,4 +34,25 @@ for source in $names; do
       grep -qF '<svg' "$out"
     done
   done
+done
+
+# However odd the rest of its name, an --out that ends in .bridge changes no file and makes none.
+mkdir kept
+for name in a .bridge 'a b' a.svg "$(printf 'a\nb')" "$(printf 'a\377')" ''; do
+  cp original "kept/$name.bridge"
+  ls -il kept > before
+  for out in "kept/$name" "$PWD/kept/$name" "kept/new$name" "missing/$name" "model/$name"; do
+    for operand in model -; do
+      cat model | expect_kept "$operand" "$out.bridge" 2
+      grep -qF -- "--out can't end in .bridge" err
+      ls -il kept | cmp - before
+    done
+  done
+done
+
+# A name that only has .bridge in it is saved.
+mkdir folder.bridge
+for out in a.bridge.svg a.bridges bridge folder.bridge/a; do
+  expect_kept model "$out" 0
+  grep -qF '<svg' "$out"
 done

@@ -24,6 +24,7 @@ expect_text saved '3 independent energy stores'
 
 cp pair.bridge kept
 expect_exit 2 "$PROGRAM" - -o pair.bridge < pair.bridge
+expect_text err 'would overwrite the model'
 cmp pair.bridge kept
 
 printf 'boat\n' > bad.bridge
