@@ -19,6 +19,7 @@
 13. Without `--response`, values are optional.
 14. A damper of 0 carries no force and loses no power.
 15. A model with no damper of 0 gets the same picture, listing and figures as before those were allowed.
+16. An `--out` that ends in `.bridge` never changes or creates a file.
 
 ## Other rules
 - A model is read only as far as its first bad character, bad `repeat` or line over the limit. Those are reported ahead of any other mistake.
@@ -43,7 +44,8 @@
 - If a copy has several connections to shared seas, each has a labeled link of its own.
 - The counts cover the whole bridge, including the copies that a fold hides. `--text` never folds.
 - With `--out`, the counts are also printed on standard error, even with `--response`.
-- `--out` is refused if it is the model's own file, by any name or as `- < FILE`. A model that comes through a pipe can't be traced to its file.
+- The model's own file includes the one in `- < FILE`. As `--out`, it's refused with "would overwrite the model", even if its name ends in `.bridge`.
+- The ending `.bridge` is matched in lower case, on the name as it's given. So `m.BRIDGE` is saved, and so is a link of another name that leads to a `.bridge` file.
 - A period or a step has a digit on each side of its point, if it has one, so `.5` and `5.` are refused. So is `8.0000`, which has four places. A sweep of just one period is still printed as a sweep.
 - With `--response`, any other mistake in the model is reported ahead of a missing value. The first conflict is the first that `--text` lists.
 - A period's largest travel, force and speed are taken over all of the components, even in a sweep. A sweep's `lost_W` adds up the dampers before any is rounded or taken for 0.

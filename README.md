@@ -12,7 +12,9 @@ Turns a model of masses, springs and dampers into a bond graph. It simplifies th
     tmp/main examples/jammed.bridge --text                        # lists the junctions in words
     tmp/main examples/fjord.bridge --response 8                   # its motion in 8-second waves
 
-A model named `-` is read from standard input. The exit code is 0 even if a picture or a listing has conflicts, 1 for a mistake in the model or a response that's refused, and 2 for a bad option, a file that can't be read or written, or an `--out` that would overwrite the model.
+A model named `-` is read from standard input. The exit code is 0 even if a picture or a listing has conflicts, 1 for a mistake in the model or a response that's refused, and 2 for a bad option, a file that can't be read or written, or an `--out` that's refused.
+
+To keep your models safe, `--out` is refused if it's the model's own file under any name, or if its name ends in `.bridge`, whether or not that file exists. A pipe can't be traced to its file, so a piped model with another ending isn't protected: `cat m.txt | tmp/main - -o m.txt` replaces it.
 
 ## Writing a model
 
@@ -124,6 +126,7 @@ Proved:
 - **Stores.** The independent stores are the masses that set their speed and the springs that set their force. The other masses and springs are counted as dependent. That this count is the order of the bridge's equations is only tested.
 - **Size.** No model of over 1,000,000 lines is accepted, with its repeats written out. That it's refused at the right line and before memory fills, and that a smaller one is never refused for its size, are only tested.
 - **Room for links.** However many links meet the top or the bottom of a junction, the places for their ends are outside it, within 30 pixels of its edge and at least 20 pixels apart.
+- **Saving.** Nothing is ever saved to an `--out` whose name ends in `.bridge`, and the program changes files in no other way. The exit code and the message are only tested.
 - **Refusing a response.** `--response` gives no figures if a component other than a strut has no value, or if the graph has a conflict. Nothing is printed or saved before a refusal. Which periods are refused, which refusal comes first, and that a sound bridge gets its answer, are only tested.
 - **Dampers of 0.** The force that's worked out for a damper of 0 is exactly 0, at any period. Its power, its travel, and that it has no effect on the other components, are only tested.
 - **Sweeps.** A sweep's periods are exactly FIRST, FIRST + STEP and so on, for as long as they don't pass LAST. There are at most 10,000. Reading those three numbers, and giving each period its row, are only tested.

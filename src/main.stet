@@ -15,7 +15,7 @@ import ./statements { Mistake, Statement }
 // Draws a model of a floating bridge as a bond graph, in SVG.
 data Options {
   model: cli.FileOrDash,  // the model's file, or - for standard input
-  out: cli.File?,         // save to this file, and don't print
+  out: cli.File?,         // save to this file, which can't end in .bridge, and don't print
   unfolded: Bool,         // draw every section, even those that repeat
   text: Bool,             // list the junctions in words, and don't draw
   response: Periods?,     // print the motion in waves as CSV, at PERIOD or FIRST:LAST:STEP
@@ -83,6 +83,10 @@ fn main() -> u8 {
   options = cli.read<Options>("bondgraph") catch e { return cli.report(e) }
   {
     if overwrites_model(options) { return report_error(2, "--out would overwrite the model") }
+    if options.out is some(out) and out.path().display().ends_with(".bridge") {
+      return report_error(2, "--out can't end in .bridge")
+    }
+
     run(options)
   } catch failure {
     return match failure {
