@@ -481,6 +481,24 @@ test "a missing value is reported first, then a conflict, and then a resonance" 
   expect_no_response("2", resonant + more, message)
 }
 
+fn untrustworthy(seconds: Str) -> Text {
+  "no trustworthy figures at {seconds} s: a resonance, a spring or damper so stiff that it should "
+    + "be a strut, or values out of range"
+}
+
+test "a very stiff spring isn't just called a resonance" with scenarios {
+  model = """
+    mass p 1.2e6
+    mass q 1.2e6
+    spring float p ground 6e6
+    damper drag p ground 3e5
+    spring weld p q 1e30
+    wave swell q 8e5
+
+    """
+  expect_no_response("8", model, untrustworthy("8.000"))
+}
+
 test "a bad period, or --text, is refused before the model is looked at" with scenarios {
   options = each(
     "--response",
