@@ -1,4 +1,5 @@
 // These tests run the real main on a simulated machine.
+import math
 import server/scenarios { CommandResult, check_all_or_nothing, read_file, run_command, write_file }
 import ./legibility
 import ./reading
@@ -497,6 +498,26 @@ test "a very stiff spring isn't just called a resonance" with scenarios {
 
     """
   expect_no_response("8", model, untrustworthy("8.000"))
+}
+
+test "whatever its cause, a refused period gets the same words, with its own seconds"
+    with scenarios {
+  (asked, seconds) = each(("0.25", "0.250"), ("2", "2.000"), ("37.125:40:1", "37.125"))
+  frequency = math.tau / (seconds.to_float() else panic("it's a number"))
+  model = each(
+    "mass p 1\nspring k p ground {frequency * frequency}\nwave w p 1",
+    "mass p 1\nmass q 1\ndamper d p ground 1\nspring k p q 1e30\nwave w q 1",
+    "mass p 1\nmass q 1\nspring k p ground 1\ndamper d p q 1e30\nwave w q 1",
+    "mass p 1e-300\nwave w p 1e300",
+    "mass p 1e200\nwave w p 1e-200",
+    "joint j\nmotion m j 5e-324",
+  )
+  expect_no_response(asked, model, untrustworthy(seconds))
+}
+
+test "a sweep says at which of its periods the figures can't be trusted" with scenarios {
+  model = "mass p 1\nspring float p ground 9.869604401089358\nwave swell p 1\n"
+  expect_no_response("1.5:2.5:0.5", model, untrustworthy("2.000"))
 }
 
 test "a bad period, or --text, is refused before the model is looked at" with scenarios {
