@@ -98,7 +98,9 @@ Periods and steps are plain decimals from 0.001 to 100000, with at most three pl
 
 ### When it's refused
 
-Nothing is printed or saved if a component other than a strut has no value, or if the bridge has a conflict. After those, the first period whose figures can't be trusted is refused as a `resonance`.
+Nothing is printed or saved if a component other than a strut has no value, or if the bridge has a conflict. After those, the first period whose figures can't be trusted is refused. The message doesn't guess at the cause:
+
+    no trustworthy figures at 8.000 s: a resonance, a spring or damper so stiff that it should be a strut, or values out of range
 
 Values are read to about 16 digits, and the arithmetic has about 31. Two forces or positions that agree to 26 digits count as equal. A period has to pass three tests:
 1. **It isn't on a resonance.** The bridge is solved again, with the frequency raised by one part in 10¹⁶. No travel or force may change, in size or phase, by over 10⁻⁵ of the largest, or by over a tenth of itself plus its floor. So an undamped spring is refused within about 2 parts in 10¹¹ of resonance.

@@ -467,12 +467,15 @@ const resonant = """
 
   """
 
-const resonance = "resonance at 2.000 s: rounding or overflow leaves the figures untrustworthy"
+fn untrustworthy(seconds: Str) -> Text {
+  "no trustworthy figures at {seconds} s: a resonance, a spring or damper so stiff that it should "
+    + "be a strut, or values out of range"
+}
 
 test "a missing value is reported first, then a conflict, and then a resonance" with scenarios {
   conflict = "joint j\nmotion u j 1\nmotion v j 1\n"
   (more, message) = each(
-    ("", resonance),
+    ("", untrustworthy("2.000")),
     (conflict, "conflict at 1-junction j: several links set the speed"),
     (
       conflict + "repeat 3 to 4\n\nmass q\{i}\nend",
@@ -480,11 +483,6 @@ test "a missing value is reported first, then a conflict, and then a resonance" 
     ),
   )
   expect_no_response("2", resonant + more, message)
-}
-
-fn untrustworthy(seconds: Str) -> Text {
-  "no trustworthy figures at {seconds} s: a resonance, a spring or damper so stiff that it should "
-    + "be a strut, or values out of range"
 }
 
 test "a very stiff spring isn't just called a resonance" with scenarios {
@@ -571,7 +569,7 @@ test "a sweep names the earliest of those that print alike, or nobody" with scen
 
 test "a sweep through resonances prints nothing, and names the first" with scenarios {
   slower = each("", "mass q 1e5\nspring l q ground 631654.6816697189\nwave v q 1")
-  expect_no_response("1.5:2.5:0.5", resonant + slower, resonance)
+  expect_no_response("1.5:2.5:0.5", resonant + slower, untrustworthy("2.000"))
 }
 
 const undamped_buoy = """
@@ -675,7 +673,7 @@ test "a sweep of the fjord crossing, with its dampers at 0" with scenarios {
 }
 
 test "a damper of 0 doesn't damp a resonance" with scenarios {
-  expect_no_response("2", resonant + "damper drag p ground 0\n", resonance)
+  expect_no_response("2", resonant + "damper drag p ground 0\n", untrustworthy("2.000"))
 }
 
 test "an undamped resonance that nothing excites gets its answer" with scenarios {

@@ -36,7 +36,8 @@ fn require_no_conflict(graph: CausalGraph) {
 fn trusted(bridge: Model, equations: Equations, period: Period) -> Measured {
   figures.measure(bridge, equations, period) else fail Mistake {
     line_number: none,
-    message: "resonance at {period} s: rounding or overflow leaves the figures untrustworthy",
+    message: "no trustworthy figures at {period} s: a resonance, a spring or damper so stiff that "
+      + "it should be a strut, or values out of range",
   }
 }
 
