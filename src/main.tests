@@ -143,6 +143,27 @@ test "a hundred pontoons on one sea are drawn as three" with scenarios {
   })
 }
 
+test "a braced deck is drawn with no more pontoons than it needs" with scenarios {
+  (count, span, store_count, copies, drawn) = each((59, 10, 166, 3, 33), (26, 3, 74, 5, 10))
+  model = """
+    repeat 1 to {count}
+      mass p\{i} 1.2e6
+    end
+    repeat 1 to {count - 1}
+      spring deck\{i} p\{i} p\{i+1} 4e7
+    end
+    repeat 1 to {count - span}
+      spring brace\{i} p\{i} p\{i+{span}} 1e6
+    end
+
+    """
+  with_tool(() => {
+    expect_legible(model, stores(store_count))
+    (frames, _, pontoons) = saved_folds()
+    expect frames == [copies] and pontoons.size == drawn
+  })
+}
+
 const two_seas = """
   joint inner
   motion chop inner
