@@ -88,49 +88,93 @@ test "any pattern that's repeated many times folds" {
   }
 }
 
-// The fewest pontoons that a row with these weights can be drawn with. A fold takes all of the
-// copies that follow it, and its copy isn't itself a shorter pattern over and over.
-fn fewest_drawn(weights: [Int]) -> Int {
-  var fewest = List.filled(weights.size + 1, 0)  // For the row from each position on.
-  for start in reverse 0..weights.size {
+// A pontoon's weight, and how far ahead each of its springs leads. One that leads back is negative.
+data Pontoon { weight: Int, springs: List<Int> = [] }
+
+// The fewest pontoons that a row can be drawn with, from a trial of every fold. A fold takes all of
+// the copies that follow it, and no spring may be longer than its copy.
+fn fewest_drawn(row: [Pontoon]) -> Int {
+  var fewest = List.filled(row.size + 1, 0)  // For the row from each position on.
+  for start in reverse 0..row.size {
     fewest[start] = 1 + fewest[start + 1]
-    var folded_rows = List<List<Int>>()
-    for period in 1..=(weights.size - start) / 2 {
-      pattern = weights[start..start + period]
-      var row = copy pattern
-      while weights[start + row.size..].first_items(period) == pattern { row.extend(pattern) }
-      if row.size == period or folded_rows.any(shorter => shorter.size >= 2 * period) { continue }
-      folded_rows.push(row)
-      fewest[start] = min(fewest[start], period + fewest[start + row.size])
+    for period in 1..=(row.size - start) / 2 {
+      pattern = row[start..start + period]
+      var end = start + period
+      while row[end..].first_items(period) == pattern { end += period }
+      if end == start + period { continue }
+      if pattern.any(pontoon => pontoon.springs.any(ahead => ahead.abs() > period)) { continue }
+      fewest[start] = min(fewest[start], period + fewest[end])
     }
   }
 
   fewest[0]
 }
 
-fn expect_short(weights: [Int]) {
-  var text = ""
+// Each brace is a pontoon's position, and how far ahead the one that it's joined to is.
+fn expect_fewest(weights: [Int], braces: [(Int, Int)] = []) {
+  var text = "", row = weights.map(weight => Pontoon { weight })
   for at, weight in weights { text.add("mass p{at} {weight}\n") }
-  expect folded(sections_of(text)).sum(run => run.period) <= fewest_drawn(weights)
+  for (at, span) in braces {
+    text.add("spring k{at}_{span} p{at} p{at + span}\n")
+    row[at].springs.push(span)
+    row[at + span].springs.push(-span)
+  }
+
+  for edit pontoon in row { pontoon.springs.sort() }
+  expect folded(sections_of(text)).sum(run => run.period) == fewest_drawn(row)
 }
 
 test "no other choice of folds draws fewer pontoons, in any short row" {
   for count in 1..=11 {
     for bits in 0..1 << count {
-      expect_short(List.filled_by(count, at => 1 + ((bits >> at) & 1)))
+      expect_fewest(List.filled_by(count, at => 1 + ((bits >> at) & 1)))
     }
   }
 }
 
+fn nested_repeats(edit rng: random.Rng) -> List<Int> {
+  var weights = List<Int>()
+  for _ in 0..rng.between(1, 3) {
+    var pattern = List<Int>()
+    for _ in 0..rng.between(1, 3) { pattern.grow_by(rng.between(1, 12), rng.between(1, 3)) }
+    for _ in 0..rng.between(1, 4) { weights.extend(pattern) }
+  }
+
+  weights
+}
+
 test "nor in a long row that has repeats within repeats" {
   for seed in 0..300 {
-    var rng = random.new(u64(seed)), weights = List<Int>()
-    for _ in 0..rng.between(1, 3) {
-      var pattern = List<Int>()
-      for _ in 0..rng.between(1, 3) { pattern.grow_by(rng.between(1, 12), rng.between(1, 3)) }
-      for _ in 0..rng.between(1, 4) { weights.extend(pattern) }
+    var rng = random.new(u64(seed))
+    expect_fewest(nested_repeats(edit rng))
+  }
+}
+
+test "nor where a like stretch has to stop short, for the pattern after it" {
+  (like_count, shared_count) = (each(0..16), each(1..6))
+  pattern = List.filled(shared_count, 1) + [2, 3, 4, 5, 6, 7, 8]
+  expect_fewest(List.filled(like_count, 1) + pattern + pattern + pattern)
+}
+
+test "nor on a deck of any length, with braces of any span" {
+  span = each(2..=11)
+  for count in span..=7 * span {
+    deck = List.filled_by(count - 1, at => (Int(at), 1))
+    expect_fewest(List.filled(count, 1), deck + List.filled_by(count - span, at => (Int(at), span)))
+  }
+}
+
+test "nor in a row that's braced along some stretches" {
+  set_time_limit(120s)
+  for seed in 0..300 {
+    var rng = random.new(u64(seed)), braces = List<(Int, Int)>()
+    weights = if rng.chance(0.5) { nested_repeats(edit rng) } else { List.filled(seed % 80 + 1, 1) }
+    for span in 1..=8 {
+      if rng.chance(0.75) { continue }
+      first = if rng.chance(0.6) { 0 } else { rng.below(weights.size) }
+      for at in first..weights.size - span by [1, 1, 2, 3][rng.below(4)] { braces.push((at, span)) }
     }
 
-    expect_short(weights)
+    expect_fewest(weights, braces)
   }
 }
