@@ -18,7 +18,7 @@
 12. I never get figures for a bridge with a conflict or a missing value.
 13. Without `--response`, values are optional.
 14. A damper of 0 carries no force and loses no power.
-15. A model with no damper of 0 gets the same picture, listing and figures as before those were allowed.
+15. A model with no damper of 0 gets the same listing, counts, figures and unfolded picture as before those were allowed. Its folded picture never has more pontoons than it had then.
 16. An `--out` that ends in `.bridge` never changes or creates a file.
 
 ## Other rules
@@ -38,7 +38,7 @@
 - When sources clash, the conflict is marked at one of their junctions, a strut's if there is one. For a joint that only dampers of 0 hold, it's marked at one of theirs, or at a wave's if one pushes that joint. The counts of stores are then called provisional.
 - A section is a mass, the joints that it reaches before any earlier mass does, and their connections to the ground and to later sections. In a picture, nothing is reached by way of a shared sea, so what's between a sea and a pontoon is in that pontoon's section. A joint that several pontoons reach goes with the first.
 - A shared sea is drawn in the water, just before its first pontoon and outside any frame. But if that would draw more pontoons, as when each pair has a sea of its own, the sea is a part of its first pontoon's section, and is repeated with it.
-- The folds are chosen to draw the fewest sections. Each takes all of the copies that follow it, and folds don't nest.
+- The folds are chosen to draw the fewest sections. Each takes all of the copies that follow it, and folds don't nest. A copy may be longer than its pattern and its links call for, if that draws fewer.
 - A pattern of several sections can fold as one. A copy's links may reach no further than its own length, unless they lead to a shared sea. So pontoons that all hang from one joint with no `motion` don't fold.
 - A joint between a pontoon and a shared sea is measured from the sea, except perhaps at the sea's first pontoon. That pontoon's half arrows then differ, so it stays out of the fold.
 - If a copy has several connections to shared seas, each has a labeled link of its own.

@@ -140,7 +140,7 @@ Only tested:
 - With dampers of 0, the other components' travels, forces and powers are worked out exactly as if those lines were deleted, on hundreds of random bridges. The conflicts, the count of stores and the pictures are checked on such bridges too.
 - The graph behaves as the bridge does, before and after simplifying: every component has the same force and speed, signs included. There's a conflict just when the bridge's equations have no single solution. Otherwise the count of stores is their order, and the stores that are marked independent can start at any values. All of this is compared with a separate solution of Newton's laws, on thousands of random bridges of up to six points and hundreds of up to 40.
 - The picture is the graph, and keeps the rules under "Reading the picture". The tests read the SVG of over a thousand random bridges, and of junctions with up to 60 links, and take each link to join the symbols nearest its ends. They compare each component's letter, value and mark with the bridge, and each junction's mark with its strokes. Then they multiply the frames and the labeled links out by their printed counts, and compare that with the whole graph, and with the heading's counts and warnings. The bridges include repeated patterns in which one copy differs in just one thing, and seas that are shared, repeated, overlapping or joined to each other.
-- No other choice of folds draws fewer pontoons, given that a fold takes all of the copies that follow it. That's compared with a slow search, on thousands of rows of unconnected masses.
+- No other choice of folds draws fewer pontoons, given that a fold takes all of the copies that follow it. That's compared with a trial of every fold, on thousands of rows of unconnected masses and hundreds of braced ones.
 - No bridge is drawn with more pontoons than if its shared seas were plain joints. Where the seas go is chosen from a few trials, so a bridge with seas of several sizes may not get the very fewest.
 - `--out` never overwrites the model's file, whether that's named or redirected to standard input.
 - The listing is the graph, on hundreds of random bridges.

@@ -36,8 +36,24 @@ pub fn folded(sections: [Section]) -> List<Run> {
   claim every run in result { repeats(sections, run) }
   claim covers(result, sections.size)
 
-  runs_of(sections, short_periods(foldables_of(sections)))
+  choices(sections).fewest
 }
+
+// Two ways to fold the same sections. `plain` keeps to short copies, which are the easier to read.
+// `fewest` is the same, unless longer copies leave fewer sections to draw.
+pub data Choices { plain: List<Run>, fewest: List<Run> }
+
+pub fn choices(sections: [Section]) -> Choices {
+  claim every run in result.fewest { repeats(sections, run) }
+  claim covers(result.fewest, sections.size)
+
+  foldables = foldables_of(sections)
+  plain = runs_of(sections, short_periods(foldables))
+  best = runs_of(sections, best_periods(foldables))
+  Choices { plain, fewest: if drawn_count(best) < drawn_count(plain) { best } else { plain } }
+}
+
+pub fn drawn_count(runs: [Run]) -> Int { runs.sum(run => run.period) }
 
 pub fn unfolded(sections: [Section]) -> List<Run> {
   claim every run in result { repeats(sections, run) and run.copies() == 1 }
@@ -99,13 +115,13 @@ fn short_periods(foldables: [List<Foldable>]) -> List<Size?> {
   periods
 }
 
-// The section at `start` by itself, and then each fold that can begin there, shortest first.
+// The section at `start` by itself, and then the folds with short copies that can begin there.
 fn short_runs(start: Size, foldables: [Foldable]) -> List<Run> {
   var runs: List<Run> = [Run { start, end: start + 1, period: 1 }]
   for foldable in foldables {
     var period = foldable.shortest
     while start + 2 * period <= foldable.end {
-      // A period this short would only divide up the stretch that's already been found.
+      // A longer copy is tried only if it's longer than all that the last fold hides.
       if period <= runs[runs.size - 1].hidden_count() { break }
       runs.push(foldable.run(start, period))
       period += foldable.pattern
@@ -113,6 +129,38 @@ fn short_runs(start: Size, foldables: [Foldable]) -> List<Run> {
   }
 
   runs
+}
+
+// The same as `short_periods`, but with copies of any length. A longer copy may leave fewer
+// sections over, or end just where another fold can begin. This works back from the end of the
+// bridge, so that it knows when a copy is too long to pay.
+fn best_periods(foldables: [List<Foldable>]) -> List<Size?> {
+  var periods = List<Size?>.filled(foldables.size, none)
+  var fewest_from = List.filled(foldables.size + 1, 0), lows = Lows()
+  for start, here in reverse foldables {
+    lows.push(fewest_from[start + 1])
+    var fewest = 1 + fewest_from[start + 1]
+    for foldable in here {
+      // Wherever in its stretch a fold ends, at least this many sections are drawn after it.
+      least_after = lows.least_of_last(foldable.end - start)
+      var period = foldable.shortest
+      while start + 2 * period <= foldable.end and period + least_after <= fewest {
+        drawn = period + fewest_from[foldable.run(start, period).end]
+
+        // A fold wins a tie with a single section, so that spare sections come after it.
+        if drawn < fewest or (drawn == fewest and periods[start] is none) {
+          fewest = drawn
+          periods[start] = period
+        }
+
+        period += foldable.pattern
+      }
+    }
+
+    fewest_from[start] = fewest
+  }
+
+  periods
 }
 
 // Folds the sections with these periods. The copies are matched afresh, so whatever a search

@@ -77,6 +77,12 @@ test "a copy is as long as its longest link" {
     == "p1 p2 p3+p4×3 p9 p10"
 }
 
+test "and is longer only if that draws fewer pontoons" {
+  // Three copies of three would draw as many.
+  expect folds(chain(13) + "repeat 3 to 13\nspring brace\{i} p\{i-2} p\{i}\nend")
+    == "p1 p2 p3+p4×4 p11 p12 p13"
+}
+
 test "any pattern that's repeated many times folds" {
   for seed in 0..500 {
     pattern = Pattern(seed)

@@ -207,6 +207,22 @@ test "nor is a row of seas that has one odd float, wherever that is" {
   }
 }
 
+test "a longer copy in one trial of the seas doesn't lead to a longer picture" {
+  var text = samples.chain(27)
+  for first in 8..=23 by 5 {
+    text.add("joint sea{first}\nmotion swell{first} sea{first}\n")
+    text.add("repeat {first} to {first + 3}\nspring float\{i} p\{i} sea{first}\nend\n")
+  }
+
+  expect drawing_of(text).symbols.count(symbol => symbol.letter == "I") == 9
+}
+
+test "a braced deck on one sea takes a longer copy too" {
+  braces = "repeat 1 to 23\nspring brace\{i} p\{i} p\{i+3}\nend\n"
+  expect outline(samples.on_one_sea(26) + braces)
+    == "p1 p2 p3 p4×5 p5×5 p6×5 p7×5 p24 p25 p26 [5, 5, 5, 5]"
+}
+
 test "floats leave their pontoons only on the seas whose fold needs that" {
   row = samples.on_seas(6, 2, 2).replace("p2 sea0 1", "p2 sea0 7") + samples.deck(12)
   expect outline(row) == "p1 p2×5 p3×5 p12 []"
