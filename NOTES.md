@@ -49,4 +49,3 @@
 - A period or a step has a digit on each side of its point, if it has one, so `.5` and `5.` are refused. So is `8.0000`, which has four places. A sweep of just one period is still printed as a sweep.
 - With `--response`, any other mistake in the model is reported ahead of a missing value. The first conflict is the first that `--text` lists.
 - A period's largest travel, force and speed are taken over all of the components, even in a sweep. A sweep's `lost_W` adds up the dampers before any is rounded or taken for 0.
-- A figure that's exactly halfway is rounded to an even last digit, so 12345 is `1.234e4`.

@@ -94,7 +94,7 @@ A **shared sea** is a joint with a `motion`, which components join directly to t
 
 Each row has the mass that travels furthest, the spring, damper or strut with the largest force, and all the dampers' power. Among figures that print alike, the earliest component wins. With no such component, both cells are empty.
 
-Periods and steps are plain decimals from 0.001 to 100000, with at most three places. Figures have four significant digits. A travel or a force under a billionth of that period's largest is printed as `0`, and so is a power under a billionth of the largest force times the largest speed. Those billionths are the *floors*. `--out` saves the CSV, `--unfolded` changes nothing in it, and `--text` can't be used with it.
+Periods and steps are plain decimals from 0.001 to 100000, with at most three places. Figures have four significant digits, and one that's at or extremely near a half may round either way, so a force of 15.715 can print as `1.571e1`. A travel or a force under a billionth of that period's largest is printed as `0`, and so is a power under a billionth of the largest force times the largest speed. Those billionths are the *floors*. `--out` saves the CSV, `--unfolded` changes nothing in it, and `--text` can't be used with it.
 
 ### When it's refused
 
