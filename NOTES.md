@@ -1,7 +1,7 @@
 # Notes
 
 ## Open questions
-1. Should `--response` answer when only dampers of 0 hold a joint, as when both of two dampers in series are turned off? Nothing then decides how that joint moves, so those dampers have no travel to print. For now it's a conflict, as rules 5 and 12 require: the picture and `--text` mark it, and `--response` refuses it.
+None.
 
 ## Rules that must always hold
 1. At each junction, exactly one link sets the shared speed or force, or the junction is marked as a conflict.
