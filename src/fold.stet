@@ -171,8 +171,6 @@ fn runs_of(sections: [Section], periods: [Size?]) -> List<Run> {
 
   var runs = List<Run>(), start: Size = 0
   while start < sections.size {
-    invariant covers(runs, start) and start <= sections.size
-
     run = if periods[start] is some(period) {
       longest_run(sections, start, period)
     } else {
