@@ -147,6 +147,6 @@ Only tested:
 - That the command hands the finished graph to the reordering, that to the folding, and the folded copies to the drawing, unchanged.
 - Reading models, and the rest of the picture.
 - The program finishes without a panic. Indexes and sums are checked at run time.
-- How long a picture takes. A bridge of 100,000 pontoons takes about two seconds and 400 MB, wherever its odd ones are, and twice as many take about twice as long. That's tried on random decks of 50,000. A million lines on one sea take about five seconds and 1.2 GB. The time can still grow with the square where a fold's copy has to be thousands of pontoons long:
+- How long a picture takes. A bridge of 100,000 like pontoons takes about two seconds and 400 MB, wherever any odd ones are, or four seconds and 700 MB if half are stayed from a tower. Twice as many take about twice as long. The tests time random decks of 50,000. A million lines on one sea take about five seconds and 1.2 GB. The time can still grow with the square where a fold's copy has to be thousands of pontoons long:
   - With very long braces. 100,000 pontoons that are each braced to the 20,000th after it take under four seconds, and 333,000 braced to the 66,000th take 26.
   - Where a like deck runs into a long, irregular stretch that comes twice. Such a bridge took under three seconds with 100,000 pontoons, and 21 with 400,000.
