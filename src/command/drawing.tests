@@ -1,0 +1,201 @@
+// The pictures that the command draws.
+import server/scenarios { CommandResult, read_file, run_command, write_file }
+import ../legibility
+import ../main { stores, undamped_buoy, with_tool }
+import ../parser
+import ../reading
+import ../samples
+
+// The picture of a model, up to its legend, which has symbols of its own.
+fn drawing(arguments: Str, model: Str) -> Text {
+  outcome = run_command(arguments, input: model)
+  expect outcome.exit_code == 0
+  outcome.stdout.cut_text("<g class='legend'>").0
+}
+
+fn expect_legible(model: Str, summary: Str, is_folded: Bool = true) {
+  write_file("model.bridge", model)
+  flag = if is_folded { "" } else { " --unfolded" }
+  expect run_command("model.bridge{flag} -o out.svg") == CommandResult { stderr: "{summary}\n" }
+  svg = read_file("out.svg") else panic("the picture wasn't saved")
+  expect legibility.faults(svg, parser.parse(model), is_folded) == []
+}
+
+// The counts on the frames and on the links of the picture that was just saved, and its pontoons.
+fn saved_folds() -> (List<Int>, List<Int>, List<Text>) {
+  saved = reading.read_svg(read_file("out.svg") else panic("the picture wasn't saved"))
+  (
+    saved.frames.map(frame => frame.copies),
+    saved.lines.filter_map(line => line.copies),
+    saved.symbols.filter(symbol => symbol.letter == "I").map(symbol => symbol.name),
+  )
+}
+
+// Symbols and links.
+
+test "draws every section when it's asked to" with scenarios {
+  with_tool(() => {
+    svg = drawing("- --unfolded", samples.chain(9))
+    expect svg.count("class='component independent'") == 17 and svg.count("class='link'") == 33
+    expect not svg.contains("class='fold'")
+  })
+}
+
+test "marks conflicts and dependent stores, and escapes the title" with scenarios {
+  with_tool(() => {
+    svg = drawing("-", "title <a> & b\nmass m\nmotion u m\nmotion v m\nmass n")
+    expect svg.count("class='junction conflict'") == 1
+      and svg.count("class='component dependent'") == 1
+    expect svg.contains(">Conflict at 1-junction m: several links set the speed<")
+    expect svg.contains("&lt;a&gt; &amp; b") and not svg.contains("<a>")
+  })
+}
+
+test "draws a damper of 0 as an R, with its name and its value" with scenarios {
+  model = undamped_buoy.replace("ground 0", "ground {each("0", "0.0", "0e5", "-0")}")
+  with_tool(() => {
+    expect_legible(model, stores(2))
+    saved = reading.read_svg(read_file("out.svg") else panic("the picture wasn't saved"))
+    expect saved.symbols.filter(symbol => symbol.letter == "R").map(symbol => symbol.caption)
+      == [["drag", "0 N·s/m"]]
+  })
+}
+
+test "links reach their junctions when pontoons ride on one sea" with scenarios {
+  (count, store_count) = each((4, 13), (12, 37))
+  with_tool(() => expect_legible(samples.on_one_sea(count), stores(store_count)))
+}
+
+test "links reach a pontoon with two moorings" with scenarios {
+  with_tool(() => expect_legible(samples.moored(2), stores(41)))
+}
+
+test "links reach a pontoon with four moorings, unfolded" with scenarios {
+  with_tool(() => expect_legible(samples.moored(4), stores(57), is_folded: false))
+}
+
+test "a tower's stays keep clear of the components that they pass" with scenarios {
+  with_tool(() => expect_legible(samples.stayed(6), stores(27)))
+}
+
+test "links reach a sea that two motions contest" with scenarios {
+  summary = "10 independent energy stores, 0 dependent, 1 conflict (so the counts are provisional)"
+  with_tool(() => expect_legible(samples.on_one_sea(3) + "motion tide sea\n", summary))
+}
+
+// Folds.
+
+test "draws repeated sections once, and counts all of their stores" with scenarios {
+  with_tool(() => {
+    svg = drawing("-", samples.chain(9))
+    expect svg.contains(">17 independent energy stores, 0 dependent, 0 conflicts<")
+    expect svg.contains(">× 7<") and svg.count("class='pontoon'") == 3
+    expect svg.count("class='link'") == 9
+  })
+}
+
+test "a braced deck is drawn with no more pontoons than it needs" with scenarios {
+  (count, span, store_count, copies, drawn) = each((59, 10, 166, 3, 33), (26, 3, 74, 5, 10))
+  model = """
+    repeat 1 to {count}
+      mass p\{i} 1.2e6
+    end
+    repeat 1 to {count - 1}
+      spring deck\{i} p\{i} p\{i+1} 4e7
+    end
+    repeat 1 to {count - span}
+      spring brace\{i} p\{i} p\{i+{span}} 1e6
+    end
+
+    """
+  with_tool(() => {
+    expect_legible(model, stores(store_count))
+    (frames, _, pontoons) = saved_folds()
+    expect frames == [copies] and pontoons.size == drawn
+  })
+}
+
+test "a hundred pontoons on one sea are drawn as three" with scenarios {
+  with_tool(() => {
+    expect_legible(samples.on_one_sea(100), stores(301))
+    expect saved_folds() == ([98], [98], ["p1", "p2", "p100"])
+  })
+}
+
+const two_seas = """
+  joint inner
+  motion chop inner
+  joint outer
+  motion swell outer
+  repeat 1 to 12
+  mass p\{i}
+  end
+  repeat 1 to 6
+  spring float\{i} p\{i} inner
+  damper drag\{i} p\{i} inner
+  end
+  repeat 7 to 12
+  spring float\{i} p\{i} outer
+  damper drag\{i} p\{i} outer
+  end
+
+  """
+
+test "pontoons on an inner and an outer sea fold apart" with scenarios {
+  with_tool(() => {
+    expect_legible(two_seas + samples.deck(12), stores(37))
+    expect saved_folds() == ([5, 5], [5, 5], ["p1", "p2", "p7", "p12"])
+  })
+}
+
+const one_stiff_float = """
+  joint sea
+  motion swell sea
+  repeat 1 to 12
+  mass p\{i} 1.2e6
+  end
+  repeat 1 to 5
+  spring float\{i} p\{i} sea 6e6
+  end
+  spring float6 p6 sea 9e6
+  repeat 7 to 12
+  spring float\{i} p\{i} sea 6e6
+  end
+
+  """
+
+test "a pontoon with a stiffer float stands between two folds" with scenarios {
+  with_tool(() => {
+    expect_legible(one_stiff_float + samples.deck(12), stores(37))
+    expect saved_folds() == ([4, 5], [4, 5], ["p1", "p2", "p6", "p7", "p12"])
+  })
+}
+
+test "a contested sea is drawn once, however many pontoons are folded on it" with scenarios {
+  model = samples.on_one_sea(12).replace("swell sea\n", "swell sea\nmotion tide sea\n")
+  summary = "37 independent energy stores, 0 dependent, 1 conflict (so the counts are provisional)"
+  with_tool(() => {
+    expect_legible(model, summary)
+    expect saved_folds() == ([10], [10], ["p1", "p2", "p12"])
+    expect read_file("out.svg")?.count("class='junction conflict'") == 1
+  })
+}
+
+const sea_for_each_pair = """
+  repeat 1 to 6
+  joint sea\{i}
+  motion swell\{i} sea\{i}
+  mass port\{i}
+  mass star\{i}
+  spring left\{i} port\{i} sea\{i}
+  spring right\{i} star\{i} sea\{i}
+  spring beam\{i} port\{i} star\{i}
+  end
+  """
+
+test "pairs that each have a sea fold along with it" with scenarios {
+  with_tool(() => {
+    expect_legible(sea_for_each_pair, stores(30))
+    expect saved_folds() == ([6], [], ["port1", "star1"])
+  })
+}
