@@ -2,7 +2,7 @@ import ./parser
 import ./physics
 import ./samples { outline }
 
-test "two masses and what's between them" {
+test "two masses get their own junctions, and the components between them share a pair" {
   graph = from_model(parser.parse("mass a\nmass b\ndamper d b a\nspring k a b"))
   expect outline(graph) == [
     "1:a 0:a–b", "0:a–b 1:a–b", "0:a–b 1:b", "1:a–b k", "1:a–b d",
@@ -24,7 +24,7 @@ test "the graph moves as Newton's laws say that the bridge does" {
   }
 }
 
-test "so does a large bridge's" {
+test "a large bridge's graph moves as Newton's laws say that the bridge does" {
   for seed in 0..100 {
     bridge = samples.sprawl(seed)
     expect physics.graph_response(from_model(bridge)) == physics.newton_response(bridge)

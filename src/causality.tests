@@ -83,20 +83,20 @@ test "conflicts and stores agree with Newton's laws" {
   expect with_conflicts > 300 and with_dependent_stores > 300
 }
 
-test "they do on large bridges too" {
+test "conflicts and stores agree with Newton's laws on large bridges" {
   (with_conflicts, with_dependent_stores) =
     compare_with_newton(List.filled_by(200, seed => samples.sprawl(seed)))
   expect with_conflicts > 30 and with_dependent_stores > 100
 }
 
-test "and on bridges that repeat" {
+test "conflicts and stores agree with Newton's laws on bridges that repeat" {
   (with_conflicts, with_dependent_stores) = compare_with_newton(
     List.filled_by(200, seed => parser.parse(Pattern(seed).with_flaw(5, seed + 1000)))
   )
   expect with_conflicts > 20 and with_dependent_stores > 50
 }
 
-test "and on bridges with dampers of 0" {
+test "conflicts and stores agree with Newton's laws on bridges with dampers of 0" {
   (with_conflicts, with_dependent_stores) =
     compare_with_newton(List.filled_by(1000, seed => samples.slack(seed)))
   expect with_conflicts > 200 and with_dependent_stores > 200

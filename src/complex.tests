@@ -2,7 +2,7 @@ pub fn of(real: F64, imaginary: F64) -> Complex {
   Complex { real: Wide(real), imaginary: Wide(imaginary) }
 }
 
-test "adds, subtracts and multiplies" {
+test "complex numbers add, subtract and multiply" {
   expect of(1.0, 2.0).plus(of(3.0, -5.0)) == of(4.0, -3.0)
   expect of(1.0, 2.0).minus(of(3.0, -5.0)) == of(-2.0, 7.0)
   expect of(1.0, 2.0).times(of(3.0, -5.0)) == of(13.0, 1.0)

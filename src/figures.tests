@@ -114,7 +114,7 @@ test "figures that overflow or underflow are refused" {
   expect measured_at(model, 1) is none
 }
 
-test "figures that are merely huge or tiny aren't" {
+test "figures that are merely huge or tiny aren't refused" {
   expect travels_at("joint j\nspring k j ground 1e200\nwave w j 1e100", 1)
     == "1.000e-100 1.000e-100"
   expect travels_at("joint j\nspring k j ground 1e-200\nwave w j 1e-100", 1)

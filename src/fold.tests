@@ -37,12 +37,12 @@ test "sections with the same connections don't fold if their directions differ" 
   expect folds(rest + "strut s a b") == "a b c d"
 }
 
-test "values have to match, however they're written" {
+test "sections fold only if their values match, however those are written" {
   expect folds("mass a 1000\nmass b 1e3\nmass c 1001\nmass d") == "a×2 c d"
   expect folds("mass a\nwave v a 0\nmass b\nwave w b -0") == "a×2"
 }
 
-test "the order of a section's lines and of a spring's ends doesn't matter" {
+test "sections fold whatever the order of their lines, or of a spring's ends" {
   extras = "damper d2 p2 p3\nwave w2 p2\nwave w3 p3\ndamper d3 p4 p3"
   expect folds(chain(4) + extras) == "p1 p2×2 p4"
 }
@@ -54,7 +54,7 @@ test "dampers of 0 fold however they're written, but not with those that have no
   expect folds(masses + dampers + "damper d p4 ground") == "p1×3 p4"
 }
 
-test "a damper of 0 and one with no value can come in either order" {
+test "sections fold with a damper of 0 and one with no value in either order" {
   first = "mass p1\ndamper a p1 ground 0\ndamper b p1 ground\n"
   expect folds(first + "mass p2\ndamper c p2 ground\ndamper d p2 ground 0") == "p1×2"
 }
@@ -77,7 +77,7 @@ test "a copy is as long as its longest link" {
     == "p1 p2 p3+p4×3 p9 p10"
 }
 
-test "and is longer only if that draws fewer pontoons" {
+test "a copy is longer than its longest link only if that draws fewer pontoons" {
   // Three copies of three would draw as many.
   expect folds(chain(13) + "repeat 3 to 13\nspring brace\{i} p\{i-2} p\{i}\nend")
     == "p1 p2 p3+p4×4 p11 p12 p13"
@@ -130,7 +130,7 @@ fn expect_fewest(weights: [Int], braces: [(Int, Int)] = []) {
   expect folded(sections_of(text)).sum(run => run.period) == fewest_drawn(row)
 }
 
-test "no other choice of folds draws fewer pontoons, in any short row" {
+test "the folds draw the fewest pontoons in any short row" {
   for count in 1..=11 {
     for bits in 0..1 << count {
       expect_fewest(List.filled_by(count, at => 1 + ((bits >> at) & 1)))
@@ -149,20 +149,20 @@ fn nested_repeats(edit rng: random.Rng) -> List<Int> {
   weights
 }
 
-test "nor in a long row that has repeats within repeats" {
+test "the folds draw the fewest pontoons in a long row that has repeats within repeats" {
   for seed in 0..300 {
     var rng = random.new(u64(seed))
     expect_fewest(nested_repeats(edit rng))
   }
 }
 
-test "nor where a like stretch has to stop short, for the pattern after it" {
+test "the folds draw the fewest pontoons where a like stretch has to stop short for a pattern" {
   (like_count, shared_count) = (each(0..16), each(1..6))
   pattern = List.filled(shared_count, 1) + [2, 3, 4, 5, 6, 7, 8]
   expect_fewest(List.filled(like_count, 1) + pattern + pattern + pattern)
 }
 
-test "nor on a deck of any length, with braces of any span" {
+test "the folds draw the fewest pontoons on a deck of any length, with braces of any span" {
   span = each(2..=11)
   for count in span..=7 * span {
     deck = List.filled_by(count - 1, at => (Int(at), 1))
@@ -170,7 +170,7 @@ test "nor on a deck of any length, with braces of any span" {
   }
 }
 
-test "nor in a row that's braced along some stretches" {
+test "the folds draw the fewest pontoons in a row that's braced along some stretches" {
   set_time_limit(120s)
   for seed in 0..300 {
     var rng = random.new(u64(seed)), braces = List<(Int, Int)>()

@@ -1,4 +1,4 @@
-test "agrees with a look at each of the latest numbers" (numbers: List<Int>) {
+test "the least of the latest numbers agrees with a look at each of them" (numbers: List<Int>) {
   var lows = Lows()
   for at, number in numbers {
     lows.push(number)

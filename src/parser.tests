@@ -89,7 +89,7 @@ test "a damper's value can't be below 0, and isn't rounded to it" {
   expect parse("{damper} 0.5e-300").components[1].value == 5e-301
 }
 
-test "a spring's value still can't be 0" {
+test "a spring's value has to be above 0" {
   expect refusal("mass a\nspring k a ground {each("0", "-0", "-1")}")
     == (2, "a spring's value has to be above 0")
 }

@@ -4,7 +4,7 @@ test "a period is a plain decimal, in range, with at most three places" {
   expect Periods.read(word) == :one(period)
 }
 
-test "anything else isn't a period" {
+test "a word that's malformed, out of range or has too many places isn't a period" {
   word = each(
     "",
     "0",

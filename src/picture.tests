@@ -16,15 +16,19 @@ test "any small bridge's picture is its graph" {
   for seed in 0..500 { expect_legible(samples.tangle(seed), is_folded) }
 }
 
-test "that's still so where cables pass over folds" {
+test "a large bridge's picture is its graph" {
+  for seed in 0..60 { expect_legible(samples.sprawl(seed)) }
+}
+
+test "a picture is its graph where cables pass over folds" {
   for seed in 0..200 { expect_legible(parser.parse(samples.patchy_chain(seed))) }
 }
 
-test "that's still so where junctions are busy" {
+test "a picture is its graph where junctions are busy" {
   for seed in 0..100 { expect_legible(parser.parse(samples.busy(seed))) }
 }
 
-test "that's still so with dampers of 0" {
+test "a picture is its graph when there are dampers of 0" {
   for seed in 0..200 { expect_legible(samples.slack(seed)) }
 }
 
@@ -45,10 +49,6 @@ test "two cables to one pontoon arrive apart" {
     parser.parse(samples.chain(4) + "spring a p1 p4\nspring b p2 p4"),
     is_folded: false,
   )
-}
-
-test "that's still so for large bridges" {
-  for seed in 0..60 { expect_legible(samples.sprawl(seed)) }
 }
 
 test "a repeated pattern's picture multiplies out to its graph, even if one copy is a little off" {

@@ -197,7 +197,7 @@ test "no bridge is drawn with more pontoons than if its seas were plain joints" 
   for seed in 0..1000 { expect_no_longer(samples.seaway(seed)) }
 }
 
-test "nor is a row of seas that has one odd float, wherever that is" {
+test "a row of seas with one odd float is drawn no longer than if they were plain joints" {
   (size, step) = each((2, 1), (2, 2), (3, 2), (3, 3))
   row = samples.on_seas(4, size, step) + each("", samples.deck(3 * step + size))
   for line in row.lines().filter(line => line.starts_with("spring float")) {
@@ -217,7 +217,7 @@ test "a longer copy in one trial of the seas doesn't lead to a longer picture" {
   expect drawing_of(text).symbols.count(symbol => symbol.letter == "I") == 9
 }
 
-test "a braced deck on one sea takes a longer copy too" {
+test "a braced deck on one sea takes a longer copy if that draws fewer pontoons" {
   braces = "repeat 1 to 23\nspring brace\{i} p\{i} p\{i+3}\nend\n"
   expect outline(samples.on_one_sea(26) + braces)
     == "p1 p2 p3 p4×5 p5×5 p6×5 p7×5 p24 p25 p26 [5, 5, 5, 5]"
@@ -232,7 +232,7 @@ test "floats leave their pontoons only on the seas whose fold needs that" {
   expect outline(row + more) == "p1 p2×5 p3×5 p12 pa×2 [2]"
 }
 
-test "and never if every sea could go with its first pontoon, and make the picture no longer" {
+test "no float leaves its pontoon if every sea can go inshore without a longer picture" {
   set_time_limit(120s)
   for seed in 0..200 {
     var rng = random.new(u64(seed)), text = samples.on_seas(12, 2, 1) + samples.deck(13)

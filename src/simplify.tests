@@ -43,7 +43,7 @@ test "a simplified graph has all of its components, and moves as the bridge does
   for seed in 0..1000 { expect_faithful(samples.tangle(seed)) }
 }
 
-test "that's still so for a large bridge" {
+test "a large bridge's simplified graph has all of its components, and moves as it does" {
   for seed in 0..200 { expect_faithful(samples.sprawl(seed)) }
 }
 

@@ -38,7 +38,7 @@ test "a model is refused just if it's over the limit, at the line that takes it 
   }
 }
 
-test "it doesn't matter where the text is cut into pieces" {
+test "a model reads the same wherever its text is cut into pieces" {
   text = "\u{feff}mass bøye\r\n\r\nrepeat 1 to 2 # æ\rmass p\{i}\n\rend\r\nmass last"
   var reader = Reader()
   for piece in text.bytes.chunks(each(1..=text.size)) { reader.add(piece) }

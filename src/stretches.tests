@@ -32,7 +32,7 @@ test "finds just the stretches of any short row" {
   }
 }
 
-test "and of a long one that's made of copies of its own parts" (seed: u64) {
+test "finds just the stretches of a long row that's made of copies of its own parts" (seed: u64) {
   var rng = random.new(seed), row = List<Size>()
   while row.size < 150 {
     row.push(rng.below(3))

@@ -4,7 +4,7 @@ fn is_near(one: Wide, other: Wide) -> Bool {
   one.minus(other).high.abs() <= 1e-30 * other.high.abs()
 }
 
-test "keeps digits that an F64 loses" {
+test "a Wide keeps digits that an F64 loses" {
   expect Wide(1e25).plus(Wide(3.0)).minus(Wide(1e25)) == Wide(3.0)
   expect Wide(1e15 + 1.0).times(Wide(1e15 - 1.0)).minus(Wide(1e15).times(Wide(1e15))) == Wide(-1.0)
 }

@@ -33,7 +33,7 @@ fn saved_folds() -> (List<Int>, List<Int>, List<Text>) {
 
 // Symbols and links.
 
-test "draws every section when it's asked to" with scenarios {
+test "--unfolded draws every section" with scenarios {
   with_tool(() => {
     svg = drawing("- --unfolded", samples.chain(9))
     expect svg.count("class='component independent'") == 17 and svg.count("class='link'") == 33

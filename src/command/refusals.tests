@@ -1,25 +1,34 @@
 // The options, models and responses that the command refuses. For --out, see saving.tests.
 import math
 import server/scenarios { CommandResult, read_file, run_command, write_file }
-import ../main { failure, pair, undamped_buoy, with_tool }
+import ../main { failure, undamped_buoy, with_tool }
 
 // Options and models.
 
-test "each way to fail" with scenarios {
+test "a mistake in a model is reported with its line, and nothing is saved" with scenarios {
   with_tool(() => {
     expect run_command("- -o saved", input: "\nwave w m")
       == failure(1, "line 2: m hasn't been declared")
     expect read_file("saved") is none
-    write_file("binary", [u8(255)])
-    expect run_command("binary") == failure(1, "the model isn't UTF-8")
-    expect run_command("x") == failure(2, "\"x\": no such file or folder")
-    expect run_command("pair --folded").exit_code == 2
-    expect run_command("pair -o ./pair") == failure(2, "--out would overwrite the model")
-    expect read_file("pair") == pair
   })
 }
 
-test "a bad period, or --text, is refused before the model is looked at" with scenarios {
+test "a model that isn't UTF-8 is refused" with scenarios {
+  with_tool(() => {
+    write_file("binary", [u8(255)])
+    expect run_command("binary") == failure(1, "the model isn't UTF-8")
+  })
+}
+
+test "a missing file or an unknown option gets exit code 2" with scenarios {
+  with_tool(() => {
+    expect run_command("x") == failure(2, "\"x\": no such file or folder")
+    expect run_command("pair --folded").exit_code == 2
+  })
+}
+
+test "a bad period, or --text with --response, is refused before the model is looked at"
+    with scenarios {
   options = each(
     "--response",
     "--response 0",
@@ -110,7 +119,8 @@ fn untrustworthy(seconds: Str) -> Text {
     + "be a strut, or values out of range"
 }
 
-test "a missing value is reported first, then a conflict, and then a resonance" with scenarios {
+test "a missing value is reported first, then a conflict, and then a period that can't be trusted"
+    with scenarios {
   conflict = "joint j\nmotion u j 1\nmotion v j 1\n"
   (more, message) = each(
     ("", untrustworthy("2.000")),
@@ -123,7 +133,7 @@ test "a missing value is reported first, then a conflict, and then a resonance" 
   expect_no_response("2", resonant + more, message)
 }
 
-test "a very stiff spring isn't just called a resonance" with scenarios {
+test "a very stiff spring's figures are refused as untrustworthy" with scenarios {
   model = """
     mass p 1.2e6
     mass q 1.2e6
@@ -160,7 +170,8 @@ test "a sweep says at which of its periods the figures can't be trusted" with sc
   expect_no_response("1.5:2.5:0.5", model, untrustworthy("2.000"))
 }
 
-test "a sweep through resonances prints nothing, and names the first" with scenarios {
+test "a sweep through resonances prints nothing, and names its first refused period"
+    with scenarios {
   slower = each("", "mass q 1e5\nspring l q ground 631654.6816697189\nwave v q 1")
   expect_no_response("1.5:2.5:0.5", resonant + slower, untrustworthy("2.000"))
 }

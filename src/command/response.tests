@@ -118,7 +118,7 @@ test "a damper of 0 has its row, with its travel and no force or power" with sce
   expect_response("8", undamped_buoy, csv)
 }
 
-test "dampers of 0 beside one that's still on" with scenarios {
+test "the response with dampers of 0 beside one that's still on" with scenarios {
   model = """
     joint sea
     motion swell sea 0.4
@@ -185,7 +185,7 @@ test "a sweep of the fjord crossing, with its dampers at 0" with scenarios {
   expect_response("2:2.6:0.2", fjord.utf8_lossy().replace("3e5", "0").replace("1e5", "0e5"), csv)
 }
 
-test "a sweep names the earliest of those that print alike, or nobody" with scenarios {
+test "a sweep names the earliest component of those that print alike, or none" with scenarios {
   (model, row) = each(
     (
       "mass a 1\nmass b 1\nmass c 1\nmotion u a 0.9\nmotion v b 1\nmotion w c 1.00001",

@@ -2,7 +2,7 @@
 import server/scenarios { CommandResult, check_all_or_nothing, read_file, run_command, write_file }
 import ../main { buoy, buoy_response, failure, pair, pair_listing, stores, with_tool }
 
-test "saves its output, and says what it found" with scenarios {
+test "--out saves a listing, and the counts go to standard error" with scenarios {
   with_tool(() => {
     expect run_command("pair --text -o saved")
       == CommandResult { stderr: "1 independent energy store, 1 dependent, 0 conflicts\n" }
@@ -15,13 +15,22 @@ test "saves a response, and --unfolded changes nothing in it" with scenarios {
     expect run_command("- --response 8 --unfolded -o saved", input: buoy)
       == CommandResult { stderr: "{stores(2)}\n" }
     expect read_file("saved") == buoy_response
-    expect run_command("saved --response 8 -o saved")
-      == failure(2, "--out would overwrite the model")
   })
 }
 
 test "whatever fails, the saved file is whole or absent" with scenarios {
   with_tool(() => check_all_or_nothing("pair --out saved"))
+}
+
+const overwrites_model = "--out would overwrite the model"
+
+test "--out can't be the model's own file, for a picture or for a response" with scenarios {
+  with_tool(() => {
+    expect run_command("pair -o ./pair") == failure(2, overwrites_model)
+    expect read_file("pair") == pair
+    write_file("saved", buoy_response)
+    expect run_command("saved --response 8 -o saved") == failure(2, overwrites_model)
+  })
 }
 
 const bridge_ending = "--out can't end in .bridge"
@@ -45,7 +54,7 @@ test "a piped model isn't replaced by its picture" with scenarios {
   })
 }
 
-test "nor is another model" with scenarios {
+test "a model isn't replaced by another model's picture" with scenarios {
   with_tool(() => {
     write_file("a.bridge", pair)
     write_file("b.bridge", buoy)
