@@ -31,6 +31,28 @@ fn saved_folds() -> (List<Int>, List<Int>, List<Text>) {
   )
 }
 
+// Whole pictures.
+
+const five_on_a_sea: [u8] = embed "golden/five_on_a_sea.svg"
+
+test "five pontoons on a sea get just this picture, byte for byte" with scenarios {
+  model = """
+    joint sea
+    motion swell sea 0.4
+    repeat 1 to 5
+    mass p\{i} 1.2e6
+    spring float\{i} p\{i} sea 6e6
+    end
+    repeat 2 to 5
+    spring deck\{i} p\{i-1} p\{i} 4e7
+    end
+
+    """
+  with_tool(() => {
+    expect run_command("-", input: model) == CommandResult { stdout: five_on_a_sea.utf8_lossy() }
+  })
+}
+
 // Symbols and links.
 
 test "--unfolded draws every section" with scenarios {

@@ -18,6 +18,25 @@ test "a conflict is a finding, and not a failure" with scenarios {
   })
 }
 
+test "lists a jammed ramp from a text with a byte-order mark and mixed line endings"
+    with scenarios {
+  model = "\u{feff}title Jammed ramp # not in the title\r\nanchor quay\rmass p\r\n"
+    + "strut ramp quay p\nmotion tide p"
+  listing = """
+    Jammed ramp
+    0 independent energy stores, 1 dependent, 1 conflict (so the counts are provisional)
+
+    1 p shares one speed. CONFLICT: several links set the speed
+      I p      sets the force  dependent store
+      Sf ramp  sets the speed
+      Sf tide  sets the speed
+
+    """
+  with_tool(() => {
+    expect run_command("- --text", input: model) == CommandResult { stdout: listing }
+  })
+}
+
 const sea_pair = """
   joint sea
   motion swell sea
@@ -79,5 +98,27 @@ test "lists a damper of 0" with scenarios {
     """
   with_tool(() => {
     expect run_command("- --text", input: undamped_buoy) == CommandResult { stdout: listing }
+  })
+}
+
+test "lists a spring in series with a damper of 0 as a dependent store" with scenarios {
+  model =
+    "mass p 1.2e6\njoint shackle\nspring line p shackle 2e6\ndamper absorber shackle ground 0\n"
+  listing = """
+    Floating bridge
+    1 independent energy store, 1 dependent, 0 conflicts
+
+    1 p shares one speed
+      0 p–shackle  sets the force
+      I p          sets the speed  independent store
+
+    0 p–shackle shares one force
+      1 p         sets the speed
+      C line      sets the speed  dependent store
+      R absorber  sets the force
+
+    """
+  with_tool(() => {
+    expect run_command("- --text", input: model) == CommandResult { stdout: listing }
   })
 }

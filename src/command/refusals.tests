@@ -44,6 +44,14 @@ test "a bad period, or --text with --response, is refused before the model is lo
   })
 }
 
+test "the message for --response with --text names both options" with scenarios {
+  with_tool(() => {
+    outcome = run_command("- --response 8 --text", input: "mass p 1\n")
+    expect outcome.exit_code == 2 and outcome.stdout == ""
+    expect outcome.stderr.contains("--response can't be used with --text")
+  })
+}
+
 test "a negative damper and a spring of 0 are mistakes" with scenarios {
   (lines, message) = each(
     ("spring float p ground 6e6\ndamper drag p ground -3e5", "a damper's value can't be below 0"),
@@ -79,6 +87,11 @@ test "a response needs every value" with scenarios {
   expect_no_response("8", model, "line 6: hinge has no value, and --response needs one")
 }
 
+test "a joint that's adrift is reported ahead of a missing value" with scenarios {
+  model = "mass p\njoint a\njoint b\nspring k a b 1\n"
+  expect_no_response("8", model, "line 2: nothing connects a to a mass or an anchor")
+}
+
 const clashing = """
   mass p 1.2e6
   spring float p ground 6e6
@@ -105,6 +118,19 @@ test "there's no response for a damper with no value, or a joint that only dampe
     ),
   )
   expect_no_response("8", undamped_buoy + more, message)
+}
+
+test "two dampers of 0 in series cost an otherwise sound bridge its response" with scenarios {
+  model = """
+    mass p 1.2e6
+    spring float p ground 6e6
+    wave swell p 8e5
+    joint j
+    damper a p j 0
+    damper b j ground 0
+
+    """
+  expect_no_response("8", model, "conflict at 0-junction p–j: several links set the force")
 }
 
 const resonant = """

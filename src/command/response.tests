@@ -201,6 +201,18 @@ test "a sweep names the earliest component of those that print alike, or none" w
   expect_response("1:1:1", model, "period_s,mass,travel_m,part,force_N,lost_W\n1.000,{row}\n")
 }
 
+test "a sweep of a bridge with no mass leaves the mass's cells empty" with scenarios {
+  model = "joint sea\nmotion swell sea 0.5\ndamper d sea ground 4e5\nspring k sea ground 6e5\n"
+  csv = """
+    period_s,mass,travel_m,part,force_N,lost_W
+    2.000,,,d,2.000e5,5.000e4
+    4.000,,,d,2.000e5,5.000e4
+    6.000,,,k,2.865e5,5.000e4
+
+    """
+  expect_response("2:7:2", model, csv)
+}
+
 test "a sweep can name a damper of 0" with scenarios {
   model = "mass p 1\nmotion u p 1\ndamper d p ground 0"
   csv = "period_s,mass,travel_m,part,force_N,lost_W\n1.000,p,1.592e-1,d,0,0\n"

@@ -33,6 +33,14 @@ test "--out can't be the model's own file, for a picture or for a response" with
   })
 }
 
+test "--out that's the model's own file is called that, even if it ends in .bridge" with scenarios {
+  with_tool(() => {
+    write_file("m.bridge", "mass p\n")
+    expect run_command("m.bridge -o ./m.bridge") == failure(2, overwrites_model)
+    expect read_file("m.bridge") == "mass p\n"
+  })
+}
+
 const bridge_ending = "--out can't end in .bridge"
 
 test "a piped model isn't replaced by its picture" with scenarios {
