@@ -4,7 +4,7 @@
 // No choice here can make a picture wrong, since the folds are found afresh in the graph that
 // results.
 import ./causality { CausalGraph }
-import ./fold { Choices, Run }
+import ./fold { Foldings, Run, Search }
 import ./model { Variety }
 import ./seas { Berth }
 import ./sections
@@ -12,8 +12,8 @@ import ./sections
 // A berth for each sea's junction, in the order of the junctions.
 type Berths = Map<Size, Berth>
 
-// The runs are those that the backbone falls into with these berths.
-type Plan { berths: Berths, runs: List<Run> }
+// One choice of berths, and the runs that a search then folds the backbone into.
+type Berthing { berths: Berths, runs: List<Run> }
 
 // For each sea's junction, the sections of its pontoons.
 type Carried = Map<Size, List<Size>>
@@ -28,59 +28,91 @@ pub fn arranged(graph: CausalGraph, is_folded: Bool) -> CausalGraph {
   if shared.is_empty() { return graph }
   if not is_folded { return seas.rehomed(graph, all_in(:offshore, shared)) }
 
-  // The trials are only a few, and go by each other's folds. So shorter folds along the way can
-  // lead to a longer picture, and both ways of folding get their turn.
-  carried = seas.pontoons_on(graph, shared)
-  var trials = Trials { graph }
-  by_plain = best_plan(shared, carried, berths => Plan { berths, runs: trials.folds(berths).plain })
-  by_fewest =
-    best_plan(shared, carried, berths => Plan { berths, runs: trials.folds(berths).fewest })
-  refolded = Plan { ..by_plain, runs: trials.folds(by_plain.berths).fewest }
-  seas.rehomed(
-    graph,
-    if by_fewest.cost() < refolded.cost() { by_fewest.berths } else { refolded.berths },
-  )
-}
-
-fn best_plan(shared: [Size], carried: Carried, plan_for: fn(Berths) -> Plan) -> Plan {
-  var best = plan_for(all_in(:offshore, shared))
-  for limit in span_limits(carried) {
-    berths = Map.of(
-      shared,
-      sea => (sea, if span(carried, sea) <= limit { Berth.inshore } else { :offshore }),
-    )
-    best.improve(plan_for(berths), carried, plan_for)
-  }
-
-  // A fold can be lost by moving floats to their pontoons, if an odd one moves into its first copy.
-  // So as a last resort, if the whole picture would be longer for that, those floats stay put.
-  as_built = plan_for(all_in(:as_built, shared))
-  if best.is_longer(as_built) {
-    best.improve(plan_for(all_in(:inshore, shared)), carried, plan_for)
-  }
-
-  if best.is_longer(as_built) { best.improve(as_built, carried, plan_for) }
-  best
+  var trials = Trials { graph, shared, carried: seas.pontoons_on(graph, shared) }
+  seas.rehomed(graph, trials.best_berths())
 }
 
 fn all_in(berth: Berth, shared: [Size]) -> Berths { Map.of(shared, sea => (sea, berth)) }
 
-// Remembers the folds for each choice of berths, since the two turns mostly try the same ones.
-type Trials { graph: read CausalGraph, tried: Map<List<Berth>, Choices> = Map() }
-
-fn Trials.folds(edit self, berths: Berths) -> Choices {
-  @tried.get_or_insert_by(berths.values(), () => {
-    fold.choices(sections.cut(seas.rehomed(@graph, berths))[..seas.section_count(@graph)])
-  })
+// Tries berths for a graph's shared seas. It remembers the folds for each choice, since the two
+// searches for folds mostly lead it to the same ones.
+type Trials {
+  graph: read CausalGraph,
+  shared: [Size],
+  carried: Carried,
+  tried: Map<List<Berth>, Foldings> = Map(),
 }
 
-fn Plan.is_longer(self, other: Plan) -> Bool {
+// Each search leads the trials in turn, for the reason that `fold.Search` gives. Where they end up
+// is judged by the folds that would be drawn, and `short` comes first, so it wins a tie.
+fn Trials.best_berths(edit self) -> Berths {
+  finalists = Search.all.map(search => @berthing(@led_by(search), :fewest))
+  finalists.min_by(finalist => finalist.cost())?.berths else panic("there's a search")
+}
+
+// The best berths of a few trials, going by this search's folds.
+fn Trials.led_by(edit self, search: Search) -> Berths {
+  var best = @berthing(all_in(:offshore, @shared), search)
+  for limit in span_limits(@carried) {
+    berths = Map.of(
+      @shared,
+      sea => (sea, if span(@carried, sea) <= limit { Berth.inshore } else { :offshore }),
+    )
+    @improve(edit best, berths, search)
+  }
+
+  // A fold can be lost by moving floats to their pontoons, if an odd one moves into its first copy.
+  // So as a last resort, if the whole picture would be longer for that, those floats stay put.
+  as_built = @berthing(all_in(:as_built, @shared), search)
+  if best.is_longer(as_built) { @improve(edit best, all_in(:inshore, @shared), search) }
+  if best.is_longer(as_built) { @improve(edit best, as_built.berths, search) }
+  best.berths
+}
+
+// Tries other berths. `best` takes their better folds, and then all of them if that's still
+// shorter.
+fn Trials.improve(edit self, edit best: Berthing, take berths: Berths, search: Search) {
+  other = @berthing(berths, search)
+  mixed_berths = best.with_folds_of(other, @carried)
+  if mixed_berths != best.berths and mixed_berths != other.berths {
+    mixed = @berthing(mixed_berths, search)
+    if best.is_longer(mixed) { best = mixed }
+  }
+
+  if best.is_longer(other) { best = other }
+}
+
+fn Trials.berthing(edit self, take berths: Berths, search: Search) -> Berthing {
+  foldings = @tried.get_or_insert_by(berths.values(), () => {
+    fold.foldings(sections.cut(seas.rehomed(@graph, berths))[..seas.section_count(@graph)])
+  })
+
+  Berthing { berths, runs: foldings.by(search) }
+}
+
+fn Berthing.is_longer(self, other: Berthing) -> Bool {
   fold.drawn_count(@runs) > fold.drawn_count(other.runs)
 }
 
 // The sections that are drawn, and then the seas whose floats aren't with their pontoons.
-fn Plan.cost(self) -> (Int, Int) {
+fn Berthing.cost(self) -> (Int, Int) {
   (fold.drawn_count(@runs), @berths.count((_, berth) => berth == :as_built))
+}
+
+// Where one of the other's folds draws fewer pontoons than this one does along that stretch, its
+// seas get the berths that they have there.
+fn Berthing.with_folds_of(self, other: Berthing, carried: Carried) -> Berths {
+  is_drawn = @runs.flat_map(run => List.filled_by(run.end - run.start, at => at < run.period))
+  is_borrowed = other.runs.flat_map(run => {
+    List.filled(run.end - run.start, run.period < is_drawn[run.start..run.end].count(each => each))
+  })
+
+  var berths = copy @berths
+  for sea, berth in other.berths {
+    if (carried.get(sea) else []).any(pontoon => is_borrowed[pontoon]) { berths[sea] = berth }
+  }
+
+  berths
 }
 
 // How many sections it is from a sea's first pontoon to its last.
@@ -103,31 +135,4 @@ fn span_limits(carried: Carried) -> List<Int> {
   }
 
   limits
-}
-
-// Takes the other plan's better folds, and then the whole of it if it's still shorter.
-fn Plan.improve(edit self, other: Plan, carried: Carried, plan_for: fn(Berths) -> Plan) {
-  berths = @with_folds_of(other, carried)
-  if berths != @berths and berths != other.berths {
-    mixed = plan_for(berths)
-    if @is_longer(mixed) { self = mixed }
-  }
-
-  if @is_longer(other) { self = other }
-}
-
-// Where one of the other plan's folds draws fewer pontoons than this plan does along that stretch,
-// its seas get the berths that they have there.
-fn Plan.with_folds_of(self, other: Plan, carried: Carried) -> Berths {
-  is_drawn = @runs.flat_map(run => List.filled_by(run.end - run.start, at => at < run.period))
-  is_borrowed = other.runs.flat_map(run => {
-    List.filled(run.end - run.start, run.period < is_drawn[run.start..run.end].count(each => each))
-  })
-
-  var berths = copy @berths
-  for sea, berth in other.berths {
-    if (carried.get(sea) else []).any(pontoon => is_borrowed[pontoon]) { berths[sea] = berth }
-  }
-
-  berths
 }

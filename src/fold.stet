@@ -1,5 +1,5 @@
 // Finds the stretches of a bridge that repeat, so that each can be drawn once.
-import graph { Search, Step }
+import graph { Step }
 import ./lows { Lows }
 import ./sections { Section }
 import ./stretches { Stretch }
@@ -7,7 +7,12 @@ import ./stretches { Stretch }
 // The sections `start..end`, which are one or more copies of the first `period` of them.
 pub data Run { start: Size, end: Size, period: Size } where 1 <= period <= end - start
 
+// One section that stands alone.
+fn Run.single(start: Size) -> Run { Run { start, end: start + 1, period: 1 } }
+
 pub fn Run.copies(self) -> Int { (@end - @start) / @period }
+
+pub fn Run.hidden_count(self) -> Size { @end - @start - @period }
 
 // Each section after the first copy has the connections, directions, values and conflicts of the
 // one that stands in its place in the copy before.
@@ -31,26 +36,41 @@ pub spec fn covers(runs: [Run], end: Int) -> Bool {
 // copy has to be a whole number of those, and at least `shortest` sections.
 type Foldable { end: Size, pattern: Size, shortest: Size }
 
-// Chooses the runs that leave the fewest sections to draw.
+// The runs that a picture is drawn with.
 pub fn folded(sections: [Section]) -> List<Run> {
   claim every run in result { repeats(sections, run) }
   claim covers(result, sections.size)
 
-  choices(sections).fewest
+  foldings(sections).fewest
 }
 
-// Two ways to fold the same sections. `plain` keeps to short copies, which are the easier to read.
-// `fewest` is the same, unless longer copies leave fewer sections to draw.
-pub data Choices { plain: List<Run>, fewest: List<Run> }
+// There are two searches for folds. The `short` one keeps to short copies, and the `fewest` one
+// tries copies of any length, so that it leaves the fewest sections to draw.
+//
+// That doesn't make the first one needless, for two reasons:
+// - Short copies are the easier to read, so its folds are the ones drawn whenever they tie.
+// - berths.stet tries only a few places for the seas, and chooses each trial by the folds of those
+//   before. Better folds along the way can lead it to a longer picture, so it follows both.
+pub type Search = short | fewest
 
-pub fn choices(sections: [Section]) -> Choices {
+// What each search makes of the same sections. If they tie, both have the short copies.
+pub data Foldings { short: List<Run>, fewest: List<Run> }
+
+pub fn Foldings.by(self, search: Search) -> [Run] {
+  match search {
+    :short => @short
+    :fewest => @fewest
+  }
+}
+
+pub fn foldings(sections: [Section]) -> Foldings {
   claim every run in result.fewest { repeats(sections, run) }
   claim covers(result.fewest, sections.size)
 
   foldables = foldables_of(sections)
-  plain = runs_of(sections, short_periods(foldables))
-  best = runs_of(sections, best_periods(foldables))
-  Choices { plain, fewest: if drawn_count(best) < drawn_count(plain) { best } else { plain } }
+  short = runs_of(sections, short_periods(foldables))
+  fewest = runs_of(sections, fewest_periods(foldables))
+  Foldings { short, fewest: if drawn_count(fewest) < drawn_count(short) { fewest } else { short } }
 }
 
 pub fn drawn_count(runs: [Run]) -> Int { runs.sum(run => run.period) }
@@ -59,7 +79,7 @@ pub fn unfolded(sections: [Section]) -> List<Run> {
   claim every run in result { repeats(sections, run) and run.copies() == 1 }
   claim covers(result, sections.size)
 
-  List.filled_by(sections.size, start => Run { start, end: start + 1, period: 1 })
+  List.filled_by(sections.size, start => Run.single(start))
 }
 
 // For each section, the stretches in which a fold can begin there, shortest pattern first.
@@ -90,10 +110,14 @@ fn Foldable.run(self, start: Size, period: Size) -> Run {
   Run { start, end: @end - (@end - start) % period, period }
 }
 
-// Returns the period of the fold that begins at each section, if one does. That's a shortest path
-// from one end of the bridge to the other, on which each run is a step that costs its period.
-fn short_periods(foldables: [List<Foldable>]) -> List<Size?> {
-  var search = Search.new(foldables.size + 1)
+// What a search proposes: for each section, the period of the fold to take if a run begins there,
+// or none if that section is to stand alone.
+type Proposal = List<Size?>
+
+// The `short` search. It finds a shortest path from one end of the bridge to the other, on which
+// each of `short_runs` is a step that costs its period.
+fn short_periods(foldables: [List<Foldable>]) -> Proposal {
+  var search = graph.Search.new(foldables.size + 1)
   var best_ending_at = List<Run?>.filled(foldables.size + 1, none)
   search.start([Step { to: 0, cost: 0 }])
   while search.next() is some((start, drawn)) and start < foldables.size {
@@ -117,7 +141,7 @@ fn short_periods(foldables: [List<Foldable>]) -> List<Size?> {
 
 // The section at `start` by itself, and then the folds with short copies that can begin there.
 fn short_runs(start: Size, foldables: [Foldable]) -> List<Run> {
-  var runs: List<Run> = [Run { start, end: start + 1, period: 1 }]
+  var runs: List<Run> = [Run.single(start)]
   for foldable in foldables {
     var period = foldable.shortest
     while start + 2 * period <= foldable.end {
@@ -131,10 +155,11 @@ fn short_runs(start: Size, foldables: [Foldable]) -> List<Run> {
   runs
 }
 
-// The same as `short_periods`, but with copies of any length. A longer copy may leave fewer
-// sections over, or end just where another fold can begin. This works back from the end of the
-// bridge, so that it knows when a copy is too long to pay.
-fn best_periods(foldables: [List<Foldable>]) -> List<Size?> {
+// The `fewest` search. A longer copy may leave fewer sections over, or end just where another fold
+// can begin, but there are too many lengths to make each a step of a path. So this works back from
+// the end of the bridge, with the fewest sections that can be drawn from each later one on. Those
+// tell it when a copy is too long to pay.
+fn fewest_periods(foldables: [List<Foldable>]) -> Proposal {
   var periods = List<Size?>.filled(foldables.size, none)
   var fewest_from = List.filled(foldables.size + 1, 0), lows = Lows()
   for start, here in reverse foldables {
@@ -165,16 +190,15 @@ fn best_periods(foldables: [List<Foldable>]) -> List<Size?> {
 
 // Folds the sections with these periods. The copies are matched afresh, so whatever a search
 // proposes, only like sections fold.
-fn runs_of(sections: [Section], periods: [Size?]) -> List<Run> {
+fn runs_of(sections: [Section], periods: Proposal) -> List<Run> {
   claim every run in result { repeats(sections, run) }
   claim covers(result, sections.size)
 
   var runs = List<Run>(), start: Size = 0
   while start < sections.size {
-    run = if periods[start] is some(period) {
-      longest_run(sections, start, period)
-    } else {
-      Run { start, end: start + 1, period: 1 }
+    run = match periods[start] {
+      some(period) => longest_run(sections, start, period)
+      none => Run.single(start)
     }
 
     runs.push(run)
@@ -183,8 +207,6 @@ fn runs_of(sections: [Section], periods: [Size?]) -> List<Run> {
 
   runs
 }
-
-pub fn Run.hidden_count(self) -> Size { @end - @start - @period }
 
 fn longest_run(sections: [Section], start: Size, period: Size) -> Run {
   require 1 <= period <= sections.size - start
