@@ -1,6 +1,6 @@
 // Finds the stretches of a bridge that repeat, so that each can be drawn once.
 import graph { Step }
-import ./lows { Lows }
+import ./extremes { Highs, Lows }
 import ./sections { Section }
 import ./stretches { Stretch }
 
@@ -89,12 +89,14 @@ fn foldables_of(sections: [Section]) -> List<List<Foldable>> {
   for section in sections { row.push(numbers.get_or_insert("{section.shape}", row.size)) }
 
   var found = stretches.of(row).sorted_by(stretch => stretch.start)
-  var foldables = List.filled(sections.size, List<Foldable>()), negated_reaches = Lows()
+  var foldables = List.filled(sections.size, List<Foldable>()), reaches = Highs()
+
+  // This goes backward, so that the latest reaches are those of a stretch's first pattern.
   for start, section in reverse sections {
-    negated_reaches.push(-section.reach())
+    reaches.push(section.reach())
     while found.last()?.start == start and found.pop() is some(Stretch { end, period, .. }) {
       // A link that jumps over a whole copy couldn't be shown once the copies are drawn as one.
-      shortest = max(-negated_reaches.least_of_last(period), 1).round_up(period)
+      shortest = max(reaches.greatest_of_last(period), 1).round_up(period)
       for at in start..=end - 2 * shortest {
         foldables[at].push(Foldable { end, pattern: period, shortest })
       }
