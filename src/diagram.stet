@@ -4,7 +4,8 @@ part proofs/diagram
 import markup
 import ./causality
 import ./labels
-import ./layout { Layout, PlacedJunction, Spot }
+import ./layout { Layout }
+import ./placement { PlacedJunction, Spot }
 import ./sections { Arm, JunctionNames, JunctionShape, Section }
 import ./symbols
 

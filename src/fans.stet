@@ -1,6 +1,6 @@
 // Spreads links from a junction's ports to a row of slots above or below it. Everything here is
 // measured from the junction's center.
-import ./layout { Spot }
+import ./placement { Spoke, Spot }
 import ./rim
 
 const min_depth = 85
@@ -16,9 +16,6 @@ pub data Extent { left: Int, right: Int }
 
 // A place in a row. Its extent is measured from where its link arrives, if it has one.
 pub data Slot { extent: Extent, has_link: Bool = true }
-
-// A straight line from one of a junction's ports.
-pub data Spoke { port: Spot, end: Spot }
 
 // `positions` has the x of every slot, and `spokes` has an item for each slot that has a link.
 pub data Fan { positions: List<Int>, spokes: List<Spoke>, extent: Extent }

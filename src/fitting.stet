@@ -1,8 +1,8 @@
 // Fits together one column of the picture: a junction on the backbone, its branches, their
 // components, and the ways from each junction into the channel.
 import ./channel { Channel, Seat }
-import ./fans { Extent, Slot, Spoke }
-import ./layout { PlacedJunction, Spot }
+import ./fans { Extent, Slot }
+import ./placement { PlacedJunction, Spoke, Spot }
 import ./rim
 
 const junction_margin = 41  // On each side, for a hull and half of the link to a neighbor.

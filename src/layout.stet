@@ -6,23 +6,13 @@
 // An offshore sea is in that row too, just before the first panel that's linked to it.
 import graph
 import ./channel { Channel, Seat }
-import ./fans { Slot, Spoke }
+import ./fans { Slot }
 import ./fitting
 import ./labels
 import ./panels { Panel }
+import ./placement { PlacedJunction, Spot, caption_room, tile_reach }
 import ./rim
 import ./sections { Section }
-
-pub data Spot { x: Int, y: Int }
-
-// The spokes are measured from `spot`.
-pub data PlacedJunction {
-  spot: Spot,
-  radius: Int,
-  seat: Seat,
-  components: List<Spoke>,  // In the order of the junction's arms.
-  exits: Map<Seat, Spoke>,  // Its ways into the channel, by the junctions that they lead to.
-}
 
 // `junctions` has a list for each section of each panel in turn. `panel_spans` has the left and
 // right edges of each panel on the backbone. `top` and `bottom` are the y of the highest and the
@@ -38,9 +28,6 @@ pub data Layout {
   bottom: Int,
 }
 
-pub const caption_room = 70  // From the center of a component to the far side of its caption.
-pub const tile_half_width = 15
-const tile_reach = tile_half_width + rim.link_gap
 const min_component_width = 68
 const caption_font_size = 11
 const caption_gap = 7
@@ -137,25 +124,11 @@ fn Layout.lane_y(self, one: Seat, other: Seat) -> Int? {
   @channel.lane(one, other).map(lane => @first_lane_y + lane * @lane_gap)
 }
 
-fn Spot.moved(self, by: Spot) -> Spot { Spot { x: @x + by.x, y: @y + by.y } }
-
-// The centers of a junction's components.
-pub fn PlacedJunction.tiles(self) -> List<Spot> {
-  @components.map(spoke => {
-    @spot.moved(Spot { ..spoke.end, y: spoke.end.y + spoke.end.y.sign() * tile_reach })
-  })
-}
-
-// The course of the link from a junction to one of its components.
-pub fn PlacedJunction.course_to(self, component: Size) -> List<Spot> {
-  [@spot.moved(@components[component].port), @spot.moved(@components[component].end)]
-}
-
 // The course of the link from one junction to another, as its ends and the corners between.
 pub fn Layout.course(self, from: PlacedJunction, to: PlacedJunction) -> List<Spot> {
-  if from.seat.is_beside(to.seat) { return [from.side_port(to), to.side_port(from)] }
-  var course = from.way_out(to)
-  arrival = to.way_out(from).reversed()
+  if from.seat.is_beside(to.seat) { return [side_port(from, to), side_port(to, from)] }
+  var course = way_out(from, to)
+  arrival = way_out(to, from).reversed()
   if @lane_y(from.seat, to.seat) is some(y) {
     course += [Spot { x: course[course.size - 1].x, y }, Spot { x: arrival[0].x, y }]
   }
@@ -163,15 +136,16 @@ pub fn Layout.course(self, from: PlacedJunction, to: PlacedJunction) -> List<Spo
   course + arrival
 }
 
-fn PlacedJunction.side_port(self, toward: PlacedJunction) -> Spot {
-  @spot.moved(Spot { x: (toward.spot.x - @spot.x).sign() * (@radius + rim.link_gap), y: 0 })
+fn side_port(from: PlacedJunction, toward: PlacedJunction) -> Spot {
+  direction = (toward.spot.x - from.spot.x).sign()
+  from.spot.moved(Spot { x: direction * (from.radius + rim.link_gap), y: 0 })
 }
 
-// A link's course from this junction to where it starts to go straight up or down.
-fn PlacedJunction.way_out(self, toward: PlacedJunction) -> List<Spot> {
-  exit = @exits.get(toward.seat) else panic("each link through the channel has an exit")
-  if exit.end.x == exit.port.x { return [@spot.moved(exit.port)] }
-  [@spot.moved(exit.port), @spot.moved(exit.end)]
+// A link's course from a junction to where it starts to go straight up or down.
+fn way_out(from: PlacedJunction, toward: PlacedJunction) -> List<Spot> {
+  exit = from.exits.get(toward.seat) else panic("each link through the channel has an exit")
+  if exit.end.x == exit.port.x { return [from.spot.moved(exit.port)] }
+  [from.spot.moved(exit.port), from.spot.moved(exit.end)]
 }
 
 // The seat of each junction of each section.
@@ -280,10 +254,6 @@ fn place_sea(
   }
 
   placed
-}
-
-pub fn PlacedJunction.shifted(self, right: Int) -> PlacedJunction {
-  PlacedJunction { ..self, spot: @spot.moved(Spot { x: right, y: 0 }) }
 }
 
 // The y of the first lane, which is below the backbone's captions, and of the channel's lower edge.

@@ -4,8 +4,9 @@ import ./berths
 import ./causality { CausalGraph }
 import ./diagram
 import ./labels
-import ./layout { Layout, Spot, caption_room }
+import ./layout { Layout }
 import ./panels { Panel }
+import ./placement { Spot, caption_room }
 import ./report
 import ./rim
 import ./sections { Section }

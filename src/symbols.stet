@@ -3,8 +3,9 @@ import markup
 import vectors { Vec2, vec2 }
 import ./bond_graph { Quantity }
 import ./causality { Storage }
-import ./layout { Spot }
 import ./model { Element }
+import ./placement { Spot }
+import ./layout
 
 // One end of a link, and the way that the link leaves it, as a unit vector.
 type End { tip: Vec2<F64>, direction: Vec2<F64> }
@@ -60,7 +61,7 @@ pub fn junction(at: Spot, radius: Int, shares: Quantity, is_conflict: Bool) -> H
 
 pub fn component(at: Spot, element: Element, storage: Storage?) -> Html {
   class = storage?.name else "plain"
-  half = layout.tile_half_width
+  half = placement.tile_half_width
   size = 2 * half
   tile: Html = "<rect x='{at.x - half}' y='{at.y - half}' width='{size}' height='{size}' rx='7'/>"
   "<g class='component {class}'>{tile}{letter(at, element.symbol)}</g>\n"
