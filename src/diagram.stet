@@ -72,7 +72,7 @@ pub fn draw(sections: [Section], layout: Layout) -> Html {
         if arm.far_end is :component(_, _) {
           links.push(link(arm, placed.course_to(position)))
         } else if arm.onward_from(at, index) is some((far_section, far)) {
-          links.push(link(arm, layout.course(placed, layout.junctions[far_section][far])))
+          links.push(link(arm, layout.lanes.course(placed, layout.junctions[far_section][far])))
         }
       }
     }

@@ -9,8 +9,10 @@ import ./channel { Channel, Seat }
 import ./fans { Slot }
 import ./fitting
 import ./labels
+import ./lanes { Lanes }
+import ./link_labels { LinkLabel }
 import ./panels { Panel }
-import ./placement { PlacedJunction, Spot, caption_room, tile_reach }
+import ./placement { PlacedJunction }
 import ./rim
 import ./sections { Section }
 
@@ -19,9 +21,8 @@ import ./sections { Section }
 // lowest row.
 pub data Layout {
   junctions: List<List<PlacedJunction>>,
-  channel: Channel,
-  first_lane_y: Int,
-  lane_gap: Int,
+  lanes: Lanes,
+  link_labels: List<LinkLabel>,
   panel_spans: List<(Int, Int)>,
   width: Int,
   top: Int,
@@ -32,10 +33,6 @@ const min_component_width = 68
 const caption_font_size = 11
 const caption_gap = 7
 const panel_gap = 16
-const plain_lane_gap = 16
-const labeled_lane_gap = 34  // A label is much nearer to its own lane than to the one above.
-pub const label_font_size = 14
-const label_rise = 6
 const branch_approach = 30  // The vertical end of a link to a branch, at its shortest.
 
 // A junction on the backbone, and those that branch off it, by their positions in a section.
@@ -57,7 +54,7 @@ pub fn arrange(panels: [Panel]) -> Layout {
       junctions[sea] = place_sea(sections[sea], seats[sea], planned, edit width)
     }
 
-    width += label_room(panel)
+    width += link_labels.room(panel)
     left = width
     for section in panel.sections {
       junctions[index] =
@@ -68,15 +65,20 @@ pub fn arrange(panels: [Panel]) -> Layout {
     panel_spans.push((left, width))
   }
 
-  lane_gap = if panels.any(panel => panel.has_labeled_links()) {
-    labeled_lane_gap
-  } else {
-    plain_lane_gap
+  lanes = Lanes(planned, junctions, panels.any(panel => panel.has_labeled_links()))
+  lower_branches(edit junctions, lanes.lower_edge)
+  var labeled = List<LinkLabel>()
+  for at, (left, _) in panel_spans {
+    labeled += link_labels.of(panels[at], left, junctions, lanes)
   }
 
-  (first_lane_y, channel_end) = channel_extent(junctions, planned.lane_count, lane_gap)
-  lower_branches(edit junctions, channel_end)
-  var top = 0, bottom = if planned.lane_count > 0 { channel_end } else { 0 }
+  (top, bottom) = top_and_bottom(junctions, lanes)
+  Layout { junctions, lanes, link_labels: labeled, panel_spans, width, top, bottom }
+}
+
+// The y of the highest row and of the lowest, which may be a lane.
+fn top_and_bottom(junctions: [List<PlacedJunction>], lanes: Lanes) -> (Int, Int) {
+  var top = 0, bottom = if lanes.is_empty() { 0 } else { lanes.lower_edge }
   for section in junctions {
     for junction in section {
       growth = junction.radius - rim.min_radius
@@ -89,63 +91,7 @@ pub fn arrange(panels: [Panel]) -> Layout {
     }
   }
 
-  Layout { junctions, channel: planned, first_lane_y, lane_gap, panel_spans, width, top, bottom }
-}
-
-// The width of the strip just before a frame in which its links to the seas are labeled. They all
-// cross it, and it has nothing else in it but other level links.
-fn label_room(panel: Panel) -> Int {
-  if not panel.has_labeled_links() { return 0 }
-  labels.width(labels.copies(panel.run.copies()), label_font_size) + panel_gap
-}
-
-// The place and the words of the label on each link that stands for one from every copy.
-pub fn Layout.link_labels(self, panels: [Panel]) -> List<(Spot, Text)> {
-  var found = List<(Spot, Text)>(), first = 0
-  for at, panel in panels {
-    if panel.has_labeled_links() {
-      x = @panel_spans[at].0 - (label_room(panel) + panel_gap) / 2
-      for offset, section in panel.sections {
-        for link in section.sea_links() {
-          from = @junctions[first + offset][link.from].seat
-          y = @lane_y(from, @junctions[link.sea][link.to].seat) else panic("it's a cable")
-          found.push((Spot { x, y: y - label_rise }, labels.copies(panel.run.copies())))
-        }
-      }
-    }
-
-    first += panel.sections.size
-  }
-
-  found
-}
-
-fn Layout.lane_y(self, one: Seat, other: Seat) -> Int? {
-  @channel.lane(one, other).map(lane => @first_lane_y + lane * @lane_gap)
-}
-
-// The course of the link from one junction to another, as its ends and the corners between.
-pub fn Layout.course(self, from: PlacedJunction, to: PlacedJunction) -> List<Spot> {
-  if from.seat.is_beside(to.seat) { return [side_port(from, to), side_port(to, from)] }
-  var course = way_out(from, to)
-  arrival = way_out(to, from).reversed()
-  if @lane_y(from.seat, to.seat) is some(y) {
-    course += [Spot { x: course[course.size - 1].x, y }, Spot { x: arrival[0].x, y }]
-  }
-
-  course + arrival
-}
-
-fn side_port(from: PlacedJunction, toward: PlacedJunction) -> Spot {
-  direction = (toward.spot.x - from.spot.x).sign()
-  from.spot.moved(Spot { x: direction * (from.radius + rim.link_gap), y: 0 })
-}
-
-// A link's course from a junction to where it starts to go straight up or down.
-fn way_out(from: PlacedJunction, toward: PlacedJunction) -> List<Spot> {
-  exit = from.exits.get(toward.seat) else panic("each link through the channel has an exit")
-  if exit.end.x == exit.port.x { return [from.spot.moved(exit.port)] }
-  [from.spot.moved(exit.port), from.spot.moved(exit.end)]
+  (top, bottom)
 }
 
 // The seat of each junction of each section.
@@ -254,26 +200,6 @@ fn place_sea(
   }
 
   placed
-}
-
-// The y of the first lane, which is below the backbone's captions, and of the channel's lower edge.
-fn channel_extent(
-  junctions: [List<PlacedJunction>],
-  lane_count: Size,
-  lane_gap: Int,
-) -> (Int, Int) {
-  var deepest = 0
-  for section in junctions {
-    for junction in section {
-      if junction.seat.branch is not none { continue }
-      deepest = max(deepest, junction.radius)
-      for spoke in junction.components { deepest = max(deepest, spoke.end.y) }
-      for _, spoke in junction.exits { deepest = max(deepest, spoke.end.y) }
-    }
-  }
-
-  first_lane_y = deepest + tile_reach + caption_room
-  (first_lane_y, if lane_count == 0 { deepest } else { first_lane_y + (lane_count - 1) * lane_gap })
 }
 
 // Puts all of the branches in one row, far enough down that the largest is clear of the channel.

@@ -11,8 +11,9 @@ import ./sections {
   position, tally,
 }
 
-// `sections` is the one copy of the run that's drawn.
-pub data Panel { run: Run, sections: List<Section> }
+// `sections` is the one copy of the run that's drawn. Links lead to sections by their positions
+// among those of all the panels in turn, and `first` is where this panel's begin.
+pub data Panel { run: Run, first: Size, sections: List<Section> }
 
 // Whether it has links to a sea that each stand for a link from every copy.
 pub fn Panel.has_labeled_links(self) -> Bool {
@@ -129,6 +130,7 @@ fn from_runs(sections: [Section], runs: [Run]) -> List<Panel> {
 
   runs.map(run => Panel {
     run,
+    first: shown_position[run.start] else panic("a run's first copy is shown"),
     sections: List.filled_by(
       run.period,
       offset => shown(sections, shown_position, run, run.start + offset),

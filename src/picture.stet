@@ -48,7 +48,7 @@ fn surroundings(
   width = 2 * margin + max(max(placed.width, legend_width), heading_width(title, warnings))
   backbone_y = 124 + warnings.size * warning_height + caption_room - placed.top
   seabed_y = backbone_y + placed.bottom + caption_room + 16
-  link_labels = placed.link_labels(panels).map(((spot, words)) => symbols.link_label(spot, words))
+  link_labels = placed.link_labels.map(label => symbols.link_label(label.spot, label.words))
   has_labels = not link_labels.is_empty()
   height = seabed_y + legend_height + if has_labels { legend_row_height } else { 0 }
   shift = "translate({(width - placed.width) / 2} {backbone_y})"

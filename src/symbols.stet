@@ -3,9 +3,9 @@ import markup
 import vectors { Vec2, vec2 }
 import ./bond_graph { Quantity }
 import ./causality { Storage }
+import ./link_labels
 import ./model { Element }
 import ./placement { Spot }
-import ./layout
 
 // One end of a link, and the way that the link leaves it, as a unit vector.
 type End { tip: Vec2<F64>, direction: Vec2<F64> }
@@ -84,7 +84,7 @@ pub fn text(at: Spot, class: Str, words: Str) -> Html {
 // This has its look in its tag, so that pictures with no such label don't carry a style for it.
 pub fn link_label(at: Spot, words: Str) -> Html {
   """
-    <text class='link-copies' x='{at.x}' y='{at.y}' style='text-anchor: middle; font-size: {layout.label_font_size}px; font-weight: bold; fill: #4b4fa6'>{words}</text>
+    <text class='link-copies' x='{at.x}' y='{at.y}' style='text-anchor: middle; font-size: {link_labels.font_size}px; font-weight: bold; fill: #4b4fa6'>{words}</text>
 
     """
 }
