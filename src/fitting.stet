@@ -2,9 +2,14 @@
 // components, and the ways from each junction into the channel.
 import ./channel { Channel, Seat }
 import ./fans { Extent, Slot }
+import ./labels
 import ./placement { PlacedJunction, Spoke, Spot }
 import ./rim
+import ./sections { Section }
 
+const min_component_width = 68
+const caption_font_size = 11
+const caption_gap = 7
 const junction_margin = 41  // On each side, for a hull and half of the link to a neighbor.
 
 // A branch, and its slot in the row below the backbone, from which its spot is measured.
@@ -79,6 +84,22 @@ pub fn fit_column(
   }
 
   (members, above.extent.union(below.extent).union(own_extent(radius)))
+}
+
+// A slot for each of a junction's components, which is wide enough for its caption.
+pub fn component_slots(section: Section, junction: Size) -> List<Slot> {
+  var slots = List<Slot>()
+  for at, arm in section.shape[junction].arms {
+    :component(kind, value) = arm.far_end else continue
+    var width = min_component_width
+    for line in labels.caption(section.names[junction].arms[at], kind, value) {
+      width = max(width, labels.width(line, caption_font_size) + caption_gap)
+    }
+
+    slots.push(Slot { extent: fans.centered(width) })
+  }
+
+  slots
 }
 
 fn own_extent(radius: Int) -> Extent { fans.centered(2 * (radius + junction_margin)) }

@@ -4,11 +4,9 @@
 // column to itself. Half of its components are above it, and the rest below. Under those is the
 // channel, then a row of the junctions that branch off the backbone, and then their components.
 // An offshore sea is in that row too, just before the first panel that's linked to it.
-import graph
 import ./channel { Channel, Seat }
-import ./fans { Slot }
+import ./columns { Column }
 import ./fitting
-import ./labels
 import ./lanes { Lanes }
 import ./link_labels { LinkLabel }
 import ./panels { Panel }
@@ -29,20 +27,14 @@ pub data Layout {
   bottom: Int,
 }
 
-const min_component_width = 68
-const caption_font_size = 11
-const caption_gap = 7
 const panel_gap = 16
 const branch_approach = 30  // The vertical end of a link to a branch, at its shortest.
-
-// A junction on the backbone, and those that branch off it, by their positions in a section.
-type Column { root: Size, branches: List<Size> }
 
 pub fn arrange(panels: [Panel]) -> Layout {
   sections = panels.flat_map(panel => panel.sections)
   seas = seas_before(panels)
   sea_count = seas.sum(before => before.size)
-  all_columns = sections[..sections.size - sea_count].map(section => columns(section))
+  all_columns = sections[..sections.size - sea_count].map(section => columns.of(section))
   var seats = seat_all(all_columns)
   seat_seas(edit seats, sections, seas)
   planned = Channel(links_between(sections, seats))
@@ -171,9 +163,9 @@ fn place_section(
   var placed = List<PlacedJunction?>.filled(section.shape.size, none)
   for column in its_columns {
     branches = column.branches.map(
-      at => fitting.fit_branch(component_slots(section, at), seats[at], planned)
+      at => fitting.fit_branch(fitting.component_slots(section, at), seats[at], planned)
     )
-    root_slots = component_slots(section, column.root)
+    root_slots = fitting.component_slots(section, column.root)
     (members, extent) = fitting.fit_column(root_slots, seats[column.root], branches, planned)
     for at, junction in [column.root] + column.branches {
       placed[junction] = members[at].shifted(edge + extent.left)
@@ -194,7 +186,7 @@ fn place_sea(
 ) -> List<PlacedJunction> {
   var placed = List<PlacedJunction>()
   for at, seat in seats {
-    branch = fitting.fit_branch(component_slots(sea, at), seat, planned)
+    branch = fitting.fit_branch(fitting.component_slots(sea, at), seat, planned)
     placed.push(branch.junction.shifted(edge + branch.slot.extent.left))
     edge += branch.slot.extent.left + branch.slot.extent.right
   }
@@ -217,61 +209,4 @@ fn lower_branches(edit junctions: List<List<PlacedJunction>>, channel_end: Int) 
       if junction.seat.branch is not none { junction.spot.y = y }
     }
   }
-}
-
-fn component_slots(section: Section, junction: Size) -> List<Slot> {
-  var slots = List<Slot>()
-  for at, arm in section.shape[junction].arms {
-    :component(kind, value) = arm.far_end else continue
-    var width = min_component_width
-    for line in labels.caption(section.names[junction].arms[at], kind, value) {
-      width = max(width, labels.width(line, caption_font_size) + caption_gap)
-    }
-
-    slots.push(Slot { extent: fans.centered(width) })
-  }
-
-  slots
-}
-
-fn columns(section: Section) -> List<Column> {
-  roots = backbone_path(section)
-  var is_placed = List.filled(section.shape.size, false)
-  for root in roots { is_placed[root] = true }
-
-  roots.map(root => {
-    var branches = List<Size>(), pending = neighbors(section, root).reversed()
-    while pending.pop() is some(junction) {
-      if is_placed[junction] { continue }
-      is_placed[junction] = true
-      branches.push(junction)
-      pending.append(neighbors(section, junction).reversed())
-    }
-
-    Column { root, branches }
-  })
-}
-
-// The shortest path from a section's first junction to one that leads to the nearest later pontoon.
-fn backbone_path(section: Section) -> List<Size> {
-  onward = section.shape.map(junction => junction.arms.filter_map(arm => {
-    if arm.far_end is :junction(distance, 0) and distance > 0 { some(distance) } else { none }
-  }))
-
-  nearest = onward.flat_map(distances => distances).min() else return [0]
-  links = graph.Graph.filled_by(section.shape.size, (edges, junction) => {
-    for neighbor in neighbors(section, junction) { edges.add(neighbor) }
-  })
-
-  path = links.shortest_path(0, junction => onward[junction].has(nearest))
-    else panic("a section's junctions are all connected")
-  path.map(junction => Size(junction))
-}
-
-fn neighbors(section: Section, junction: Size) -> List<Size> {
-  section.shape[junction].arms.filter_map(arm => if arm.far_end is :junction(0, far) {
-    some(far)
-  } else {
-    none
-  })
 }
