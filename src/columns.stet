@@ -3,11 +3,21 @@
 import graph
 import ./sections { Section }
 
-// A junction on the backbone, and those that branch off it, by their positions in a section.
-pub data Column { root: Size, branches: List<Size> }
+// A junction on the backbone, and those that branch off it, by their positions in a section. An
+// offshore sea has nothing on the backbone, so it's one column of branches with no root.
+pub data Column { root: Size?, branches: List<Size> }
+
+// The root, if there is one, and then the branches.
+pub fn Column.junctions(self) -> List<Size> {
+  if @root is some(root) { [root] + @branches } else { @branches }
+}
 
 // The columns from left to right.
 pub fn of(section: Section) -> List<Column> {
+  if section.is_offshore {
+    return [Column { root: none, branches: List.filled_by(section.shape.size, at => Size(at)) }]
+  }
+
   roots = backbone_path(section)
   var is_placed = List.filled(section.shape.size, false)
   for root in roots { is_placed[root] = true }

@@ -1,6 +1,7 @@
 // Fits together one column of the picture: a junction on the backbone, its branches, their
 // components, and the ways from each junction into the channel.
 import ./channel { Channel, Seat }
+import ./columns { Column }
 import ./fans { Extent, Slot }
 import ./labels
 import ./placement { PlacedJunction, Spoke, Spot }
@@ -12,11 +13,24 @@ const caption_font_size = 11
 const caption_gap = 7
 const junction_margin = 41  // On each side, for a hull and half of the link to a neighbor.
 
+// Returns a column's junctions in its own order, and the room that they need on each side of x = 0.
+// `seats` are those of the section's junctions.
+pub fn fit(
+  section: Section,
+  column: Column,
+  seats: [Seat],
+  planned: Channel,
+) -> (List<PlacedJunction>, Extent) {
+  branches = column.branches.map(at => fit_branch(component_slots(section, at), seats[at], planned))
+  root = column.root else return side_by_side(branches)
+  fit_under_root(component_slots(section, root), seats[root], branches, planned)
+}
+
 // A branch, and its slot in the row below the backbone, from which its spot is measured.
-pub data Branch { junction: PlacedJunction, slot: Slot }
+type Branch { junction: PlacedJunction, slot: Slot }
 
 // A branch's components are below it, and its links to the channel go straight up from their ports.
-pub fn fit_branch(components: [Slot], seat: Seat, planned: Channel) -> Branch {
+fn fit_branch(components: [Slot], seat: Seat, planned: Channel) -> Branch {
   partners = planned.partners_of(seat)
   radius = rim.radius_for(max(components.size, partners.size))
   var exits = Map<Seat, Spoke>()
@@ -44,10 +58,21 @@ pub fn fit_branch(components: [Slot], seat: Seat, planned: Channel) -> Branch {
   }
 }
 
+// With no root to fan out from, the branches just follow one another from x = 0.
+fn side_by_side(branches: [Branch]) -> (List<PlacedJunction>, Extent) {
+  var members = List<PlacedJunction>(), width = 0
+  for branch in branches {
+    members.push(branch.junction.shifted(width + branch.slot.extent.left))
+    width += branch.slot.extent.left + branch.slot.extent.right
+  }
+
+  (members, Extent { left: 0, right: width })
+}
+
 // Returns a junction on the backbone and then its branches, all measured from the first. The row
 // below it has its cables to the left, its components, its cables to the right and its branches.
 // No two share a slot, so a link that goes straight down from one has nothing in its way.
-pub fn fit_column(
+fn fit_under_root(
   components: [Slot],
   seat: Seat,
   branches: [Branch],
@@ -87,7 +112,7 @@ pub fn fit_column(
 }
 
 // A slot for each of a junction's components, which is wide enough for its caption.
-pub fn component_slots(section: Section, junction: Size) -> List<Slot> {
+fn component_slots(section: Section, junction: Size) -> List<Slot> {
   var slots = List<Slot>()
   for at, arm in section.shape[junction].arms {
     :component(kind, value) = arm.far_end else continue

@@ -15,6 +15,9 @@ import ./sections {
 // among those of all the panels in turn, and `first` is where this panel's begin.
 pub data Panel { run: Run, first: Size, sections: List<Section> }
 
+// An offshore sea never folds, so it's a panel by itself.
+pub fn Panel.is_offshore(self) -> Bool { @sections[0].is_offshore }
+
 // Whether it has links to a sea that each stand for a link from every copy.
 pub fn Panel.has_labeled_links(self) -> Bool {
   @run.copies() > 1 and @sections.any(section => not section.sea_links().is_empty())
@@ -164,6 +167,7 @@ fn shown(sections: [Section], shown_position: [Size?], run: Run, at: Size) -> Se
   Section {
     shape,
     names: List.filled_by(first.size, index => name_ranges(first[index], last[index])),
+    is_offshore: sections[at].is_offshore,
   }
 }
 

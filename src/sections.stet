@@ -22,8 +22,8 @@ pub data JunctionShape { shares: Quantity, conflict: Conflict?, arms: List<Arm> 
 // The names of a junction, and of what's at the far end of each of its arms.
 pub data JunctionNames { junction: Text, arms: List<Text> }
 
-// Both lists have an item for each junction.
-pub data Section { shape: List<JunctionShape>, names: List<JunctionNames> }
+// Both lists have an item for each junction. An offshore section is a shared sea by itself.
+pub data Section { shape: List<JunctionShape>, names: List<JunctionNames>, is_offshore: Bool }
 
 // Where a junction is: in which section, and at which position within it.
 type Place { section: Size, junction: Size, is_offshore: Bool }
@@ -160,7 +160,10 @@ pub fn cut(graph: CausalGraph) -> List<Section> {
         == arms[..at].sum(named => named.count(each => leads_to(each.0, variety)))
     }
 
-    if junction.section == sections.size { sections.push(Section { shape: [], names: [] }) }
+    if junction.section == sections.size {
+      sections.push(Section { shape: [], names: [], is_offshore: junction.is_offshore })
+    }
+
     in_order = arms[at].sorted_by(((arm, _)) => arm.far_end.sort_key())
     edit section = sections[junction.section]
     section.shape.push(JunctionShape {
