@@ -6,6 +6,7 @@ import ./fold { Run }
 import ./lettering
 import ./model { Model }
 import ./multiplying
+import ./picture
 import ./reading { Drawing, Line, Symbol }
 import ./sections
 
@@ -18,12 +19,23 @@ const clear_water = 5.0  // Things that are any closer seem to touch.
 // A link, by the names of its symbols. The one with the causal stroke is named twice.
 pub data Bond { tail: Text, head: Text, stroked: Text, copies: Int? = none }
 
+// Draws a bridge, and returns the picture once it's been checked.
+pub fn drawing_of(bridge: Model, is_folded: Bool = true, title: Str = "Title") -> Drawing {
+  checked(picture.draw(title, analysis.graph_of(bridge), is_folded), bridge, is_folded)
+}
+
+// Reads a bridge's picture back, and expects it to have no faults.
+pub fn checked(svg: Str, bridge: Model, is_folded: Bool) -> Drawing {
+  drawing = reading.read_svg(svg)
+  expect faults(drawing, bridge, is_folded) == []
+  drawing
+}
+
 // Says what's wrong with a bridge's picture, if anything.
-pub fn faults(svg: Str, bridge: Model, is_folded: Bool) -> List<Text> {
+fn faults(drawing: Drawing, bridge: Model, is_folded: Bool) -> List<Text> {
   graph = berths.arranged(analysis.graph_of(bridge), is_folded)
   all_sections = sections.cut(graph)
   runs = if is_folded { fold.folded(all_sections) } else { fold.unfolded(all_sections) }
-  drawing = reading.read_svg(svg)
   drawn = drawing.lines.map(line => bond_of(drawing, line))
   var found = List<Text>()
   for at, line in drawing.lines { found += line_faults(drawing, line, drawn[at]) }

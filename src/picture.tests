@@ -1,35 +1,27 @@
-import ./analysis
-import ./legibility
-import ./model { Model }
+import ./legibility { drawing_of }
 import ./parser
 import ./patterns { Pattern }
-import ./reading
 import ./samples
-
-fn expect_legible(bridge: Model, is_folded: Bool = true) {
-  svg = draw("Title", analysis.graph_of(bridge), is_folded)
-  expect legibility.faults(svg, bridge, is_folded) == []
-}
 
 test "any small bridge's picture is its graph" {
   is_folded = each(true, false)
-  for seed in 0..500 { expect_legible(samples.tangle(seed), is_folded) }
+  for seed in 0..500 { _ = drawing_of(samples.tangle(seed), is_folded) }
 }
 
 test "a large bridge's picture is its graph" {
-  for seed in 0..60 { expect_legible(samples.sprawl(seed)) }
+  for seed in 0..60 { _ = drawing_of(samples.sprawl(seed)) }
 }
 
 test "a picture is its graph where cables pass over folds" {
-  for seed in 0..200 { expect_legible(parser.parse(samples.patchy_chain(seed))) }
+  for seed in 0..200 { _ = drawing_of(parser.parse(samples.patchy_chain(seed))) }
 }
 
 test "a picture is its graph where junctions are busy" {
-  for seed in 0..100 { expect_legible(parser.parse(samples.busy(seed))) }
+  for seed in 0..100 { _ = drawing_of(parser.parse(samples.busy(seed))) }
 }
 
 test "a picture is its graph when there are dampers of 0" {
-  for seed in 0..200 { expect_legible(samples.slack(seed)) }
+  for seed in 0..200 { _ = drawing_of(samples.slack(seed)) }
 }
 
 test "a junction has room for any number of links, on the backbone or off it" {
@@ -40,12 +32,12 @@ test "a junction has room for any number of links, on the backbone or off it" {
     "joint j\{i}\nspring k\{i} hub j\{i}\ndamper d\{i} j\{i} ground",
   )
   for count in [1, 2, 3, 4, 5, 8, 12, 13, 60] {
-    expect_legible(parser.parse("{hub}repeat 1 to {count}\n{spoke}\nend"))
+    _ = drawing_of(parser.parse("{hub}repeat 1 to {count}\n{spoke}\nend"))
   }
 }
 
 test "two cables to one pontoon arrive apart" {
-  expect_legible(
+  _ = drawing_of(
     parser.parse(samples.chain(4) + "spring a p1 p4\nspring b p2 p4"),
     is_folded: false,
   )
@@ -58,10 +50,7 @@ test "a repeated pattern's picture multiplies out to its graph, even if one copy
     pattern = Pattern(seed)
     count = 4 + seed % 7
     text = if has_flaw { pattern.with_flaw(count, seed + 1000) } else { pattern.repeated(count) }
-    bridge = parser.parse(text)
-    svg = draw("Title", analysis.graph_of(bridge), true)
-    expect legibility.faults(svg, bridge, true) == []
-    drawing = reading.read_svg(svg)
+    drawing = drawing_of(parser.parse(text))
     if not drawing.frames.is_empty() { folded_count += 1 }
     if drawing.warnings.any(warning => warning.contains("…")) { with_folded_conflicts += 1 }
   }
@@ -76,8 +65,7 @@ test "names in capitals don't run together" {
     spring MOORING_NORTH_MAIN m ground 1
     damper DAMPER_WEST_MAIN m ground 1
     """)
-  svg = draw("Title", analysis.graph_of(bridge), true)
-  captions = reading.read_svg(svg).captions
+  captions = drawing_of(bridge).captions
   for at, caption in captions { expect captions[..at].all(other => other.gap(caption) > 5.0) }
 }
 
@@ -89,13 +77,11 @@ test "a name or a title has room, whichever letter it's made of" {
   bridge = parser.parse(
     "repeat 1 to 2\nmass {word}\{i}\nmotion {word}u\{i} {word}\{i}\nmotion v\{i} {word}\{i}\nend"
   )
-  expect_legible(bridge)
-
-  plain = parser.parse("mass m")
-  expect legibility.faults(draw(word, analysis.graph_of(plain), true), plain, true) == []
+  _ = drawing_of(bridge)
+  _ = drawing_of(parser.parse("mass m"), title: word)
 }
 
-test "a fold's count can have several digits" { expect_legible(parser.parse(samples.chain(1003))) }
+test "a fold's count can have several digits" { _ = drawing_of(parser.parse(samples.chain(1003))) }
 
 test "symbols that mean different things have different colors" {
   fills = ["speed circle", "force circle", "conflict circle"].map(selector => fill_of(selector))

@@ -7,7 +7,7 @@ import ./parser
 import ./sections { Section }
 
 // Lists each link as its two ends. A junction is written as its symbol and its name.
-pub fn outline(graph: BondGraph) -> List<Text> {
+pub fn link_ends(graph: BondGraph) -> List<Text> {
   labels: List<Text> = graph.junctions.map(junction => "{junction.shares.symbol}:{junction.name}")
   graph.links.map(link => match link.target {
     :junction(target) => "{labels[link.junction]} {labels[target]}"

@@ -2,7 +2,7 @@ import random
 import ./analysis
 import ./berths
 import ./fold
-import ./legibility
+import ./legibility { drawing_of }
 import ./parser
 import ./picture
 import ./reading { Drawing }
@@ -25,13 +25,6 @@ test "a shared sea is a joint with a motion that's joined directly to two masses
   expect sea_names("mass a\nmass b\nmass s\nmotion u s\nspring k a s\nspring q b s") == []
 }
 
-// A bridge's picture, once it's been checked against the graph and the rules for reading it.
-fn drawing_of(text: Str, is_folded: Bool = true) -> Drawing {
-  svg = picture.draw("Title", graph_of(text), is_folded)
-  expect legibility.faults(svg, parser.parse(text), is_folded) == []
-  reading.read_svg(svg)
-}
-
 // The components between a pontoon and a shared sea that aren't drawn between that pontoon's
 // neighbors. In the samples, a joint on the way to a sea has that sea's name at the end of its own.
 fn strays(text: Str, drawing: Drawing) -> List<Text> {
@@ -52,11 +45,11 @@ fn strays(text: Str, drawing: Drawing) -> List<Text> {
 
 test "a float is drawn with its own pontoon" {
   text = each(samples.on_one_sea(6), samples.on_seas(4, 3, 3), samples.on_seas(5, 3, 1))
-  expect strays(text, drawing_of(text, each(true, false))) == []
+  expect strays(text, drawing_of(parser.parse(text), each(true, false))) == []
 }
 
 test "unfolded, a sea is in the water, just before its first pontoon" {
-  drawing = drawing_of(samples.on_seas(2, 2, 2), is_folded: false)
+  drawing = drawing_of(parser.parse(samples.on_seas(2, 2, 2)), is_folded: false)
   tiles = drawing.symbols.filter(symbol => symbol.letter is "I" | "Sf")
   expect tiles.sorted_by(tile => tile.center.x).map(tile => (tile.name, tile.center.y > 0.0)) == [
     ("swell0", true),
@@ -72,7 +65,7 @@ test "floats are with their pontoons on any seas, and the picture is still the g
   set_time_limit(120s)
   for seed in 0..150 {
     text = samples.seaway(seed)
-    expect strays(text, drawing_of(text, is_folded: false)) == []
+    expect strays(text, drawing_of(parser.parse(text), is_folded: false)) == []
   }
 }
 
@@ -80,7 +73,7 @@ test "a folded picture of any seas multiplies out to its graph" {
   set_time_limit(120s)
   var labeled_count = 0
   for seed in 0..300 {
-    if not drawing_of(samples.seaway(seed)).labels.is_empty() { labeled_count += 1 }
+    if not drawing_of(parser.parse(samples.seaway(seed))).labels.is_empty() { labeled_count += 1 }
   }
 
   expect labeled_count > 100
@@ -107,8 +100,8 @@ test "arranging a graph changes none of its junctions or links" {
 }
 
 // The pontoons from left to right, each with the count of its frame, and then the links' labels.
-fn outline(text: Str) -> Text {
-  drawing = drawing_of(text)
+fn folds_of(text: Str) -> Text {
+  drawing = drawing_of(parser.parse(text))
   hulls: List<Text> = drawing.symbols.filter(symbol => symbol.letter == "I").map(hull => {
     frame = drawing.frame_around(hull) else return hull.name
     "{hull.name}×{drawing.frames[frame].copies}"
@@ -118,12 +111,12 @@ fn outline(text: Str) -> Text {
 }
 
 test "like pontoons on one sea fold, and so does the first if it's like the rest" {
-  expect outline(samples.on_one_sea(100)) == "p1 p2×98 p100 [98]"
-  expect outline(samples.on_seas(1, 1001, 1)) == "p1×1001 [1001]"
+  expect folds_of(samples.on_one_sea(100)) == "p1 p2×98 p100 [98]"
+  expect folds_of(samples.on_seas(1, 1001, 1)) == "p1×1001 [1001]"
 }
 
 test "pontoons on different seas don't fold together" {
-  expect outline(samples.on_seas(2, 6, 6)) == "p1×6 p7×6 [6, 6]"
+  expect folds_of(samples.on_seas(2, 6, 6)) == "p1×6 p7×6 [6, 6]"
 }
 
 test "a pattern of pontoons that take turns on two seas folds as one" {
@@ -139,45 +132,45 @@ test "a pattern of pontoons that take turns on two seas folds as one" {
     spring q\{i} b\{i} sea_b
     end
     """
-  expect outline(text) == "a1×5 b1×5 [5, 5]"
+  expect folds_of(text) == "a1×5 b1×5 [5, 5]"
 }
 
 test "a float of another kind, value or direction of cause stays out of a fold" {
   odd = each("damper float5_0 p5 sea0 1", "spring float5_0 p5 sea0 2")
-  expect outline(samples.on_seas(1, 9, 1).replace("spring float5_0 p5 sea0 1", odd))
+  expect folds_of(samples.on_seas(1, 9, 1).replace("spring float5_0 p5 sea0 1", odd))
     == "p1×4 p5 p6×4 [4, 4]"
 
   // b and c are built alike, but b is driven through a strut, and c sets its own speed.
   rest = "joint sea\nmotion u sea\nmass a\nmass b\nmass c\nmass d\nspring k b c\nspring q c d\n"
     + "damper e b sea\ndamper f c sea\n"
-  expect outline(rest + "damper s a b") == "a b×2 d [2]"
-  expect outline(rest + "strut s a b") == "a b c d []"
+  expect folds_of(rest + "damper s a b") == "a b×2 d [2]"
+  expect folds_of(rest + "strut s a b") == "a b c d []"
 }
 
 test "moorings that lead to the sea fold with their pontoons" {
   moorings = "repeat 1 to 9\njoint j\{i}\nspring k\{i} p\{i} j\{i}\ndamper d\{i} j\{i} sea0\nend"
 
   // p1's mooring is measured from the pontoon, and the others from the sea.
-  expect outline(samples.on_seas(1, 9, 1) + moorings) == "p1 p2×8 [8, 8]"
+  expect folds_of(samples.on_seas(1, 9, 1) + moorings) == "p1 p2×8 [8, 8]"
 }
 
 test "seas that repeat are folded with their pontoons" {
-  expect outline(samples.on_seas(6, 2, 2)) == "p1×6 p2×6 []"
-  expect outline(samples.on_seas(6, 2, 2) + samples.deck(12)) == "p1 p2×5 p3×5 p12 []"
-  expect outline(samples.on_seas(8, 2, 1)) == "p1 p2×7 p9 []"
+  expect folds_of(samples.on_seas(6, 2, 2)) == "p1×6 p2×6 []"
+  expect folds_of(samples.on_seas(6, 2, 2) + samples.deck(12)) == "p1 p2×5 p3×5 p12 []"
+  expect folds_of(samples.on_seas(8, 2, 1)) == "p1 p2×7 p9 []"
 }
 
 test "a fold can repeat some seas and share another" {
   tide = "joint sea\nmotion tide sea\nrepeat 1 to 12\ndamper d\{i} p\{i} sea\nend\n"
-  expect outline(samples.on_seas(6, 2, 2) + tide) == "p1×6 p2×6 [6, 6]"
-  expect outline(samples.on_seas(2, 6, 6) + tide) == "p1×6 p7×6 [6, 6, 6, 6]"
+  expect folds_of(samples.on_seas(6, 2, 2) + tide) == "p1×6 p2×6 [6, 6]"
+  expect folds_of(samples.on_seas(2, 6, 6) + tide) == "p1×6 p7×6 [6, 6, 6, 6]"
 }
 
 test "seas of one size can be repeated along one stretch, and shared along another" {
   rest = "repeat 1 to 2\njoint sea_\{i}\nmotion u\{i} sea_\{i}\nend\n"
     + "repeat 1 to 3\nmass a\{i} 5\nspring k\{i} a\{i} sea_1\nend\n"
     + "repeat 1 to 3\nmass b\{i} 5\nspring q\{i} b\{i} sea_2\nend\n"
-  expect outline(samples.on_seas(5, 3, 3) + rest) == "p1×5 p2×5 p3×5 a1×3 b1×3 [3, 3]"
+  expect folds_of(samples.on_seas(5, 3, 3) + rest) == "p1×5 p2×5 p3×5 a1×3 b1×3 [3, 3]"
 }
 
 fn drawn_pontoons(graph: CausalGraph) -> Int {
@@ -203,7 +196,7 @@ test "a row of seas with one odd float is drawn no longer than if they were plai
   for line in row.lines().filter(line => line.starts_with("spring float")) {
     text = row.replace(line, "{line}0")
     expect_no_longer(text)
-    _ = drawing_of(text)
+    _ = drawing_of(parser.parse(text))
   }
 }
 
@@ -214,22 +207,22 @@ test "a longer copy in one trial of the seas doesn't lead to a longer picture" {
     text.add("repeat {first} to {first + 3}\nspring float\{i} p\{i} sea{first}\nend\n")
   }
 
-  expect drawing_of(text).symbols.count(symbol => symbol.letter == "I") == 9
+  expect drawing_of(parser.parse(text)).symbols.count(symbol => symbol.letter == "I") == 9
 }
 
 test "a braced deck on one sea takes a longer copy if that draws fewer pontoons" {
   braces = "repeat 1 to 23\nspring brace\{i} p\{i} p\{i+3}\nend\n"
-  expect outline(samples.on_one_sea(26) + braces)
+  expect folds_of(samples.on_one_sea(26) + braces)
     == "p1 p2 p3 p4×5 p5×5 p6×5 p7×5 p24 p25 p26 [5, 5, 5, 5]"
 }
 
 test "floats leave their pontoons only on the seas whose fold needs that" {
   row = samples.on_seas(6, 2, 2).replace("p2 sea0 1", "p2 sea0 7") + samples.deck(12)
-  expect outline(row) == "p1 p2×5 p3×5 p12 []"
-  expect strays(row, drawing_of(row)) == ["float4_1"]
+  expect folds_of(row) == "p1 p2×5 p3×5 p12 []"
+  expect strays(row, drawing_of(parser.parse(row))) == ["float4_1"]
 
   more = "joint sea\nmotion u sea\nmass pa\nmass pb\nspring k pa sea\nspring q pb sea\n"
-  expect outline(row + more) == "p1 p2×5 p3×5 p12 pa×2 [2]"
+  expect folds_of(row + more) == "p1 p2×5 p3×5 p12 pa×2 [2]"
 }
 
 test "no float leaves its pontoon if every sea can go inshore without a longer picture" {

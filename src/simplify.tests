@@ -4,29 +4,29 @@ import ./parser
 import ./physics
 import ./samples
 
-fn simple_outline(text: Str) -> Text {
-  samples.outline(simplified(build.from_model(parser.parse(text)))).join(", ")
+fn simplified_links(text: Str) -> Text {
+  samples.link_ends(simplified(build.from_model(parser.parse(text)))).join(", ")
 }
 
 test "all that holds a mass to the ground ends up on the mass's junction" {
-  expect simple_outline("anchor shore\nmass m\nspring k shore m\ndamper d m ground\nwave w m")
+  expect simplified_links("anchor shore\nmass m\nspring k shore m\ndamper d m ground\nwave w m")
     == "1:m m, 1:m k, 1:m d, 1:m w"
 }
 
 test "one spring between masses needs one junction, and a damper beside it needs another" {
-  expect simple_outline("mass a\nmass b\nspring k a b")
+  expect simplified_links("mass a\nmass b\nspring k a b")
     == "1:a 0:a–b, 0:a–b 1:b, 0:a–b k, 1:a a, 1:b b"
-  expect simple_outline("mass a\nmass b\nspring k a b\ndamper d a b")
+  expect simplified_links("mass a\nmass b\nspring k a b\ndamper d a b")
     == "1:a 0:a–b, 0:a–b 1:a–b, 0:a–b 1:b, 1:a–b k, 1:a–b d, 1:a a, 1:b b"
 }
 
 test "components in series share one force" {
-  expect simple_outline("mass m\njoint x\njoint y\nspring k m x\ndamper d x y\nspring q y ground")
+  expect simplified_links("mass m\njoint x\njoint y\nspring k m x\ndamper d x y\nspring q y ground")
     == "1:m 0:m–x, 0:m–x k, 1:m m, 0:m–x d, 0:m–x q"
 }
 
 test "a motion drives its spring directly" {
-  expect simple_outline("mass m\njoint sea\nmotion v sea\nspring k sea m")
+  expect simplified_links("mass m\njoint sea\nmotion v sea\nspring k sea m")
     == "0:m–sea 1:m, 0:m–sea k, 1:m m, 0:m–sea v"
 }
 

@@ -3,31 +3,31 @@ import server/scenarios { CommandResult, read_file, run_command, write_file }
 import ../legibility
 import ../main { stores, undamped_buoy, with_tool }
 import ../parser
-import ../reading
+import ../reading { Drawing }
 import ../samples
 
 // The picture of a model, up to its legend, which has symbols of its own.
-fn drawing(arguments: Str, model: Str) -> Text {
+fn printed_svg(arguments: Str, model: Str) -> Text {
   outcome = run_command(arguments, input: model)
   expect outcome.exit_code == 0
   outcome.stdout.cut_text("<g class='legend'>").0
 }
 
-fn expect_legible(model: Str, summary: Str, is_folded: Bool = true) {
+// The picture that the command saves, once it and the counts beside it have been checked.
+fn saved_drawing(model: Str, summary: Str, is_folded: Bool = true) -> Drawing {
   write_file("model.bridge", model)
   flag = if is_folded { "" } else { " --unfolded" }
   expect run_command("model.bridge{flag} -o out.svg") == CommandResult { stderr: "{summary}\n" }
   svg = read_file("out.svg") else panic("the picture wasn't saved")
-  expect legibility.faults(svg, parser.parse(model), is_folded) == []
+  legibility.checked(svg, parser.parse(model), is_folded)
 }
 
-// The counts on the frames and on the links of the picture that was just saved, and its pontoons.
-fn saved_folds() -> (List<Int>, List<Int>, List<Text>) {
-  saved = reading.read_svg(read_file("out.svg") else panic("the picture wasn't saved"))
+// The counts on a picture's frames and on its links, and its pontoons.
+fn counts_and_pontoons(drawing: Drawing) -> (List<Int>, List<Int>, List<Text>) {
   (
-    saved.frames.map(frame => frame.copies),
-    saved.lines.filter_map(line => line.copies),
-    saved.symbols.filter(symbol => symbol.letter == "I").map(symbol => symbol.name),
+    drawing.frames.map(frame => frame.copies),
+    drawing.lines.filter_map(line => line.copies),
+    drawing.symbols.filter(symbol => symbol.letter == "I").map(symbol => symbol.name),
   )
 }
 
@@ -57,7 +57,7 @@ test "five pontoons on a sea get just this picture, byte for byte" with scenario
 
 test "--unfolded draws every section" with scenarios {
   with_tool(() => {
-    svg = drawing("- --unfolded", samples.chain(9))
+    svg = printed_svg("- --unfolded", samples.chain(9))
     expect svg.count("class='component independent'") == 17 and svg.count("class='link'") == 33
     expect not svg.contains("class='fold'")
   })
@@ -65,7 +65,7 @@ test "--unfolded draws every section" with scenarios {
 
 test "marks conflicts and dependent stores, and escapes the title" with scenarios {
   with_tool(() => {
-    svg = drawing("-", "title <a> & b\nmass m\nmotion u m\nmotion v m\nmass n")
+    svg = printed_svg("-", "title <a> & b\nmass m\nmotion u m\nmotion v m\nmass n")
     expect svg.count("class='junction conflict'") == 1
       and svg.count("class='component dependent'") == 1
     expect svg.contains(">Conflict at 1-junction m: several links set the speed<")
@@ -76,8 +76,7 @@ test "marks conflicts and dependent stores, and escapes the title" with scenario
 test "draws a damper of 0 as an R, with its name and its value" with scenarios {
   model = undamped_buoy.replace("ground 0", "ground {each("0", "0.0", "0e5", "-0")}")
   with_tool(() => {
-    expect_legible(model, stores(2))
-    saved = reading.read_svg(read_file("out.svg") else panic("the picture wasn't saved"))
+    saved = saved_drawing(model, stores(2))
     expect saved.symbols.filter(symbol => symbol.letter == "R").map(symbol => symbol.caption)
       == [["drag", "0 N·s/m"]]
   })
@@ -85,31 +84,37 @@ test "draws a damper of 0 as an R, with its name and its value" with scenarios {
 
 test "links reach their junctions when pontoons ride on one sea" with scenarios {
   (count, store_count) = each((4, 13), (12, 37))
-  with_tool(() => expect_legible(samples.on_one_sea(count), stores(store_count)))
+  with_tool(() => {
+    _ = saved_drawing(samples.on_one_sea(count), stores(store_count))
+  })
 }
 
 test "links reach a pontoon with two moorings" with scenarios {
-  with_tool(() => expect_legible(samples.moored(2), stores(41)))
+  with_tool(() => { _ = saved_drawing(samples.moored(2), stores(41)) })
 }
 
 test "links reach a pontoon with four moorings, unfolded" with scenarios {
-  with_tool(() => expect_legible(samples.moored(4), stores(57), is_folded: false))
+  with_tool(() => {
+    _ = saved_drawing(samples.moored(4), stores(57), is_folded: false)
+  })
 }
 
 test "a tower's stays keep clear of the components that they pass" with scenarios {
-  with_tool(() => expect_legible(samples.stayed(6), stores(27)))
+  with_tool(() => { _ = saved_drawing(samples.stayed(6), stores(27)) })
 }
 
 test "links reach a sea that two motions contest" with scenarios {
   summary = "10 independent energy stores, 0 dependent, 1 conflict (so the counts are provisional)"
-  with_tool(() => expect_legible(samples.on_one_sea(3) + "motion tide sea\n", summary))
+  with_tool(() => {
+    _ = saved_drawing(samples.on_one_sea(3) + "motion tide sea\n", summary)
+  })
 }
 
 // Folds.
 
 test "draws repeated sections once, and counts all of their stores" with scenarios {
   with_tool(() => {
-    svg = drawing("-", samples.chain(9))
+    svg = printed_svg("-", samples.chain(9))
     expect svg.contains(">17 independent energy stores, 0 dependent, 0 conflicts<")
     expect svg.contains(">× 7<") and svg.count("class='pontoon'") == 3
     expect svg.count("class='link'") == 9
@@ -131,16 +136,16 @@ test "a braced deck is drawn with no more pontoons than it needs" with scenarios
 
     """
   with_tool(() => {
-    expect_legible(model, stores(store_count))
-    (frames, _, pontoons) = saved_folds()
+    saved = saved_drawing(model, stores(store_count))
+    (frames, _, pontoons) = counts_and_pontoons(saved)
     expect frames == [copies] and pontoons.size == drawn
   })
 }
 
 test "a hundred pontoons on one sea are drawn as three" with scenarios {
   with_tool(() => {
-    expect_legible(samples.on_one_sea(100), stores(301))
-    expect saved_folds() == ([98], [98], ["p1", "p2", "p100"])
+    saved = saved_drawing(samples.on_one_sea(100), stores(301))
+    expect counts_and_pontoons(saved) == ([98], [98], ["p1", "p2", "p100"])
   })
 }
 
@@ -165,8 +170,8 @@ const two_seas = """
 
 test "pontoons on an inner and an outer sea fold apart" with scenarios {
   with_tool(() => {
-    expect_legible(two_seas + samples.deck(12), stores(37))
-    expect saved_folds() == ([5, 5], [5, 5], ["p1", "p2", "p7", "p12"])
+    saved = saved_drawing(two_seas + samples.deck(12), stores(37))
+    expect counts_and_pontoons(saved) == ([5, 5], [5, 5], ["p1", "p2", "p7", "p12"])
   })
 }
 
@@ -188,8 +193,8 @@ const one_stiff_float = """
 
 test "a pontoon with a stiffer float stands between two folds" with scenarios {
   with_tool(() => {
-    expect_legible(one_stiff_float + samples.deck(12), stores(37))
-    expect saved_folds() == ([4, 5], [4, 5], ["p1", "p2", "p6", "p7", "p12"])
+    saved = saved_drawing(one_stiff_float + samples.deck(12), stores(37))
+    expect counts_and_pontoons(saved) == ([4, 5], [4, 5], ["p1", "p2", "p6", "p7", "p12"])
   })
 }
 
@@ -197,8 +202,8 @@ test "a contested sea is drawn once, however many pontoons are folded on it" wit
   model = samples.on_one_sea(12).replace("swell sea\n", "swell sea\nmotion tide sea\n")
   summary = "37 independent energy stores, 0 dependent, 1 conflict (so the counts are provisional)"
   with_tool(() => {
-    expect_legible(model, summary)
-    expect saved_folds() == ([10], [10], ["p1", "p2", "p12"])
+    saved = saved_drawing(model, summary)
+    expect counts_and_pontoons(saved) == ([10], [10], ["p1", "p2", "p12"])
     expect read_file("out.svg")?.count("class='junction conflict'") == 1
   })
 }
@@ -217,7 +222,7 @@ const sea_for_each_pair = """
 
 test "pairs that each have a sea fold along with it" with scenarios {
   with_tool(() => {
-    expect_legible(sea_for_each_pair, stores(30))
-    expect saved_folds() == ([6], [], ["port1", "star1"])
+    saved = saved_drawing(sea_for_each_pair, stores(30))
+    expect counts_and_pontoons(saved) == ([6], [], ["port1", "star1"])
   })
 }
