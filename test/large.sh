@@ -1,6 +1,7 @@
 #!/bin/sh
 # Runs bridges far larger than a real one through the built program, $PROGRAM.
 set -eu
+. "$(dirname "$0")/helpers.sh"
 
 cat > long.bridge <<'MODEL'
 mass p0
@@ -15,19 +16,12 @@ grep -qF '× 99,999' long.svg
 "$PROGRAM" long.bridge --text > long.txt
 [ "$(grep -c 'shares one' long.txt)" = 200001 ]
 
-# Draws 100,000 pontoons in stretches of $1 like ones, and checks that looking for the folds takes
-# little longer than drawing them all does.
-expect_quick_search() {
-  awk -v size="$1" 'BEGIN { for (i = 0; i < 100000; i++) print "mass p" i, int(i / size) + 1 }' > row
-  began=$(date +%s)
-  "$PROGRAM" row --unfolded > /dev/null
-  allowed=$((4 * ($(date +%s) - began) + 5))
-  timeout "$allowed" "$PROGRAM" row > row.svg || { echo "stretches of $1 were too slow"; exit 1; }
-  [ "$(grep -c "class='pontoon'" row.svg)" = $((100000 / $1)) ]
-}
-
-expect_quick_search 1
-expect_quick_search 100
+# These are 100,000 pontoons, in stretches of like ones.
+for size in 1 100; do
+  awk -v size="$size" 'BEGIN { for (i = 0; i < 100000; i++) print "mass p" i, int(i / size) + 1 }' \
+    | expect_quick "stretches of $size"
+  [ "$(grep -c "class='pontoon'" folded.svg)" = $((100000 / size)) ]
+done
 
 # All of these joints simplify into one junction.
 printf 'mass j0\nrepeat 1 to 20000\njoint j{i}\nspring k{i} j{i-1} j{i}\nend\n' > series.bridge

@@ -1,13 +1,13 @@
 #!/bin/sh
 # Runs models that are at the limit on size, or over it, through the built program, $PROGRAM.
 set -eu
+. "$(dirname "$0")/helpers.sh"
 
 # Checks that the model on standard input is refused at line $1, and soon.
 expect_too_large() {
-  code=0
-  timeout 10 "$PROGRAM" - -o saved > out 2> err || code=$?
-  if [ "$code" != 1 ] || [ -s out ] || [ -e saved ] || ! grep -q "line $1: .*1,000,000" err; then
-    echo "expected a refusal at line $1, but got exit code $code: $(cat err)"
+  expect_exit 1 timeout 10 "$PROGRAM" - -o saved
+  if [ -s out ] || [ -e saved ] || ! grep -q "line $1: .*1,000,000" err; then
+    echo "expected a refusal at line $1 and no output, but got: $(cat err)"
     exit 1
   fi
 }

@@ -1,16 +1,7 @@
 #!/bin/sh
 # The built program, $PROGRAM, folds a long bridge in about the time that it takes to draw all of it.
 set -eu
-
-# Draws the model on standard input, which $1 describes, as folded.svg.
-expect_quick() {
-  cat > model
-  began=$(date +%s)
-  "$PROGRAM" model --unfolded > /dev/null
-  allowed=$((3 * ($(date +%s) - began) + 5))
-  timeout "$allowed" "$PROGRAM" model > folded.svg \
-    || { echo "$1: it wasn't drawn in $allowed s"; exit 1; }
-}
+. "$(dirname "$0")/helpers.sh"
 
 # Checks that folded.svg has $1 pontoons, and that its frames and links have the counts in $2.
 expect_folds() {
@@ -25,29 +16,30 @@ pontoons() {
   printf 'repeat %s to %s\nmass p{i} %s\nspring float{i} p{i} %s 6e6\nend\n' "$@"
 }
 
-deck() { printf 'repeat 2 to %s\nspring deck{i} p{i-1} p{i} 4e7\nend\n' "$1"; }
-sea() { printf 'joint sea\nmotion swell sea 0.4\n'; }
-
-{ sea; pontoons 1 100000 1.2e6 sea; deck 100000; echo 'spring mooring p25000 ground 2e6'; } \
-  | expect_quick 'one mooring'
+{
+  sea; pontoons 1 100000 1.2e6 sea; deck_springs 100000
+  echo 'spring mooring p25000 ground 2e6'
+} | expect_quick 'one mooring'
 expect_folds 5 '24,998 74,999 24,998 74,999'
 grep -qF '300,000 independent' folded.svg
 
 {
-  sea; pontoons 1 50000 1.2e6 sea; deck 50000
+  sea; pontoons 1 50000 1.2e6 sea; deck_springs 50000
   printf 'mass tower 1e7\nrepeat 25001 to 50000\nspring stay{i} tower p{i} 1e5\nend\n'
 } | expect_quick 'a stayed half'
 expect_folds 25003 '24,999 24,999'
 grep -qF '175,000 independent' folded.svg
 
 {
-  pontoons 1 100000 1.2e6 ground; deck 100000
+  pontoons 1 100000 1.2e6 ground; deck_springs 100000
   seq 1000 1000 100000 | sed 's/.*/spring mooring& p& ground 2e6/'
 } | expect_quick 'a mooring on every thousandth'
 expect_folds 201 "998$(seq 99 | sed 's/.*/ 999/' | tr -d '\n')"
 
-{ pontoons 1 50000 1.2e6 ground; pontoons 50001 100000 '{i+1000000}' ground; deck 100000; } \
-  | expect_quick 'a graded half'
+{
+  pontoons 1 50000 1.2e6 ground; pontoons 50001 100000 '{i+1000000}' ground
+  deck_springs 100000
+} | expect_quick 'a graded half'
 expect_folds 50002 '49,999'
 
 # Prints a deck of 50,000 pontoons for the seed $1. It has up to three stretches, each of which is

@@ -2,6 +2,7 @@
 # However the model reaches the built program, $PROGRAM, and however --out names it, it's kept.
 # So is any file whose name ends in .bridge.
 set -eu
+. "$(dirname "$0")/helpers.sh"
 
 printf 'mass a\n' > model
 cp model original
@@ -9,21 +10,17 @@ ln -s model symlink
 ln model hardlink
 names="model ./model $PWD/model symlink hardlink"
 
-# Runs the program on the model $1, with --out $2, and checks for the exit code $3.
+# Runs the program on the model $1, with --out $2. It has to exit with $3, and keep the model.
 expect_kept() {
-  code=0
-  "$PROGRAM" "$1" --out "$2" 2> err || code=$?
-  if [ "$code" != "$3" ] || ! cmp -s model original; then
-    echo "$1 --out $2: exit code $code, and the model begins: $(head -c 20 model)"
-    exit 1
-  fi
+  expect_exit "$3" "$PROGRAM" "$1" --out "$2"
+  cmp -s model original || { echo "$1 --out $2: the model begins: $(head -c 20 model)"; exit 1; }
 }
 
 for source in $names; do
   for operand in "$source" /dev/stdin -; do
     for out in $names; do
       expect_kept "$operand" "$out" 2 < "$source"
-      grep -qF 'would overwrite the model' err
+      expect_text err 'would overwrite the model'
     done
 
     # Any other file is saved, whether it's new or has the same bytes as the model.
@@ -31,7 +28,7 @@ for source in $names; do
     cp original twin
     for out in new twin; do
       expect_kept "$operand" "$out" 0 < "$source"
-      grep -qF '<svg' "$out"
+      expect_text "$out" '<svg'
     done
   done
 done
@@ -44,7 +41,7 @@ for name in a .bridge 'a b' a.svg "$(printf 'a\nb')" "$(printf 'a\377')" ''; do
   for out in "kept/$name" "$PWD/kept/$name" "kept/new$name" "missing/$name" "model/$name"; do
     for operand in model -; do
       cat model | expect_kept "$operand" "$out.bridge" 2
-      grep -qF -- "--out can't end in .bridge" err
+      expect_text err "--out can't end in .bridge"
       ls -il kept | cmp - before
     done
   done
@@ -54,5 +51,5 @@ done
 mkdir folder.bridge
 for out in a.bridge.svg a.bridges bridge folder.bridge/a; do
   expect_kept model "$out" 0
-  grep -qF '<svg' "$out"
+  expect_text "$out" '<svg'
 done
