@@ -1,7 +1,7 @@
-import ./parser
+import ./samples { model_of }
 
 fn order_of(text: Str) -> Text {
-  bridge = parser.parse(text)
+  bridge = model_of(text)
   sections(bridge)
     .map(section => section.map(point => bridge.points[point].name).join(" "))
     .join(" | ")

@@ -1,7 +1,7 @@
-import ./parser
+import ./samples { model_of }
 
 test "struts pass on the footing of the ground, a motion or a free body" {
-  found = of(parser.parse("""
+  found = of(model_of("""
     mass a
     mass b
     mass c

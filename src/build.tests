@@ -1,9 +1,8 @@
-import ./parser
 import ./physics
-import ./samples { link_ends }
+import ./samples { link_ends, model_of }
 
 test "two masses get their own junctions, and the components between them share a pair" {
-  graph = from_model(parser.parse("mass a\nmass b\ndamper d b a\nspring k a b"))
+  graph = from_model(model_of("mass a\nmass b\ndamper d b a\nspring k a b"))
   expect link_ends(graph) == [
     "1:a 0:a–b", "0:a–b 1:a–b", "0:a–b 1:b", "1:a–b k", "1:a–b d",
     "1:a 0:a", "0:a 1:a", "1:a a",
@@ -13,7 +12,7 @@ test "two masses get their own junctions, and the components between them share 
 }
 
 test "power leaves a driven joint" {
-  links = link_ends(from_model(parser.parse("mass a\njoint sea\nspring k a sea\nmotion v sea")))
+  links = link_ends(from_model(model_of("mass a\njoint sea\nspring k a sea\nmotion v sea")))
   expect links.has("1:sea 0:a–sea") and links.has("0:a–sea 1:a")
 }
 

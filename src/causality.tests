@@ -1,13 +1,12 @@
 import ./analysis { graph_of }
 import ./model { Model }
-import ./parser
 import ./patterns { Pattern }
 import ./physics
-import ./samples
+import ./samples { model_of }
 
 // Names the independent stores, the dependent stores and the conflicts.
 fn findings(text: Str) -> (Text, Text, Text) {
-  graph = graph_of(parser.parse(text))
+  graph = graph_of(model_of(text))
   var conflicts = List<Text>()
   for at, junction in graph.junctions {
     if graph.conflicts[at] is some(conflict) {
@@ -23,7 +22,7 @@ fn findings(text: Str) -> (Text, Text, Text) {
 }
 
 test "a mass sets its own speed, and all else on it sets a force" {
-  graph = graph_of(parser.parse("mass m\nspring k m ground\ndamper d m ground\nwave w m"))
+  graph = graph_of(model_of("mass m\nspring k m ground\ndamper d m ground\nwave w m"))
   expect graph.links.map(link => link.target_sets) == [:speed, :force, :force, :force]
   expect graph.conflicts == [none]
 }
@@ -91,7 +90,7 @@ test "conflicts and stores agree with Newton's laws on large bridges" {
 
 test "conflicts and stores agree with Newton's laws on bridges that repeat" {
   (with_conflicts, with_dependent_stores) = compare_with_newton(
-    List.filled_by(200, seed => parser.parse(Pattern(seed).with_flaw(5, seed + 1000)))
+    List.filled_by(200, seed => model_of(Pattern(seed).with_flaw(5, seed + 1000)))
   )
   expect with_conflicts > 20 and with_dependent_stores > 50
 }

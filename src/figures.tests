@@ -1,9 +1,8 @@
 import ./newton
-import ./parser
-import ./samples
+import ./samples { model_of }
 
 fn measured_at(text: Str, period: Period) -> Measured? {
-  bridge = parser.parse(text)
+  bridge = model_of(text)
   measure(bridge, Equations(bridge), period)
 }
 

@@ -1,19 +1,18 @@
 import ./analysis
 import ./model { Model }
-import ./parser
-import ./samples
+import ./samples { model_of }
 
 fn layout_of(bridge: Model) -> Layout { arrange(panels.of_graph(analysis.graph_of(bridge), true)) }
 
 test "a chain's junctions all lie along the backbone, from left to right" {
-  spots = layout_of(parser.parse(samples.chain(9))).junctions
+  spots = layout_of(model_of(samples.chain(9))).junctions
     .flat_map(section => section.map(junction => junction.spot))
   expect spots.size == 5 and spots.all(spot => spot.y == 0)
   expect spots.map(spot => spot.x).is_sorted()
 }
 
 test "a mooring hangs below the backbone" {
-  moored = parser.parse("mass m\njoint j\nspring k m j\ndamper d j ground")
+  moored = model_of("mass m\njoint j\nspring k m j\ndamper d j ground")
   expect layout_of(moored).junctions[0].map(junction => junction.spot.y) == [0, 138]
 }
 

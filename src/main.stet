@@ -10,7 +10,7 @@ import ./periods { Periods }
 import ./picture
 import ./report
 import ./response
-import ./statements { Mistake, Statement }
+import ./statements { Mistake }
 
 // Draws a model of a floating bridge as a bond graph, in SVG.
 data Options {
@@ -40,14 +40,6 @@ fn render(bridge: Model, graph: CausalGraph, options: Options) -> Text {
   picture.draw(bridge.title, graph, not options.unfolded)
 }
 
-fn read_statements(model: cli.FileOrDash) -> List<Statement> {
-  claim if succeeds { result.size <= 1_000_000 }
-
-  var input = io.reader_or_stdin(model.path()), reader = statements.Reader()
-  while input.next() is some(piece) { reader.add(piece) }
-  reader.finish()
-}
-
 fn run(options: Options) {
   // It's the bridge's own graph that's searched for conflicts, and a refusal leaves no output.
   claim before response.csv(solved, searched, _) {
@@ -58,8 +50,8 @@ fn run(options: Options) {
 
   claim before io.save_or_print(_, _) { options.response is none or response.csv returned _ }
 
-  needs_values = options.response is not none
-  bridge = parser.from_statements(read_statements(options.model), needs_values)
+  var input = io.reader_or_stdin(options.model.path())
+  bridge = parser.parse(() => input.next(), needs_values: options.response is not none)
   graph = analysis.graph_of(bridge)
   output = render(bridge, graph, options)
   io.save_or_print(options.out?.path(), add => add(output))

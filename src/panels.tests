@@ -1,8 +1,7 @@
 import ./analysis
-import ./parser
-import ./samples { chain }
+import ./samples { chain, model_of }
 
-fn panels_of(text: Str) -> List<Panel> { of_graph(analysis.graph_of(parser.parse(text)), true) }
+fn panels_of(text: Str) -> List<Panel> { of_graph(analysis.graph_of(model_of(text)), true) }
 
 test "a folded section is named for its first and last copies" {
   [_, middle, _] = panels_of(chain(9)) else panic("expected three panels")
@@ -23,7 +22,7 @@ test "the panels account for every component" {
       panel.run.copies() * arms.count(arm => arm.far_end is :component(_, _))
     })
 
-    expect accounted == parser.parse(text).components.size
+    expect accounted == model_of(text).components.size
   }
 }
 

@@ -16,13 +16,12 @@ type Parser {
   names: Map<Text, Named>,
 }
 
-pub fn parse(text: Str) -> Model { from_statements(statements.read(text)) }
-
-pub fn from_statements(lines: [Statement], needs_values: Bool = false) -> Model {
+// `next_piece` gives the model's text a piece at a time, and then none.
+pub fn parse<E>(next_piece: fn() -> List<u8>? fails E, needs_values: Bool) -> Model {
   claim if succeeds and needs_values { model.has_values(result) }
 
   var parser = Parser { names: Map.of_pairs([("ground", :anchor)]) }
-  for statement in lines { parser.read(statement) }
+  for statement in statements.read(next_piece) { parser.read(statement) }
   if parser.components.is_empty() {
     fail Mistake { line_number: none, message: "the model has no components" }
   }

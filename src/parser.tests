@@ -1,11 +1,13 @@
+import ./samples { model_of }
+
 // Returns the line number and the message that a model is refused with.
 fn refusal(text: Str) -> (Int?, Text) {
-  _ = parse(text) catch mistake { return (mistake.line_number, mistake.message) }
+  _ = model_of(text) catch mistake { return (mistake.line_number, mistake.message) }
   panic("the model was accepted")
 }
 
 test "reads each kind of line" {
-  bridge = parse("""
+  bridge = model_of("""
     title  Over the fjord  # a comment
     anchor shore
 
@@ -31,11 +33,11 @@ test "reads each kind of line" {
 }
 
 test "reads a file from a Windows editor" {
-  expect parse("\u{feff}mass a\r\nmass\tb\r\n") == parse("mass a\nmass b")
+  expect model_of("\u{feff}mass a\r\nmass\tb\r\n") == model_of("mass a\nmass b")
 }
 
 test "a comment ends at a carriage return" {
-  expect parse("mass a # west\rmass b\r") == parse("mass a\nmass b")
+  expect model_of("mass a # west\rmass b\r") == model_of("mass a\nmass b")
 }
 
 test "line endings and comments, in any mix, change neither a model nor its line numbers" {
@@ -45,7 +47,7 @@ test "line endings and comments, in any mix, change neither a model nor its line
     text.add(line + each("", " # note") + each("\n", "\r\n", "\r"))
   }
 
-  expect parse(text) == parse(lines.join("\n"))
+  expect model_of(text) == model_of(lines.join("\n"))
   expect refusal(text + "boat") == (5, "a line can't begin with boat")
 }
 
@@ -77,7 +79,7 @@ test "refuses a bad value" {
 
 test "a damper's value may be 0, however that's written" {
   word = each("0", "0.0", "0e5", "-0", "+0", "-0.00E-12", ".0", "00", "0e999")
-  value = parse("mass a\ndamper d a ground {word}").components[1].value else panic("it has one")
+  value = model_of("mass a\ndamper d a ground {word}").components[1].value else panic("it has one")
   expect value.bits() == 0
 }
 
@@ -86,7 +88,7 @@ test "a damper's value can't be below 0, and isn't rounded to it" {
   expect refusal("{damper} {each("-3e5", "-0.01", "-1e-999")}")
     == (2, "a damper's value can't be below 0")
   expect refusal("{damper} 1e-999") == (2, "1e-999 is too small to tell from 0")
-  expect parse("{damper} 0.5e-300").components[1].value == 5e-301
+  expect model_of("{damper} 0.5e-300").components[1].value == 5e-301
 }
 
 test "a spring's value has to be above 0" {
@@ -104,9 +106,9 @@ test "refuses a model that isn't physical" {
 }
 
 test "a repeat is the same as writing out each copy" {
-  expect parse("mass p0\nrepeat 1 to 2\nmass p\{i} 5\nspring k\{i}_\{i+10} p\{i-1} p\{i}\nend")
-    == parse("mass p0\nmass p1 5\nspring k1_11 p0 p1\nmass p2 5\nspring k2_12 p1 p2")
-  expect parse("repeat 7 to 7\nmass p\{i}\nend") == parse("mass p7")
+  expect model_of("mass p0\nrepeat 1 to 2\nmass p\{i} 5\nspring k\{i}_\{i+10} p\{i-1} p\{i}\nend")
+    == model_of("mass p0\nmass p1 5\nspring k1_11 p0 p1\nmass p2 5\nspring k2_12 p1 p2")
+  expect model_of("repeat 7 to 7\nmass p\{i}\nend") == model_of("mass p7")
 }
 
 test "refuses a bad repeat" {
@@ -131,7 +133,8 @@ test "a range that's too long is told the limit, but a short or an empty one isn
   expect refusal("repeat 1 to {huge}\nend") == (1, "this repeat is empty")
   expect refusal("repeat {huge} to {huge}\nmass p\{i}\nend")
     == (1, "expected: repeat FIRST to LAST, counting up from 0 or more")
-  expect parse("repeat 10000000000 to 10000000000\nmass p\{i}\nend") == parse("mass p10000000000")
+  expect model_of("repeat 10000000000 to 10000000000\nmass p\{i}\nend")
+    == model_of("mass p10000000000")
 }
 
 test "refuses a bad counter" {
@@ -145,5 +148,5 @@ test "a damaged model is read or refused, without a panic" (position: u16, new_b
     copy "anchor a\nmass p0 2\nrepeat 1 to 3\njoint p\{i}\nspring k\{i} p\{i-1} p\{i}\nend".bytes
   index = Int(position) % input.size
   if new_byte is some(byte) { input[index] = byte } else { input.truncate(index) }
-  _ = parse(input.utf8_lossy()) catch mistake { expect not mistake.message.is_empty() }
+  _ = model_of(input.utf8_lossy()) catch mistake { expect not mistake.message.is_empty() }
 }

@@ -1,7 +1,6 @@
 import ./legibility { drawing_of }
-import ./parser
 import ./patterns { Pattern }
-import ./samples
+import ./samples { model_of }
 
 test "any small bridge's picture is its graph" {
   is_folded = each(true, false)
@@ -13,11 +12,11 @@ test "a large bridge's picture is its graph" {
 }
 
 test "a picture is its graph where cables pass over folds" {
-  for seed in 0..200 { _ = drawing_of(parser.parse(samples.patchy_chain(seed))) }
+  for seed in 0..200 { _ = drawing_of(model_of(samples.patchy_chain(seed))) }
 }
 
 test "a picture is its graph where junctions are busy" {
-  for seed in 0..100 { _ = drawing_of(parser.parse(samples.busy(seed))) }
+  for seed in 0..100 { _ = drawing_of(model_of(samples.busy(seed))) }
 }
 
 test "a picture is its graph when there are dampers of 0" {
@@ -32,15 +31,12 @@ test "a junction has room for any number of links, on the backbone or off it" {
     "joint j\{i}\nspring k\{i} hub j\{i}\ndamper d\{i} j\{i} ground",
   )
   for count in [1, 2, 3, 4, 5, 8, 12, 13, 60] {
-    _ = drawing_of(parser.parse("{hub}repeat 1 to {count}\n{spoke}\nend"))
+    _ = drawing_of(model_of("{hub}repeat 1 to {count}\n{spoke}\nend"))
   }
 }
 
 test "two cables to one pontoon arrive apart" {
-  _ = drawing_of(
-    parser.parse(samples.chain(4) + "spring a p1 p4\nspring b p2 p4"),
-    is_folded: false,
-  )
+  _ = drawing_of(model_of(samples.chain(4) + "spring a p1 p4\nspring b p2 p4"), is_folded: false)
 }
 
 test "a repeated pattern's picture multiplies out to its graph, even if one copy is a little off" {
@@ -50,7 +46,7 @@ test "a repeated pattern's picture multiplies out to its graph, even if one copy
     pattern = Pattern(seed)
     count = 4 + seed % 7
     text = if has_flaw { pattern.with_flaw(count, seed + 1000) } else { pattern.repeated(count) }
-    drawing = drawing_of(parser.parse(text))
+    drawing = drawing_of(model_of(text))
     if not drawing.frames.is_empty() { folded_count += 1 }
     if drawing.warnings.any(warning => warning.contains("…")) { with_folded_conflicts += 1 }
   }
@@ -59,7 +55,7 @@ test "a repeated pattern's picture multiplies out to its graph, even if one copy
 }
 
 test "names in capitals don't run together" {
-  bridge = parser.parse("""
+  bridge = model_of("""
     mass m
     spring k m ground
     spring MOORING_NORTH_MAIN m ground 1
@@ -74,14 +70,14 @@ test "a name or a title has room, whichever letter it's made of" {
   word = "{letters[each(0..letters.size)]}".repeat(each(8, 200))
 
   // These names are in captions that are side by side, in a fold, and in a conflict's warning.
-  bridge = parser.parse(
+  bridge = model_of(
     "repeat 1 to 2\nmass {word}\{i}\nmotion {word}u\{i} {word}\{i}\nmotion v\{i} {word}\{i}\nend"
   )
   _ = drawing_of(bridge)
-  _ = drawing_of(parser.parse("mass m"), title: word)
+  _ = drawing_of(model_of("mass m"), title: word)
 }
 
-test "a fold's count can have several digits" { _ = drawing_of(parser.parse(samples.chain(1003))) }
+test "a fold's count can have several digits" { _ = drawing_of(model_of(samples.chain(1003))) }
 
 test "symbols that mean different things have different colors" {
   fills = ["speed circle", "force circle", "conflict circle"].map(selector => fill_of(selector))

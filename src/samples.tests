@@ -6,6 +6,12 @@ import ./model { Component, Model }
 import ./parser
 import ./sections { Section }
 
+// Reads a model as the command does, with all of its text in one piece.
+pub fn model_of(text: Str) -> Model {
+  var unread: List<u8>? = copy text.bytes
+  parser.parse(() => unread.take(), needs_values: false)
+}
+
 // Lists each link as its two ends. A junction is written as its symbol and its name.
 pub fn link_ends(graph: BondGraph) -> List<Text> {
   labels: List<Text> = graph.junctions.map(junction => "{junction.shares.symbol}:{junction.name}")
@@ -40,7 +46,7 @@ pub fn tangle(seed: Size) -> Model {
       })
     }
 
-    return parser.parse(text) catch mistake {
+    return model_of(text) catch mistake {
       if not mistake.message.starts_with("nothing connects") { panic("a sample is malformed") }
       continue
     }
@@ -81,12 +87,10 @@ pub fn sprawl(seed: Size) -> Model {
     )
   }
 
-  parser.parse(text) catch _ { panic("a sample is malformed") }
+  model_of(text) catch _ { panic("a sample is malformed") }
 }
 
-pub fn sections_of(text: Str) -> List<Section> {
-  sections.cut(analysis.graph_of(parser.parse(text)))
-}
+pub fn sections_of(text: Str) -> List<Section> { sections.cut(analysis.graph_of(model_of(text))) }
 
 // Masses p1, p2 and so on, each joined to the next by a spring.
 pub fn chain(count: Int) -> Text {

@@ -3,13 +3,12 @@ import ./analysis
 import ./berths
 import ./fold
 import ./legibility { drawing_of }
-import ./parser
 import ./picture
 import ./reading { Drawing }
-import ./samples
+import ./samples { model_of }
 import ./sections
 
-fn graph_of(text: Str) -> CausalGraph { analysis.graph_of(parser.parse(text)) }
+fn graph_of(text: Str) -> CausalGraph { analysis.graph_of(model_of(text)) }
 
 fn sea_names(text: Str) -> List<Text> {
   graph = graph_of(text)
@@ -28,7 +27,7 @@ test "a shared sea is a joint with a motion that's joined directly to two masses
 // The components between a pontoon and a shared sea that aren't drawn between that pontoon's
 // neighbors. In the samples, a joint on the way to a sea has that sea's name at the end of its own.
 fn strays(text: Str, drawing: Drawing) -> List<Text> {
-  bridge = parser.parse(text)
+  bridge = model_of(text)
   shared = sea_names(text)
   hulls = drawing.symbols.filter(symbol => symbol.letter == "I")
   bridge.components.filter_map(component => {
@@ -45,11 +44,11 @@ fn strays(text: Str, drawing: Drawing) -> List<Text> {
 
 test "a float is drawn with its own pontoon" {
   text = each(samples.on_one_sea(6), samples.on_seas(4, 3, 3), samples.on_seas(5, 3, 1))
-  expect strays(text, drawing_of(parser.parse(text), each(true, false))) == []
+  expect strays(text, drawing_of(model_of(text), each(true, false))) == []
 }
 
 test "unfolded, a sea is in the water, just before its first pontoon" {
-  drawing = drawing_of(parser.parse(samples.on_seas(2, 2, 2)), is_folded: false)
+  drawing = drawing_of(model_of(samples.on_seas(2, 2, 2)), is_folded: false)
   tiles = drawing.symbols.filter(symbol => symbol.letter is "I" | "Sf")
   expect tiles.sorted_by(tile => tile.center.x).map(tile => (tile.name, tile.center.y > 0.0)) == [
     ("swell0", true),
@@ -65,7 +64,7 @@ test "floats are with their pontoons on any seas, and the picture is still the g
   set_time_limit(120s)
   for seed in 0..150 {
     text = samples.seaway(seed)
-    expect strays(text, drawing_of(parser.parse(text), is_folded: false)) == []
+    expect strays(text, drawing_of(model_of(text), is_folded: false)) == []
   }
 }
 
@@ -73,7 +72,7 @@ test "a folded picture of any seas multiplies out to its graph" {
   set_time_limit(120s)
   var labeled_count = 0
   for seed in 0..300 {
-    if not drawing_of(parser.parse(samples.seaway(seed))).labels.is_empty() { labeled_count += 1 }
+    if not drawing_of(model_of(samples.seaway(seed))).labels.is_empty() { labeled_count += 1 }
   }
 
   expect labeled_count > 100
@@ -101,7 +100,7 @@ test "arranging a graph changes none of its junctions or links" {
 
 // The pontoons from left to right, each with the count of its frame, and then the links' labels.
 fn folds_of(text: Str) -> Text {
-  drawing = drawing_of(parser.parse(text))
+  drawing = drawing_of(model_of(text))
   hulls: List<Text> = drawing.symbols.filter(symbol => symbol.letter == "I").map(hull => {
     frame = drawing.frame_around(hull) else return hull.name
     "{hull.name}×{drawing.frames[frame].copies}"
@@ -196,7 +195,7 @@ test "a row of seas with one odd float is drawn no longer than if they were plai
   for line in row.lines().filter(line => line.starts_with("spring float")) {
     text = row.replace(line, "{line}0")
     expect_no_longer(text)
-    _ = drawing_of(parser.parse(text))
+    _ = drawing_of(model_of(text))
   }
 }
 
@@ -207,7 +206,7 @@ test "a longer copy in one trial of the seas doesn't lead to a longer picture" {
     text.add("repeat {first} to {first + 3}\nspring float\{i} p\{i} sea{first}\nend\n")
   }
 
-  expect drawing_of(parser.parse(text)).symbols.count(symbol => symbol.letter == "I") == 9
+  expect drawing_of(model_of(text)).symbols.count(symbol => symbol.letter == "I") == 9
 }
 
 test "a braced deck on one sea takes a longer copy if that draws fewer pontoons" {
@@ -219,7 +218,7 @@ test "a braced deck on one sea takes a longer copy if that draws fewer pontoons"
 test "floats leave their pontoons only on the seas whose fold needs that" {
   row = samples.on_seas(6, 2, 2).replace("p2 sea0 1", "p2 sea0 7") + samples.deck(12)
   expect folds_of(row) == "p1 p2×5 p3×5 p12 []"
-  expect strays(row, drawing_of(parser.parse(row))) == ["float4_1"]
+  expect strays(row, drawing_of(model_of(row))) == ["float4_1"]
 
   more = "joint sea\nmotion u sea\nmass pa\nmass pb\nspring k pa sea\nspring q pb sea\n"
   expect folds_of(row + more) == "p1 p2×5 p3×5 p12 pa×2 [2]"

@@ -1,11 +1,10 @@
 import ./build
 import ./model { Model }
-import ./parser
 import ./physics
-import ./samples
+import ./samples { model_of }
 
 fn simplified_links(text: Str) -> Text {
-  samples.link_ends(simplified(build.from_model(parser.parse(text)))).join(", ")
+  samples.link_ends(simplified(build.from_model(model_of(text)))).join(", ")
 }
 
 test "all that holds a mass to the ground ends up on the mass's junction" {

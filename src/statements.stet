@@ -18,6 +18,15 @@ pub fn Statement.mistake(self, message: Str) -> Mistake {
   Mistake { line_number: @line_number, message }
 }
 
+// `next_piece` gives the model's text a piece at a time, and then none.
+pub fn read<E>(next_piece: fn() -> List<u8>? fails E) -> List<Statement> {
+  claim if succeeds { result.size <= 1_000_000 }
+
+  var reader = Reader(max_lines)
+  while next_piece() is some(piece) { reader.add(piece) }
+  reader.finish()
+}
+
 // An open `repeat` block, with the statements that have been read inside it so far.
 type Repeat { opening: Statement, first: Integer, last: Integer, body: List<Statement> = [] }
 
@@ -33,8 +42,8 @@ spec fn written_size(block: Block) -> Int {
 
 // Takes a model's text a piece at a time, so that it can refuse one that never ends. It writes out
 // no repeat until it has seen the whole model, since even one within the limit can be huge.
-pub type Reader {
-  pub readonly limit: Size,
+type Reader {
+  limit: Size,
   line_number: Int = 0,
   partial_line: List<u8> = [],
   is_after_return: Bool = false,
@@ -44,17 +53,9 @@ pub type Reader {
 }
   claim @written_count == @blocks.sum(block => written_size(block)) and @written_count <= @limit
 
-pub fn Reader.new(limit: Size = max_lines) -> Reader { Reader { limit } }
+fn Reader.new(limit: Size) -> Reader { Reader { limit } }
 
-pub fn read(text: Str) -> List<Statement> {
-  claim if succeeds { result.size <= 1_000_000 }
-
-  var reader = Reader()
-  reader.add(text)
-  reader.finish()
-}
-
-pub fn Reader.add(edit self, piece: [u8]) {
+fn Reader.add(edit self, piece: [u8]) {
   claim @limit == old @limit
 
   for byte in piece {
@@ -68,7 +69,7 @@ pub fn Reader.add(edit self, piece: [u8]) {
   }
 }
 
-pub fn Reader.finish(edit self) -> List<Statement> {
+fn Reader.finish(edit self) -> List<Statement> {
   claim if succeeds { result.size <= old @limit }
 
   @end_line()

@@ -40,7 +40,7 @@ test "a model is refused just if it's over the limit, at the line that takes it 
 
 test "a model reads the same wherever its text is cut into pieces" {
   text = "\u{feff}mass bøye\r\n\r\nrepeat 1 to 2 # æ\rmass p\{i}\n\rend\r\nmass last"
-  var reader = Reader()
+  var reader = Reader(max_lines)
   for piece in text.bytes.chunks(each(1..=text.size)) { reader.add(piece) }
   expect reader.finish().map(statement => (statement.line_number, statement.arguments[0]))
     == [(1, "bøye"), (4, "p1"), (4, "p2"), (7, "last")]

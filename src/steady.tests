@@ -1,6 +1,5 @@
 import ./newton
-import ./parser
-import ./samples
+import ./samples { model_of }
 
 fn swings_of(bridge: Model, period: F64) -> List<Swing> {
   Equations(bridge).solve(wide.tau.over(Wide.as_written(period))) else panic("it has an answer")
@@ -31,17 +30,17 @@ test "the forces at each point balance" (seed: Size) {
 
 test "a spring that barely stretches still has its force" {
   (stiffness, period) = each(("1e22", 8.0), ("4e7", 100_000.0))
-  bridge = parser.parse("mass a 1e6\nmass b 3e6\nspring k a b {stiffness}\nwave w a 4e5")
+  bridge = model_of("mass a 1e6\nmass b 3e6\nspring k a b {stiffness}\nwave w a 4e5")
   expect swings_of(bridge, period)[2].force.magnitude().is_near(3e5, 1e-3)
 }
 
 test "there's no answer if a spring's stretch is lost in rounding" {
-  bridge = parser.parse("mass a 1e6\nmass b 3e6\nspring k a b 1e40\nwave w a 4e5")
+  bridge = model_of("mass a 1e6\nmass b 3e6\nspring k a b 1e40\nwave w a 4e5")
   expect Equations(bridge).solve(Wide(1.0)) is none
 }
 
 test "loose ends on a sea have no force at all" {
-  bridge = parser.parse("""
+  bridge = model_of("""
     joint sea
     joint a
     joint b
@@ -54,6 +53,6 @@ test "loose ends on a sea have no force at all" {
 }
 
 test "waves that cancel move nothing" {
-  bridge = parser.parse("mass p 3\nwave a p 0.1\nwave b p 0.7\nwave c p -0.8")
+  bridge = model_of("mass p 3\nwave a p 0.1\nwave b p 0.7\nwave c p -0.8")
   expect swings_of(bridge, 7.0).all(swing => swing.stretch.magnitude() == 0.0)
 }

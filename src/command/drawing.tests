@@ -2,9 +2,8 @@
 import server/scenarios { CommandResult, read_file, run_command, write_file }
 import ../legibility
 import ../main { stores, undamped_buoy, with_tool }
-import ../parser
 import ../reading { Drawing }
-import ../samples
+import ../samples { model_of }
 
 // The picture of a model, up to its legend, which has symbols of its own.
 fn printed_svg(arguments: Str, model: Str) -> Text {
@@ -19,7 +18,7 @@ fn saved_drawing(model: Str, summary: Str, is_folded: Bool = true) -> Drawing {
   flag = if is_folded { "" } else { " --unfolded" }
   expect run_command("model.bridge{flag} -o out.svg") == CommandResult { stderr: "{summary}\n" }
   svg = read_file("out.svg") else panic("the picture wasn't saved")
-  legibility.checked(svg, parser.parse(model), is_folded)
+  legibility.checked(svg, model_of(model), is_folded)
 }
 
 // The counts on a picture's frames and on its links, and its pontoons.
