@@ -67,8 +67,8 @@ fn conflict_warnings(sections: [Section]) -> List<Text> {
   for section in sections {
     for at, junction in section.shape {
       conflict = junction.conflict else continue
-      place = "{junction.shares.symbol}-junction {section.names[at].junction}"
-      warnings.push("Conflict at {place}: {report.explain(conflict, junction.shares)}")
+      name = section.names[at].junction
+      warnings.push("Conflict at {report.name_conflict(conflict, junction.shares, name)}")
     }
   }
 

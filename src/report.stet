@@ -10,7 +10,12 @@ pub fn summary(graph: CausalGraph) -> Text {
   if graph.conflict_count() == 0 { counts } else { "{counts} (so the counts are provisional)" }
 }
 
-pub fn explain(conflict: Conflict, shared: Quantity) -> Text {
+// Says where a conflict is and what's wrong there, as in "0-junction a–b: no link sets the force".
+pub fn name_conflict(conflict: Conflict, shared: Quantity, junction_name: Str) -> Text {
+  "{shared.symbol}-junction {junction_name}: {explain(conflict, shared)}"
+}
+
+fn explain(conflict: Conflict, shared: Quantity) -> Text {
   match conflict {
     :unset => "no link sets the {shared.name}"
     :contested => "several links set the {shared.name}"

@@ -25,10 +25,9 @@ pub fn csv(bridge: Model, graph: CausalGraph, asked: Periods) -> Text {
 fn require_no_conflict(graph: CausalGraph) {
   for at, junction in graph.junctions {
     conflict = graph.conflicts[at] else continue
-    place = "{junction.shares.symbol}-junction {junction.name}"
     fail Mistake {
       line_number: none,
-      message: "conflict at {place}: {report.explain(conflict, junction.shares)}",
+      message: "conflict at {report.name_conflict(conflict, junction.shares, junction.name)}",
     }
   }
 }
