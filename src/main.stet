@@ -9,7 +9,7 @@ import ./parser
 import ./periods { Periods }
 import ./picture
 import ./report
-import ./response
+import ./response { Refusal }
 import ./statements { Mistake }
 
 // Draws a model of a floating bridge as a bond graph, in SVG.
@@ -83,6 +83,7 @@ fn main() -> u8 {
   } catch failure {
     return match failure {
       Mistake(mistake) => report_error(1, mistake.description())
+      Refusal(refusal) => report_error(1, refusal.message)
       io.Error(error) => report_error(2, "{error}")
     }
   }

@@ -4,8 +4,10 @@ import ./figures { Figures, Measured, printed }
 import ./model { Kind, Model }
 import ./periods { Period, Periods, Sweep }
 import ./report
-import ./statements { Mistake }
 import ./steady { Equations }
+
+// Why a model that has no mistake in it still gets no figures.
+pub data Refusal { message: Text }
 
 // The graph has to be the bridge's own.
 pub fn csv(bridge: Model, graph: CausalGraph, asked: Periods) -> Text {
@@ -25,16 +27,14 @@ pub fn csv(bridge: Model, graph: CausalGraph, asked: Periods) -> Text {
 fn require_no_conflict(graph: CausalGraph) {
   for at, junction in graph.junctions {
     conflict = graph.conflicts[at] else continue
-    fail Mistake {
-      line_number: none,
+    fail Refusal {
       message: "conflict at {report.name_conflict(conflict, junction.shares, junction.name)}",
     }
   }
 }
 
 fn trusted(bridge: Model, equations: Equations, period: Period) -> Measured {
-  figures.measure(bridge, equations, period) else fail Mistake {
-    line_number: none,
+  figures.measure(bridge, equations, period) else fail Refusal {
     message: "no trustworthy figures at {period} s: a resonance, a spring or damper so stiff that "
       + "it should be a strut, or values out of range",
   }
