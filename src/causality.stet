@@ -31,7 +31,9 @@ pub type CausalGraph {
   }
 
   // A conflict is never hidden by turning a source, or a damper of 0, around.
-  claim every causal in @links { directions.suits_source(causal.link, causal.target_sets) }
+  claim every causal in @links {
+    directions.keeps_fixed_direction(causal.link, causal.target_sets)
+  }
 
 spec fn is_within(link: Link, junction_count: Int) -> Bool {
   link.junction < junction_count
@@ -61,7 +63,9 @@ pub fn assign(graph: BondGraph) -> CausalGraph {
 }
 
 fn with_conflicts(take junctions: List<Junction>, take links: List<CausalLink>) -> CausalGraph {
-  proved require every causal in links { directions.suits_source(causal.link, causal.target_sets) }
+  proved require every causal in links {
+    directions.keeps_fixed_direction(causal.link, causal.target_sets)
+  }
 
   conflicts = setter_counts(junctions, links).map(count => conflict_of(count))
   CausalGraph { junctions, links, conflicts }

@@ -3,9 +3,10 @@ import graph { UnionFind }
 import ./bond_graph { BondGraph, Link, Quantity }
 import ./model { Component, Kind }
 
-// A wave sets the force, and a motion or a strut sets the speed. A damper of 0 is like a wave of 0,
-// since its force says nothing of its speed.
-pub spec fn suits_source(link: Link, target_sets: Quantity) -> Bool {
+// Some components have a fixed direction. A wave sets the force, and a motion or a strut sets the
+// speed. A damper of 0 isn't a source, but it sets the force too, since that says nothing of its
+// speed.
+pub spec fn keeps_fixed_direction(link: Link, target_sets: Quantity) -> Bool {
   :component(component) = link.target else return true
   match component.kind {
     :wave => target_sets == :force
@@ -18,21 +19,22 @@ pub spec fn suits_source(link: Link, target_sets: Quantity) -> Bool {
 // For each link, returns the quantity that its target sets.
 pub fn choose(bonds: BondGraph) -> List<Quantity> {
   claim result.size == bonds.links.size
-  claim every at, link in bonds.links { suits_source(link, result[at]) }
+  claim every at, link in bonds.links { keeps_fixed_direction(link, result[at]) }
 
   var target_sets = component_directions(bonds.links)
   propagate(bonds, edit target_sets)
 
-  // So far every junction is satisfied, but a source may have been turned around to manage it. No
-  // source gives way, so it's turned back, which leaves a conflict at its junction and no other.
+  // So far every junction is satisfied, but a fixed direction may have been turned around to manage
+  // it. That's turned back, which leaves a conflict at its junction and no other.
   List.filled_by(bonds.links.size, at => {
-    forced_by_source(bonds.links[at])
+    fixed_direction(bonds.links[at])
       else target_sets[at]
       else panic("a spanning tree settles every link")
   })
 }
 
-fn forced_by_source(link: Link) -> Quantity? {
+// What a source or a damper of 0 always sets. It's none for any other link.
+fn fixed_direction(link: Link) -> Quantity? {
   :component(component) = link.target else return none
   if component.is_turned_off() { return :force }
   match component.kind.element {
