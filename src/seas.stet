@@ -15,6 +15,12 @@ type Piece { pontoon: Size? = none, seas: List<Size> = [] }
 // like pontoons wouldn't match.
 type Rank = hull | float | other | sea
 
+// Where a junction goes. A pontoon's floats are in the order of their seas, so a float also has the
+// section of its first sea.
+type Home { section: Size, rank: Rank, sea_section: Size = 0 }
+
+fn Home.sort_key(self) -> (Int, Int, Int) { (@section, Int(@rank), @sea_section) }
+
 // Where a sea goes.
 pub type Berth =
   | offshore  // In a section of its own, after all of the others.
@@ -103,24 +109,24 @@ pub fn rehomed(graph: CausalGraph, berths: Map<Size, Berth>) -> CausalGraph {
   }
 
   first_seas = pieces.map(piece => piece.seas.filter_map(sea => sea_sections.get(sea)).min())
-  places: List<(Size, Rank, Size)> = List.filled_by(graph.junctions.size, at => {
+  homes = List.filled_by(graph.junctions.size, at => {
     junction = graph.junctions[at]
-    if junction.holds_mass { return (junction.section, :hull, 0) }
-    if sea_sections.get(at) is some(section) { return (section, :sea, 0) }
-    sea_section = first_seas[piece_of[at]] else return (junction.section, :other, 0)
-    pontoon = pieces[piece_of[at]].pontoon else return (sea_section, :sea, 0)
-    (pontoon, :float, sea_section)
+    if junction.holds_mass { return Home { section: junction.section, rank: :hull } }
+    if sea_sections.get(at) is some(section) { return Home { section, rank: :sea } }
+    sea_section = first_seas[piece_of[at]]
+      else return Home { section: junction.section, rank: :other }
+    pontoon = pieces[piece_of[at]].pontoon else return Home { section: sea_section, rank: :sea }
+    Home { section: pontoon, rank: :float, sea_section }
   })
 
-  order = List
-    .filled_by(graph.junctions.size, at => Size(at))
-    .sorted_by(at => (places[at].0, Int(places[at].1), places[at].2))
-  graph.rearranged(order, places.map(place => place.0), first_offshore)
+  order = List.filled_by(graph.junctions.size, at => Size(at)).sorted_by(at => homes[at].sort_key())
+  graph.rearranged(order, homes.map(home => home.section), first_offshore)
 }
 
 // For each of these seas, the sections of the pontoons that it carries.
 pub fn pontoons_on(graph: CausalGraph, seas: [Size]) -> Map<Size, List<Size>> {
-  pontoons_of_seas(pieces_of(graph, Set.of(seas)).0)
+  (pieces, _) = pieces_of(graph, Set.of(seas))
+  pontoons_of_seas(pieces)
 }
 
 fn pontoons_of_seas(pieces: [Piece]) -> Map<Size, List<Size>> {
