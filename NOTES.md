@@ -25,14 +25,11 @@ None.
 - A model is refused if it has no components, if a component joins a point to itself or acts only on anchors, or if a joint has no path to a mass, an anchor or a source. A damper of 0 counts as a path there, and in finding sections and shared seas.
 
 ### The graph
-- Everything moves along one axis, such as up and down.
-- Anchors aren't drawn, since no power passes through them.
 - A component between two points is measured from the one that's earlier along the backbone, so its half arrows run from there. But if just one of the two is a joint with a wave or a motion, it's measured from that one.
 - Simplifying keeps a mass's own junction, and a junction whose two links both bring power in or both take it out.
 - No value but a damper's 0 changes the directions or the counts. A damper with no value is taken to be above 0.
 - A mass's speed is set by a motion or a strut if one fixes it. Of masses that struts join, the first is the independent one.
 - Springs in a closed loop each count as an independent store, so the count can be more than twice the number of masses.
-- A dependent store isn't a conflict. It's marked in another way, and left out of the count.
 - Masses, springs and dampers alone never conflict, unless only dampers of 0 hold a joint or a group of joints.
 - When sources clash, the conflict is marked at one of their junctions, a strut's if there is one. For a joint that only dampers of 0 hold, it's marked at one of theirs, or at a wave's if one pushes that joint. The counts of stores are then called provisional.
 
@@ -44,7 +41,7 @@ None.
 - A copy may be longer than its pattern and its links call for, if that draws fewer sections.
 - A joint between a pontoon and a shared sea is measured from the sea, except perhaps at the sea's first pontoon. That pontoon's half arrows then differ, so it stays out of the fold.
 - If a copy has several connections to shared seas, each has a labeled link of its own.
-- The counts cover the whole bridge, including the copies that a fold hides. `--text` never folds.
+- `--text` never folds.
 
 ### Saving
 - With `--out`, the counts are also printed on standard error, even with `--response`.

@@ -1,22 +1,71 @@
 # Floating Bridge Energy Graph
 
-Turns a model of masses, springs and dampers into a bond graph. It simplifies the junctions, works out which end of each link sets the force, and draws an SVG along the bridge's backbone. The picture marks conflicts, counts the independent energy stores, and shows repeated pontoons once. With `--response`, it tells you how far the bridge moves in waves.
+This program is for studying how energy moves through a floating bridge. You describe the bridge as masses joined by springs and dampers, and pushed by waves. The program draws its bond graph as an SVG picture, and can also work out how far it moves in those waves. Everything moves along one axis, such as up and down.
+
+## What a bond graph is
+
+A bond graph is a drawing of the paths that power can take between a system's components. Each line in it is a **link**, which carries one force and one speed. Their product is the power in that link.
+
+A component is drawn as a letter. **I** is a mass, **C** is a spring and **R** is a damper. **Se** is a source of force, such as a wave, and **Sf** is a source of speed, such as a moving sea. Links meet at **junctions**, and each link has two marks.
+
+- A **1** is a junction whose links all share one speed, and whose forces balance. A pontoon is one, since all that's fixed to it moves with it.
+- A **0** is a junction whose links all share one force, and whose speeds balance. A spring between two pontoons is on one, since it pulls equally on both, and stretches at the difference of their speeds.
+- The **half arrow** points the way in which power is counted as positive. Power can still flow the other way.
+- The **stroke** is the short bar across one end of a link, and shows the direction of cause. The end with the stroke sets the link's speed, and the other end sets its force.
+
+At each junction, exactly one link should set the speed or the force that's shared. If none does, or several do, the junction is a **conflict**, and is marked in red. The bridge's equations then have no single solution, as when a tide has to lift a pontoon that's bolted to the shore.
+
+Masses and springs store energy. A mass that sets its own speed, or a spring that sets its own force, is an **independent store**, and is green. Their count is the order of the bridge's equations, which is how many numbers it takes to give its state. Any other mass or spring is a **dependent store**, and is amber. That isn't a conflict: its energy just follows from the rest, as with the second of two pontoons that are bolted together.
+
+## A first example
+
+The model in examples/pair.bridge has two pontoons of 1,200 tonnes, with a springy deck between them. A wave pushes one, and the water drags on the other.
+
+    title Two pontoons
+    mass   west 1.2e6
+    mass   east 1.2e6
+    spring deck west east 4e7
+    damper drag east ground 3e5
+    wave   swell west 8e5
+
+From the top of this project, build the program and draw the model:
+
+    stet build
+    tmp/main examples/pair.bridge -o tmp/pair.svg
+
+The second command prints `3 independent energy stores, 0 dependent, 0 conflicts`. Open tmp/pair.svg in a browser, and you'll see this:
+
+![The bond graph of two pontoons](examples/pair.svg)
+
+Each pontoon is a 1, and the deck's spring is on the 0 between them. That row is the bridge's **backbone**. The half arrows lead from the wave, through the deck, to the damper. The strokes say that each mass sets its pontoon's speed, and that the spring sets the force between them, so those are the three independent stores. Fixed points such as the ground aren't drawn, since no power passes through them.
+
+A longer bridge is **folded**. A **section** is a pontoon with its joints and links, and sections that repeat are drawn just once, in a dashed frame that says how many copies there are. The counts of stores still cover the whole bridge. This is examples/fjord.bridge:
 
 ![Twelve pontoons, with the middle ten folded into one](examples/fjord.svg)
 
-## Running it
+## How far you can trust it
 
-    stet build
-    tmp/main examples/fjord.bridge -o tmp/fjord.svg
+Some things are proved, for every model that the program accepts. The graph has each of your components once. A junction in it is a conflict unless exactly one link sets what it shares. Sections fold together only if their connections and their directions match, and none is lost.
+
+Other things are only tested, mostly on random bridges. The graph and the figures of motion are compared with a separate solution of Newton's laws, and the picture is read back and compared with the graph. Reading your model is only tested too, apart from the limit on its size. [The last section](#whats-proved-and-whats-tested) has the full lists.
+
+The rest of this page gives the fine points.
+
+## Options and exit codes
+
     tmp/main examples/jammed.bridge --unfolded > tmp/jammed.svg   # draws every section
     tmp/main examples/jammed.bridge --text                        # lists the junctions in words
-    tmp/main examples/fjord.bridge --response 8                   # its motion in 8-second waves
+    tmp/main examples/fjord.bridge --response 8                   # gives its motion in 8-second waves
 
-A model named `-` is read from standard input. The exit code is 0 even if a picture or a listing has conflicts, 1 for a mistake in the model or a response that's refused, and 2 for a bad option, a file that can't be read or written, or an `--out` that's refused.
+The result goes to standard output, unless `-o` or `--out` names a file. A model named `-` is read from standard input.
+
+The exit code is 0 even if a picture or a listing has conflicts. It's 1 for a mistake in the model or a response that's refused. It's 2 for a bad option, a file that can't be read or written, or an `--out` that's refused.
 
 To keep your models safe, `--out` is refused if it's the model's own file under any name, or if its name ends in `.bridge`, whether or not that file exists. A pipe can't be traced to its file, so a piped model with another ending isn't protected: `cat m.txt | tmp/main - -o m.txt` replaces it.
 
 ## Writing a model
+
+A model has a line for each point or component, and a `repeat` saves writing like ones out.
 
     title Five pontoons
     repeat 1 to 5
@@ -57,11 +106,11 @@ It holds nothing back, which can change the counts:
 
 ## Reading the picture
 
-In every picture, folded or not:
+These rules hold in every picture, folded or not:
 - Each link is one unbroken line. Each of its ends is within 30 pixels of the symbol that it joins, and nearer to that one than to any other.
 - No link runs through a junction or a component that it doesn't join. Links may cross, and a crossing is never a connection. A long link runs level below the backbone, and turns up or down to its junctions.
 - Captions don't run together, and no words are cut off, in Helvetica or Arial.
-- The causal strokes at a junction don't touch, however many links it has. A busy junction is drawn larger to make room, and its size means nothing else.
+- The strokes at a junction don't touch, however many links it has. A busy junction is drawn larger to make room, and its size means nothing else.
 
 A dashed frame stands for as many copies as its count says. A plain link into a frame goes to its first copy. One out of it comes from its last, and each earlier copy has a like link to the same place in the next.
 
@@ -103,13 +152,23 @@ Nothing is printed or saved if a component other than a strut has no value, or i
     no trustworthy figures at 8.000 s: a resonance, a spring or damper so stiff that it should be a strut, or values out of range
 
 Values are read to about 16 digits, and the arithmetic has about 31. Two forces or positions that agree to 26 digits count as equal. A period has to pass three tests:
-1. **It isn't on a resonance.** The bridge is solved again, with the frequency raised by one part in 10¹⁶. No travel or force may change, in size or phase, by over 10⁻⁵ of the largest, or by over a tenth of itself plus its floor. So an undamped spring is refused within about 2 parts in 10¹¹ of resonance.
+1. **It isn't on a resonance.** The bridge is solved again, with the frequency raised by one part in 10¹⁶. No travel or force may change, in size or phase, by over 10⁻⁵ of the largest, or by over a tenth of itself plus its floor. So an undamped spring is refused within about 2 parts in 10¹¹ of resonance. But a figure that's tiny beside the largest need only be steady to a tenth, so its later digits can be wrong at a resonance that's very faintly driven.
 2. **It balances.** The forces at each point add up to within 10⁻¹³ of the largest force. The power supplied matches the power lost, to within a billionth of it plus the floor. This can fail if a loaded spring or damper stretches by under 10⁻¹⁹ of its ends' travel. Write that one as a strut.
 3. **It's in range.** No figure overflows, which happens near 10³⁰⁸. No value, and no floor, is under about 10⁻³⁰⁸ unless it's truly 0.
 
 An undamped resonance that no wave or motion excites isn't refused, as when an undriven pontoon is in tune, or even waves meet a rocking mode. It gets its answer, in which that mode takes no part. But a start in that mode would never die away.
 
-### Which bridges are slow
+## Which bridges are slow
+
+### To draw
+
+A bridge of 100,000 like pontoons takes about two seconds and 400 MB, wherever any odd ones are, or four seconds and 700 MB if half are stayed from a tower. Twice as many take about twice as long. A million lines on one sea take about five seconds and 1.2 GB.
+
+The time can grow with the square of the bridge's size where a fold's copy has to be thousands of pontoons long. That happens in two ways:
+- The deck has very long braces. 100,000 pontoons that are each braced to the 20,000th after it take under four seconds, and 333,000 braced to the 66,000th take 26.
+- A like deck runs into a long, irregular stretch that comes twice. Such a bridge took under three seconds with 100,000 pontoons, and 21 with 400,000.
+
+### To solve for `--response`
 
 One period takes two or three seconds and 400 MB for a deck of 100,000 pontoons, whether on the ground, on one sea or stayed from one tower. Each further period takes under a second. A thousand periods for 100 pontoons take under a second in all.
 
@@ -119,11 +178,11 @@ Bridges that are joined crosswise in many places are slow, since the time can gr
 
 The proofs start from the model as it was read, and hold whenever the program finishes. They stop short of what you see: the printed words and numbers, how a symbol looks, and where symbols and links go on the page are only tested.
 
-Proved:
+These are proved:
 - **Conflicts.** A junction is a conflict just when no link sets its shared quantity, or several do, and the conflict says which. A wave or a damper of 0 always sets the force, and a motion or a strut always sets the speed, so no conflict is hidden by turning one of them around. That the graph has a conflict just when your bridge does is only tested.
 - **Components in the graph.** The finished graph has each of your components once, unchanged. That each is on the right junction, and that the graph is as simple as it can be, are only tested.
 - **Shared seas.** Moving seas and floats to their places in the picture changes no junction's kind, and no link's ends, half arrow or direction of cause. Finding the shared seas, and choosing each float's pontoon, are only tested.
-- **Folds.** Every section (a pontoon with its joints and links) is in exactly one fold, or stands alone. With `--unfolded`, all stand alone. The copies in a fold match in their junctions, conflicts, kinds and values of component, half arrows and directions of cause. Their links lead to the same place in a section that's equally far ahead, or to the very same shared sea. A link from an earlier section is matched just by how far back that section is. Finding the folds, and joining a frame to its neighbors and its seas, are only tested.
+- **Folds.** Every section is in exactly one fold, or stands alone. With `--unfolded`, all stand alone. The copies in a fold match in their junctions, conflicts, kinds and values of component, half arrows and directions of cause. Their links lead to the same place in a section that's equally far ahead, or to the very same shared sea. A link from an earlier section is matched just by how far back that section is. Finding the folds, and joining a frame to its neighbors and its seas, are only tested.
 - **Components in the picture.** With each frame multiplied by its count, the picture has as many components of each kind and value as the model. Each junction and component in the sections that are drawn has a symbol.
 - **Stores.** The independent stores are the masses that set their speed and the springs that set their force. The other masses and springs are counted as dependent. That this count is the order of the bridge's equations is only tested.
 - **Size.** No model of over 1,000,000 lines is accepted, with its repeats written out. That it's refused at the right line and before memory fills, and that a smaller one is never refused for its size, are only tested.
@@ -133,9 +192,9 @@ Proved:
 - **Dampers of 0.** The force that's worked out for a damper of 0 is exactly 0, at any period. Its power, its travel, and that it has no effect on the other components, are only tested.
 - **Sweeps.** A sweep's periods are exactly FIRST, FIRST + STEP and so on, for as long as they don't pass LAST. There are at most 10,000. Reading those three numbers, and giving each period its row, are only tested.
 
-Checked on every call, and not proved: that the forces balance on each part of the bridge that's free to move, and that the waves and motions supply the power that the dampers lose, as "When it's refused" says. Points that struts join count as one part. The force in a strut or a motion is taken to be whatever balances its point, so that force is only tested.
+Two rules are checked on every call, and not proved, as "When it's refused" says. The forces balance on each part of the bridge that's free to move, and the waves and motions supply the power that the dampers lose. Points that struts join count as one part. The force in a strut or a motion is taken to be whatever balances its point, so that force is only tested.
 
-Only tested:
+The rest is only tested:
 - The figures of `--response` are the bridge's own. Travels, forces and powers are compared with a separate solution of Newton's laws, on hundreds of random bridges. Resonances, parts that are in tune, very stiff springs, overflow, the floors and a sweep's choice of component are tried on examples.
 - With dampers of 0, the other components' travels, forces and powers are worked out exactly as if those lines were deleted, on hundreds of random bridges. The conflicts, the count of stores and the pictures are checked on such bridges too.
 - The graph behaves as the bridge does, before and after simplifying: every component has the same force and speed, signs included. There's a conflict just when the bridge's equations have no single solution. Otherwise the count of stores is their order, and the stores that are marked independent can start at any values. All of this is compared with a separate solution of Newton's laws, on thousands of random bridges of up to six points and hundreds of up to 40.
@@ -144,9 +203,9 @@ Only tested:
 - No bridge is drawn with more pontoons than if its shared seas were plain joints. Where the seas go is chosen from a few trials, so a bridge with seas of several sizes may not get the very fewest.
 - `--out` never overwrites the model's file, whether that's named or redirected to standard input.
 - The listing is the graph, on hundreds of random bridges.
-- That the command hands the finished graph to the reordering, that to the folding, and the folded copies to the drawing, unchanged.
-- Reading models, and the rest of the picture.
+- The command hands the finished graph to the reordering, that to the folding, and the folded copies to the drawing, unchanged.
+- Models are read as "Writing a model" says, and the rest of the picture is drawn as this page says.
 - The program finishes without a panic. Indexes and sums are checked at run time.
-- How long a picture takes. A bridge of 100,000 like pontoons takes about two seconds and 400 MB, wherever any odd ones are, or four seconds and 700 MB if half are stayed from a tower. Twice as many take about twice as long. The tests time random decks of 50,000. A million lines on one sea take about five seconds and 1.2 GB. The time can still grow with the square where a fold's copy has to be thousands of pontoons long:
-  - With very long braces. 100,000 pontoons that are each braced to the 20,000th after it take under four seconds, and 333,000 braced to the 66,000th take 26.
-  - Where a like deck runs into a long, irregular stretch that comes twice. Such a bridge took under three seconds with 100,000 pontoons, and 21 with 400,000.
+- Looking for folds takes little longer than drawing every section does, apart from the cases under "Which bridges are slow". The tests time a few decks of up to 100,000 pontoons, and ten random ones of 50,000.
+
+To run the proofs and the tests, use `stet prove --thorough` and then `stet test --thorough --scripts`. A module's tests are beside it in src/, and the tests of the whole command are in src/command/, with a file for each topic. The scripts in test/ try the built program, mostly on large bridges.

@@ -52,6 +52,19 @@ test "five pontoons on a sea get just this picture, byte for byte" with scenario
   })
 }
 
+const pair_model: [u8] = embed "../../examples/pair.bridge"
+const pair_picture: [u8] = embed "../../examples/pair.svg"
+const fjord_model: [u8] = embed "../../examples/fjord.bridge"
+const fjord_picture: [u8] = embed "../../examples/fjord.svg"
+
+test "the pictures in README.md are the ones that their models get" with scenarios {
+  (model, svg, store_count) = each((pair_model, pair_picture, 3), (fjord_model, fjord_picture, 37))
+  with_tool(() => {
+    _ = saved_drawing(model.utf8_lossy(), stores(store_count))
+    expect read_file("out.svg") == svg.utf8_lossy()
+  })
+}
+
 // Symbols and links.
 
 test "--unfolded draws every section" with scenarios {
