@@ -4,7 +4,7 @@
 // No choice here can make a picture wrong, since the folds are found afresh in the graph that
 // results.
 import ./causality { CausalGraph }
-import ./fold { Foldings, Run, Search }
+import ./fold { FoldSearch, Foldings, Run }
 import ./model { Variety }
 import ./seas { Berth }
 import ./sections
@@ -43,15 +43,15 @@ type Trials {
   tried: Map<List<Berth>, Foldings> = Map(),
 }
 
-// Each search leads the trials in turn, for the reason that `fold.Search` gives. Where they end up
+// Each search leads the trials in turn, for the reason that `FoldSearch` gives. Where they end up
 // is judged by the folds that would be drawn, and `short` comes first, so it wins a tie.
 fn Trials.best_berths(edit self) -> Berths {
-  finalists = Search.all.map(search => @berthing(@led_by(search), :fewest))
+  finalists = FoldSearch.all.map(search => @berthing(@led_by(search), :fewest))
   finalists.min_by(finalist => finalist.cost())?.berths else panic("there's a search")
 }
 
 // The best berths of a few trials, going by this search's folds.
-fn Trials.led_by(edit self, search: Search) -> Berths {
+fn Trials.led_by(edit self, search: FoldSearch) -> Berths {
   var best = @berthing(all_in(:offshore, @shared), search)
   for limit in span_limits(@carried) {
     berths = Map.of(
@@ -71,7 +71,7 @@ fn Trials.led_by(edit self, search: Search) -> Berths {
 
 // Tries other berths. `best` takes their better folds, and then all of them if that's still
 // shorter.
-fn Trials.improve(edit self, edit best: Berthing, take berths: Berths, search: Search) {
+fn Trials.improve(edit self, edit best: Berthing, take berths: Berths, search: FoldSearch) {
   other = @berthing(berths, search)
   mixed_berths = best.with_folds_of(other, @carried)
   if mixed_berths != best.berths and mixed_berths != other.berths {
@@ -82,7 +82,7 @@ fn Trials.improve(edit self, edit best: Berthing, take berths: Berths, search: S
   if best.is_longer(other) { best = other }
 }
 
-fn Trials.berthing(edit self, take berths: Berths, search: Search) -> Berthing {
+fn Trials.berthing(edit self, take berths: Berths, search: FoldSearch) -> Berthing {
   foldings = @tried.get_or_insert_by(berths.values(), () => {
     fold.foldings(sections.cut(seas.rehomed(@graph, berths))[..seas.section_count(@graph)])
   })

@@ -1,5 +1,5 @@
 // Finds the stretches of a bridge that repeat, so that each can be drawn once.
-import graph { Step }
+import graph { Search, Step }
 import ./extremes { Highs, Lows }
 import ./sections { Section }
 import ./stretches { Stretch }
@@ -51,12 +51,12 @@ pub fn folded(sections: [Section]) -> List<Run> {
 // - Short copies are the easier to read, so its folds are the ones drawn whenever they tie.
 // - berths.stet tries only a few places for the seas, and chooses each trial by the folds of those
 //   before. Better folds along the way can lead it to a longer picture, so it follows both.
-pub type Search = short | fewest
+pub type FoldSearch = short | fewest
 
 // What each search makes of the same sections. If they tie, both have the short copies.
 pub data Foldings { short: List<Run>, fewest: List<Run> }
 
-pub fn Foldings.by(self, search: Search) -> [Run] {
+pub fn Foldings.by(self, search: FoldSearch) -> [Run] {
   match search {
     :short => @short
     :fewest => @fewest
@@ -119,7 +119,7 @@ type Proposal = List<Size?>
 // The `short` search. It finds a shortest path from one end of the bridge to the other, on which
 // each of `short_runs` is a step that costs its period.
 fn short_periods(foldables: [List<Foldable>]) -> Proposal {
-  var search = graph.Search.new(foldables.size + 1)
+  var search = Search.new(foldables.size + 1)
   var best_ending_at = List<Run?>.filled(foldables.size + 1, none)
   search.start([Step { to: 0, cost: 0 }])
   while search.next() is some((start, drawn)) and start < foldables.size {
